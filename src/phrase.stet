@@ -1,0 +1,15 @@
+// A phrase as it sounds: pitches placed in time.
+import ./pitch { Pitch }
+
+// This divides exactly into the shortest note, even when it's dotted twice and in a triplet.
+pub const ticks_per_beat = 192
+
+// Beats a minute.
+pub type Tempo = Int where 1 <= it <= 999
+
+// `start` and `end` are ticks from the start of the phrase. A rest is a gap between two notes.
+pub data Note { pitch: Pitch, start: Size, end: Size, has_breath_mark: Bool = false }
+  where start < end
+
+pub data Phrase { notes: List<Note>, tempo: Tempo }
+  where every at in 1..notes.size { notes[at - 1].end <= notes[at].start }

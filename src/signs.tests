@@ -1,0 +1,49 @@
+fn signs_in(text: Str) -> List<Sign> { parse(text).map(typed => typed.sign) }
+
+fn figure(text: Str) -> Figure {
+  [:figure(only)] = signs_in(text) else panic("it isn't one figure")
+  only
+}
+
+fn mistake_in(text: Str) -> Text {
+  _ = parse(text) catch mistake { return "{mistake.column}: {mistake.message}" }
+  "none"
+}
+
+test "digits are the steps of a major scale, and 0 is a rest" {
+  expect ["1", "2", "3", "4", "5", "6", "7"].filter_map(text => figure(text).semitones_above_key())
+    == [0, 2, 4, 5, 7, 9, 11]
+  expect figure("0").semitones_above_key() is none
+}
+
+test "marks raise and lower a note" {
+  expect figure(each("#4", "♯4", "b5", "♭5")).semitones_above_key() == 6
+  expect figure("1''").semitones_above_key() == 24 and figure("b7,").semitones_above_key() == -2
+}
+
+test "marks shorten and lengthen a note" {
+  expect ["1", "1_", "1__", "1.", "1..", "1_.", "1._", "1_t", "0_"].map(
+    text => figure(text).ticks()
+  ) == [192, 96, 48, 288, 336, 144, 144, 64, 96]
+  expect figure("1____..t").ticks() == 14
+}
+
+test "spaces are optional" {
+  expect signs_in("5_6_|1'-~1'v0") == signs_in(" 5_ 6_ | 1' - ~ 1' v 0 ")
+  expect signs_in("- ~ v V |") == [:dash, :tie, :breath, :breath, :bar]
+}
+
+test "a mistake is explained, at a column that counts characters" {
+  expect mistake_in("♯1 8") == "4: scale steps go from 1 to 7"
+  expect mistake_in(each("1 7b", "1 7b 1")) == "4: b goes just before a digit, as in b4"
+  expect mistake_in("1 _") == "3: _ goes just after a digit, as in 5_"
+  expect mistake_in("1=D") == "2: the key has a field of its own, which Tab reaches"
+  expect mistake_in("1 笛") == "3: 笛 isn't part of the notation"
+  expect mistake_in(each("#0", "0'")) == "1: a rest has no pitch to raise or lower"
+  expect mistake_in("1',") == "1: a note can't have both ' and ,"
+  expect mistake_in("1_____") == "1: a note takes four _ at most"
+  expect mistake_in("1...") == "1: a note takes two dots at most"
+  expect mistake_in("1tt") == "1: a note takes one t at most"
+}
+
+test "no text causes a panic" (text: Text) { _ = mistake_in(text) }
