@@ -1,0 +1,15 @@
+// Instruments and phrases for tests, written as the composer would write them.
+import ./instrument { Instrument }
+import ./orchestra_file
+import ./phrase { Phrase, Tempo }
+import ./score
+
+// Semicolons stand for line breaks.
+pub fn orchestra_of(lines: Str) -> List<Instrument> {
+  orchestra_file.parse(lines.replace(";", "\n")) catch mistake { panic("{mistake}") }
+}
+
+// The key is C4. At the usual tempo, a beat is a second.
+pub fn phrase_of(text: Str, tempo: Tempo = 60) -> Phrase {
+  (score.parse(text, 48, tempo) catch mistake { panic("{mistake.message}") }).phrase
+}

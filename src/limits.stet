@@ -1,0 +1,140 @@
+// Checks a passage against an instrument's limits.
+import ./instrument { Amount, Instrument }
+import ./phrase { Note, Phrase, Tempo, ticks_per_beat }
+import ./pitch { Shift, octave }
+import ./rules
+
+// The notes in `from..to` of a phrase, all moved by `shift`.
+pub data Passage { from: Size, to: Size, shift: Shift } where from <= to
+
+// Why a note can't be played. A fault of speed or leap belongs to the later of its two notes.
+pub type Fault =
+  | too_low
+  | too_high
+  | missing
+  | too_fast
+  | too_fast_for_awkward_note
+  | leap_too_wide
+  | out_of_breath
+
+pub fn sounding_pitch(note: Note, shift: Shift) -> Int { note.pitch + octave * shift }
+
+pub fn can_play(player: Instrument, phrase: Phrase, passage: Passage) -> Bool {
+  require passage.to <= phrase.notes.size
+  claim result == rules.is_within_limits(player, phrase, passage.from, passage.to, passage.shift)
+
+  var breath_start = passage.from
+  for at in passage.from..passage.to {
+    invariant rules.is_within_limits(player, phrase, passage.from, at, passage.shift)
+    invariant is_breath_start(player, phrase, passage.from, breath_start, max(at - 1, passage.from))
+
+    if at > passage.from and can_breathe_before(player, phrase, at) { breath_start = at }
+    if fault_at(player, phrase, passage, at, breath_start) is not none { return false }
+  }
+
+  true
+}
+
+// Whether `start` is the first note that's played on the same breath as the note at `last`.
+spec fn is_breath_start(
+  player: Instrument,
+  phrase: Phrase,
+  from: Int,
+  start: Int,
+  last: Int,
+) -> Bool {
+  0 <= from <= start <= last
+    and if last < phrase.notes.size {
+      (start == from
+          or rules.can_breathe_between(
+            player,
+            phrase.tempo,
+            phrase.notes[start - 1],
+            phrase.notes[start],
+          ))
+        and every at in start + 1..=last {
+          phrase.notes[start].start <= phrase.notes[at].start
+            and not rules.can_breathe_between(
+              player,
+              phrase.tempo,
+              phrase.notes[at - 1],
+              phrase.notes[at],
+            )
+        }
+    }
+}
+
+fn fault_at(
+  player: Instrument,
+  phrase: Phrase,
+  passage: Passage,
+  at: Size,
+  breath_start: Size,
+) -> Fault? {
+  note = phrase.notes[at]
+  if pitch_fault(player, sounding_pitch(note, passage.shift)) is some(fault) { return fault }
+  if at > passage.from
+      and move_fault(player, phrase.tempo, phrase.notes[at - 1], note, passage.shift)
+        is some(fault) {
+    return fault
+  }
+
+  ticks_on_breath = note.end - phrase.notes[breath_start].start
+  if player.breath is some(longest) and time_over(ticks_on_breath, phrase.tempo, longest) > 0 {
+    return :out_of_breath
+  }
+
+  none
+}
+
+fn pitch_fault(player: Instrument, sounding: Int) -> Fault? {
+  if sounding < player.lowest { return :too_low }
+  if sounding > player.highest { return :too_high }
+  if player.missing.has(sounding) { :missing } else { none }
+}
+
+fn move_fault(
+  player: Instrument,
+  tempo: Tempo,
+  previous: Note,
+  note: Note,
+  shift: Shift,
+) -> Fault? {
+  ticks_apart = note.start - previous.start
+  if is_too_fast(ticks_apart, tempo, player.speed) { return :too_fast }
+  if is_too_fast(ticks_apart, tempo, player.awkward_speed)
+      and (is_awkward(player, previous, shift) or is_awkward(player, note, shift)) {
+    return :too_fast_for_awkward_note
+  }
+
+  is_wide = player.leap is some(widest) and (note.pitch - previous.pitch).abs() > widest
+  has_reset = player.reset is some(reset) and rests_for(previous, note, tempo, reset)
+  if is_wide and not has_reset { :leap_too_wide } else { none }
+}
+
+fn is_awkward(player: Instrument, note: Note, shift: Shift) -> Bool {
+  player.awkward.has(sounding_pitch(note, shift))
+}
+
+fn can_breathe_before(player: Instrument, phrase: Phrase, at: Size) -> Bool {
+  (previous, note) = (phrase.notes[at - 1], phrase.notes[at])
+  rests_for(previous, note, phrase.tempo, player.inhale)
+    or (previous.has_breath_mark
+      and time_over(note.start - previous.start, phrase.tempo, player.inhale) > 0)
+}
+
+fn rests_for(previous: Note, note: Note, tempo: Tempo, seconds: Amount) -> Bool {
+  note.start > previous.end and time_over(note.start - previous.end, tempo, seconds) >= 0
+}
+
+// Times are compared by multiplying out, so that no rounding can let a note past a limit.
+const ms_per_minute = 60_000
+
+// The result is positive if the ticks last longer than the seconds, and 0 if they're equal.
+fn time_over(ticks: Int, tempo: Tempo, seconds: Amount) -> Int {
+  ticks * ms_per_minute - seconds.units * ticks_per_beat * tempo
+}
+
+fn is_too_fast(ticks_apart: Int, tempo: Tempo, limit: Amount?) -> Bool {
+  limit is some(per_second) and per_second.units * 60 * ticks_apart < 1000 * ticks_per_beat * tempo
+}

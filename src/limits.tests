@@ -1,0 +1,69 @@
+import ./fixtures { orchestra_of, phrase_of }
+
+// The instrument's range is C4 to C6, which is from 1 to 1''.
+fn player_with(settings: Str) -> Instrument { orchestra_of("[Flute]; range: C4-C6; {settings}")[0] }
+
+fn plays(settings: Str, text: Str, shift: Shift = 0, tempo: Tempo = 60) -> Bool {
+  phrase = phrase_of(text, tempo)
+  can_play(player_with(settings), phrase, Passage { from: 0, to: phrase.notes.size, shift })
+}
+
+test "the range includes both of its ends" {
+  expect plays("", "1 1''")
+  expect not plays("", each("1 b1", "#1'' 1"))
+}
+
+test "a shift moves every note" {
+  expect plays("", "1, 1'", shift: 1) and not plays("", "1, 2'", shift: 1)
+  expect not plays("missing: F5", "4", shift: 1) and plays("missing: F5", "4")
+}
+
+test "an awkward note can be played, and a missing one can't" {
+  expect plays("awkward: F4", "3 4 5") and not plays("missing: F4", "3 4 5")
+}
+
+test "a speed that's exactly the limit is allowed" {
+  expect plays("speed: 8 per second", "1__ 2__ 3__", tempo: 120)
+  expect not plays("speed: 8 per second", "1__ 2__ 3__", tempo: 121)
+  expect plays("speed: 3 per second", "1_t 2_t") and not plays("speed: 2.999 per second", "1_t 2_t")
+}
+
+test "speed is measured from the start of one note to the start of the next" {
+  expect plays("speed: 2 per second", "1__ 0__ 2 3____")
+  expect not plays("speed: 2 per second", "1 2__ 3")
+}
+
+test "the speed for awkward notes applies on both sides of one, after any shift" {
+  settings = "awkward: F4; awkward speed: 2 per second"
+  expect plays(settings, "1__ 2__ 3_ 4_ 5__ 6")
+  expect not plays(settings, each("3__ 4", "4__ 5"))
+  expect plays(settings, "3__ 4", shift: 1) and not plays(settings, "3'__ 4'", shift: -1)
+}
+
+test "a leap is limited in both directions" {
+  expect plays("leap: 7 semitones", "1 5 1")
+  expect not plays("leap: 7 semitones", each("1 #5", "#5 1"))
+}
+
+test "only a rest as long as the reset excuses a leap" {
+  expect not plays("leap: 7 semitones", "1 0 - - - 1'")
+  expect plays("leap: 7 semitones; reset: 0.5 seconds", "1 0_ 1'")
+  expect not plays("leap: 7 semitones; reset: 0.5 seconds", each("1 0__. 1'", "1 v 1'"))
+  expect not plays("leap: 7 semitones; reset: 0 seconds", "1 1'")
+}
+
+test "a breath lasts until a rest or a breath mark" {
+  expect plays("breath: 3 seconds", each("1 2 3", "0 1 - - 0____ 1 2 3 0", "1 2 3 v 1 2 3"))
+  expect not plays("breath: 3 seconds", each("1 2 3 4____", "1 - - -", "1 0 1 - | 1 -"))
+}
+
+test "a rest or a marked note that's too short gives no breath" {
+  settings = "breath: 3 seconds; inhale: 0.5 seconds"
+  expect plays(settings, each("1 - 0_ 1 -", "1 - 2_. v 1 -"))
+  expect not plays(settings, each("1 - 0__ 1", "1 - 2_ v 1 -"))
+}
+
+test "a passage starts afresh, whatever came before it" {
+  player = player_with("breath: 2 seconds; leap: 2 semitones; speed: 1 per second")
+  expect can_play(player, phrase_of("1, - - 1__ 5 6 1"), Passage { from: 2, to: 4, shift: 0 })
+}

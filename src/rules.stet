@@ -1,0 +1,80 @@
+// What it means for a passage to be within an instrument's limits. Only claims use this module, and
+// it shares no logic with the code that it judges.
+import ./instrument { Amount, Instrument }
+import ./phrase { Note, Phrase }
+
+// This covers the notes in `from..to`, all moved by the same number of octaves.
+pub spec fn is_within_limits(
+  player: Instrument,
+  phrase: Phrase,
+  from: Int,
+  to: Int,
+  shift: Int,
+) -> Bool {
+  0 <= from <= to <= phrase.notes.size
+    and (every at in from..to { has_pitch(player, phrase.notes[at].pitch + 12 * shift) })
+    and (every at in from + 1..to {
+      can_move(player, phrase.tempo, phrase.notes[at - 1], phrase.notes[at], shift)
+    })
+    and (every last in from..to { has_breath_for(player, phrase, from, last) })
+}
+
+pub spec fn has_pitch(player: Instrument, pitch: Int) -> Bool {
+  player.lowest <= pitch <= player.highest and not player.missing.has(pitch)
+}
+
+pub spec fn can_move(
+  player: Instrument,
+  tempo: Int,
+  first: Note,
+  second: Note,
+  shift: Int,
+) -> Bool {
+  is_awkward =
+    player.awkward.has(first.pitch + 12 * shift) or player.awkward.has(second.pitch + 12 * shift)
+  is_within_speed(player.speed, second.start - first.start, tempo)
+    and (not is_awkward or is_within_speed(player.awkward_speed, second.start - first.start, tempo))
+    and can_leap(player, tempo, first, second)
+}
+
+// A minute has 192 * tempo ticks, and an Amount's units are thousandths.
+pub spec fn is_within_speed(limit: Amount?, ticks_apart: Int, tempo: Int) -> Bool {
+  if limit is some(per_second) {
+    192 * tempo * 1000 <= per_second.units * 60 * ticks_apart
+  } else {
+    true
+  }
+}
+
+pub spec fn is_longer(ticks: Int, tempo: Int, seconds: Amount) -> Bool {
+  ticks * 60 * 1000 > seconds.units * 192 * tempo
+}
+
+pub spec fn is_long_enough_rest(ticks: Int, tempo: Int, seconds: Amount) -> Bool {
+  ticks > 0 and ticks * 60 * 1000 >= seconds.units * 192 * tempo
+}
+
+pub spec fn can_leap(player: Instrument, tempo: Int, first: Note, second: Note) -> Bool {
+  widest = player.leap else return true
+  -widest <= second.pitch - first.pitch <= widest
+    or (player.reset is some(reset) and is_long_enough_rest(second.start - first.end, tempo, reset))
+}
+
+// A breath mark lets the player take the time from the note before it.
+pub spec fn can_breathe_between(player: Instrument, tempo: Int, first: Note, second: Note) -> Bool {
+  is_long_enough_rest(second.start - first.end, tempo, player.inhale)
+    or (first.has_breath_mark and is_longer(second.start - first.start, tempo, player.inhale))
+}
+
+// Any stretch that ends with the note at `last`, and is too long for one breath, has a place to
+// breathe inside it.
+pub spec fn has_breath_for(player: Instrument, phrase: Phrase, from: Int, last: Int) -> Bool {
+  longest = player.breath else return true
+  0 <= from <= last < phrase.notes.size and every first in from..=last {
+    if is_longer(phrase.notes[last].end - phrase.notes[first].start, phrase.tempo, longest) {
+      any at in first + 1..=last {
+        can_breathe_between(player, phrase.tempo, phrase.notes[at - 1], phrase.notes[at])
+      }
+    }
+  }
+}
