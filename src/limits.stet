@@ -35,6 +35,22 @@ pub fn can_play(player: Instrument, phrase: Phrase, passage: Passage) -> Bool {
   true
 }
 
+// Returns the indexes in the phrase of the notes that are awkward at the pitch they're played at.
+pub fn awkward_notes(player: Instrument, phrase: Phrase, passage: Passage) -> List<Size> {
+  require passage.to <= phrase.notes.size
+  claim every at in result { passage.from <= at < passage.to }
+  claim every at in passage.from..passage.to {
+    result.has(at) == player.awkward.has(phrase.notes[at].pitch + 12 * passage.shift)
+  }
+
+  var found = List<Size>()
+  for at in passage.from..passage.to {
+    if is_awkward(player, phrase.notes[at], passage.shift) { found.push(at) }
+  }
+
+  found
+}
+
 // Whether `start` is the first note that's played on the same breath as the note at `last`.
 spec fn is_breath_start(
   player: Instrument,

@@ -67,3 +67,9 @@ test "a passage starts afresh, whatever came before it" {
   player = player_with("breath: 2 seconds; leap: 2 semitones; speed: 1 per second")
   expect can_play(player, phrase_of("1, - - 1__ 5 6 1"), Passage { from: 2, to: 4, shift: 0 })
 }
+
+test "awkward notes are found in the passage, at their shifted pitch" {
+  (player, phrase) = (player_with("awkward: F5"), phrase_of("4 4' 4 5 4"))
+  expect awkward_notes(player, phrase, Passage { from: 0, to: 5, shift: 0 }) == [1]
+  expect awkward_notes(player, phrase, Passage { from: 1, to: 4, shift: 1 }) == [2]
+}

@@ -2,6 +2,21 @@
 // it shares no logic with the code that it judges.
 import ./instrument { Amount, Instrument }
 import ./phrase { Note, Phrase }
+import ./query { Part, Query }
+
+pub spec fn is_playable(query: Query, part: Part) -> Bool {
+  can_take(query, part.player, part.passage.from, part.passage.to, part.passage.shift)
+}
+
+pub spec fn can_take(query: Query, player: Int, from: Int, to: Int, shift: Int) -> Bool {
+  0 <= player < query.orchestra.size
+    and -query.max_shift <= shift <= query.max_shift
+    and is_within_limits(query.orchestra[player], query.phrase, from, to, shift)
+}
+
+pub spec fn is_solo(query: Query, part: Part) -> Bool {
+  part.passage.from == 0 and part.passage.to == query.phrase.notes.size and is_playable(query, part)
+}
 
 // This covers the notes in `from..to`, all moved by the same number of octaves.
 pub spec fn is_within_limits(

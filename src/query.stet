@@ -1,0 +1,42 @@
+// What the composer asks, and the form of an answer.
+import ./instrument { Instrument }
+import ./limits { Passage }
+import ./phrase { Phrase }
+import ./pitch { Shift }
+
+// How many octaves a passage may be moved, up or down.
+pub type MaxShift = Shift where it >= 0
+
+pub data Query { orchestra: List<Instrument>, phrase: Phrase, max_shift: MaxShift }
+
+// `player` is an index in the orchestra.
+pub data Part { player: Size, passage: Passage }
+
+// The shifts that are allowed, in order of preference: 0, 1, -1, 2, -2 and so on.
+pub fn Query.shifts(self) -> List<Shift> {
+  claim every shift in result { shift.abs() <= @max_shift }
+  claim every shift in -@max_shift..=@max_shift { result.has(shift) }
+  claim every later, shift in result {
+    every nearer in result[..later] { nearer.abs() <= shift.abs() }
+  }
+
+  var shifts: List<Shift> = [0]
+  for octaves in 1..@max_shift + 1 {
+    shifts.push(octaves)
+    shifts.push(-octaves)
+  }
+
+  shifts
+}
+
+pub fn Query.whole_phrase(self, player: Size, shift: Shift) -> Part {
+  Part { player, passage: Passage { from: 0, to: @phrase.notes.size, shift } }
+}
+
+pub fn Query.can_play(self, part: Part) -> Bool {
+  limits.can_play(@orchestra[part.player], @phrase, part.passage)
+}
+
+pub fn Query.awkward_notes(self, part: Part) -> List<Size> {
+  limits.awkward_notes(@orchestra[part.player], @phrase, part.passage)
+}

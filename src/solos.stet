@@ -1,0 +1,39 @@
+// Finds the instruments that can play the whole phrase alone.
+import ./query { Part, Query }
+import ./rules
+
+// Returns a part for each such instrument, at the smallest shift that suits it.
+pub fn find(query: Query) -> List<Part> {
+  claim every part in result { rules.is_solo(query, part) }
+  claim every player in 0..query.orchestra.size {
+    every shift: Int {
+      if rules.can_take(query, player, 0, query.phrase.notes.size, shift) {
+        any part in result {
+          part.player == player and part.passage.shift.abs() <= shift.abs()
+        }
+      }
+    }
+  }
+
+  var found = List<Part>()
+  for player in 0..query.orchestra.size {
+    if at_each_octave(query, player).first() is some(nearest) { found.push(nearest) }
+  }
+
+  found
+}
+
+// Returns every way for this player to play it, with the smallest shift first.
+pub fn at_each_octave(query: Query, player: Size) -> List<Part> {
+  require player < query.orchestra.size
+  claim every part in result { part.player == player and rules.is_solo(query, part) }
+  claim every shift: Int {
+    if rules.can_take(query, player, 0, query.phrase.notes.size, shift) {
+      result.size > 0 and result[0].passage.shift.abs() <= shift.abs()
+    }
+  }
+
+  query.shifts()
+    .map(shift => query.whole_phrase(player, shift))
+    .filter(part => query.can_play(part))
+}
