@@ -12,6 +12,9 @@ pub data Query { orchestra: List<Instrument>, phrase: Phrase, max_shift: MaxShif
 // `player` is an index in the orchestra.
 pub data Part { player: Size, passage: Passage }
 
+// The first player begins the phrase, and the second ends it.
+pub data Pair { first: Part, second: Part }
+
 // The shifts that are allowed, in order of preference: 0, 1, -1, 2, -2 and so on.
 pub fn Query.shifts(self) -> List<Shift> {
   claim every shift in result { shift.abs() <= @max_shift }

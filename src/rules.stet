@@ -2,7 +2,7 @@
 // it shares no logic with the code that it judges.
 import ./instrument { Amount, Instrument }
 import ./phrase { Note, Phrase }
-import ./query { Part, Query }
+import ./query { Pair, Part, Query }
 
 pub spec fn is_playable(query: Query, part: Part) -> Bool {
   can_take(query, part.player, part.passage.from, part.passage.to, part.passage.shift)
@@ -17,6 +17,41 @@ pub spec fn can_take(query: Query, player: Int, from: Int, to: Int, shift: Int) 
 pub spec fn is_solo(query: Query, part: Part) -> Bool {
   part.passage.from == 0 and part.passage.to == query.phrase.notes.size and is_playable(query, part)
 }
+
+pub spec fn is_shared(query: Query, pair: Pair) -> Bool {
+  (first, second) = (pair.first.passage, pair.second.passage)
+  first.from == 0
+    and first.to == second.from
+    and second.to == query.phrase.notes.size
+    and follows_rest(query.phrase, second.from)
+    and are_two_people(query, pair.first.player, pair.second.player)
+    and is_playable(query, pair.first)
+    and is_playable(query, pair.second)
+}
+
+// Whether some shifts let the first player hand over to the second just before the note at `at`.
+pub spec fn can_share(query: Query, first: Int, second: Int, at: Int) -> Bool {
+  follows_rest(query.phrase, at)
+    and are_two_people(query, first, second)
+    and (any shift: Int { can_take(query, first, 0, at, shift) })
+    and (any shift: Int { can_take(query, second, at, query.phrase.notes.size, shift) })
+}
+
+// Whether these two players are among the pairs, if there's any way for them to share the phrase.
+pub spec fn offers_if_possible(query: Query, pairs: [Pair], first: Int, second: Int) -> Bool {
+  (every at: Int { not can_share(query, first, second, at) })
+    or any pair in pairs { pair.first.player == first and pair.second.player == second }
+}
+
+pub spec fn follows_rest(phrase: Phrase, at: Int) -> Bool {
+  0 < at < phrase.notes.size and phrase.notes[at - 1].end < phrase.notes[at].start
+}
+
+pub spec fn are_two_people(query: Query, first: Int, second: Int) -> Bool {
+  first != second or (0 <= first < query.orchestra.size and query.orchestra[first].players >= 2)
+}
+
+pub spec fn has_note(part: Part, at: Int) -> Bool { part.passage.from <= at < part.passage.to }
 
 // This covers the notes in `from..to`, all moved by the same number of octaves.
 pub spec fn is_within_limits(

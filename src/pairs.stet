@@ -1,0 +1,191 @@
+// Finds pairs of players who can share the phrase, by handing over at a rest.
+import ./limits { Passage }
+import ./pitch { Shift }
+import ./query { Pair, Part, Query }
+import ./rules
+
+// How much of the phrase one player can manage at one shift: any opening that stops by
+// `opening_end`, and any ending that begins at `ending_start` or later. Working this out once for
+// each player saves checking the notes again for every partner and every rest.
+data Reach { shift: Shift, opening_end: Size, ending_start: Size }
+
+// A player, with a Reach for each shift that's allowed, the smallest shift first.
+data Candidate { player: Size, reaches: List<Reach> }
+
+// Returns each pair of players who can share the phrase, with their best handover.
+pub fn find(query: Query) -> List<Pair> {
+  claim every pair in result { rules.is_shared(query, pair) }
+  claim every first in 0..query.orchestra.size {
+    every second in 0..query.orchestra.size {
+      rules.offers_if_possible(query, result, first, second)
+    }
+  }
+
+  candidates = List.filled_by(query.orchestra.size, player => candidate(query, player))
+  var found = List<Pair>()
+  for first in 0..candidates.size {
+    invariant every done in 0..first {
+      every second in 0..candidates.size { rules.offers_if_possible(query, found, done, second) }
+    }
+
+    found.append(partners_for(query, candidates, first))
+  }
+
+  found
+}
+
+fn partners_for(query: Query, candidates: [Candidate], first: Size) -> List<Pair> {
+  require first < candidates.size
+  proved require every player, each_one in candidates {
+    each_one.player == player and is_candidate(query, each_one)
+  }
+
+  claim every pair in result { rules.is_shared(query, pair) }
+  claim every second in 0..candidates.size {
+    rules.offers_if_possible(query, result, first, second)
+  }
+
+  var found = List<Pair>()
+  for second in 0..candidates.size {
+    invariant every done in 0..second { rules.offers_if_possible(query, found, first, done) }
+
+    choices = handovers(query, candidates[first], candidates[second])
+    if choices.min_by(pair => handover_cost(pair)) is some(best) { found.push(best) }
+  }
+
+  found
+}
+
+// Returns every way for these two to share the phrase, in the order of its rests.
+pub fn at_each_rest(query: Query, first: Size, second: Size) -> List<Pair> {
+  require first < query.orchestra.size, second < query.orchestra.size
+  claim every pair in result {
+    rules.is_shared(query, pair) and pair.first.player == first and pair.second.player == second
+  }
+
+  claim every at: Int {
+    if rules.can_share(query, first, second, at) {
+      any pair in result { pair.first.passage.to == at }
+    }
+  }
+
+  handovers(query, candidate(query, first), candidate(query, second))
+}
+
+// The best handover needs the least shifting, and then divides the notes most evenly.
+fn handover_cost(pair: Pair) -> (Int, Int) {
+  (first, second) = (pair.first.passage, pair.second.passage)
+  (first.shift.abs() + second.shift.abs(), (first.to - (second.to - second.from)).abs())
+}
+
+fn handovers(query: Query, first: Candidate, second: Candidate) -> List<Pair> {
+  proved require is_candidate(query, first), is_candidate(query, second)
+  claim every pair in result {
+    rules.is_shared(query, pair)
+      and pair.first.player == first.player
+      and pair.second.player == second.player
+  }
+
+  claim every at: Int {
+    if rules.can_share(query, first.player, second.player, at) {
+      any pair in result { pair.first.passage.to == at }
+    }
+  }
+
+  var found = List<Pair>()
+  if first.player == second.player and query.orchestra[first.player].players < 2 { return found }
+  notes = query.phrase.notes
+  for at in 1..notes.size {
+    invariant every done in 1..at {
+      if rules.can_share(query, first.player, second.player, done) {
+        any pair in found { pair.first.passage.to == done }
+      }
+    }
+
+    if notes[at - 1].end == notes[at].start { continue }
+    opening = first.reaches.first_where(reach => at <= reach.opening_end) else continue
+    ending = second.reaches.first_where(reach => at >= reach.ending_start) else continue
+    found.push(Pair {
+      first: Part {
+        player: first.player,
+        passage: Passage { from: 0, to: at, shift: opening.shift },
+      },
+      second: Part {
+        player: second.player,
+        passage: Passage { from: at, to: notes.size, shift: ending.shift },
+      },
+    })
+  }
+
+  found
+}
+
+spec fn is_candidate(query: Query, found: Candidate) -> Bool {
+  size = query.phrase.notes.size
+  found.player < query.orchestra.size
+    and (every shift in -query.max_shift..=query.max_shift {
+      any reach in found.reaches { reach.shift == shift }
+    })
+    and every reach in found.reaches {
+      every at in 0..=size {
+        rules.can_take(query, found.player, 0, at, reach.shift) == (at <= reach.opening_end)
+          and rules.can_take(query, found.player, at, size, reach.shift)
+            == (at >= reach.ending_start)
+      }
+    }
+}
+
+fn candidate(query: Query, player: Size) -> Candidate {
+  require player < query.orchestra.size
+  claim result.player == player and is_candidate(query, result)
+
+  reaches = query.shifts().map(shift => Reach {
+    shift,
+    opening_end: opening_end(query, player, shift),
+    ending_start: ending_start(query, player, shift),
+  })
+
+  Candidate { player, reaches }
+}
+
+// This and `ending_start` can search by halves because any part of a playable passage is playable.
+fn opening_end(query: Query, player: Size, shift: Shift) -> Size {
+  require player < query.orchestra.size, shift.abs() <= query.max_shift
+  claim every at in 0..=query.phrase.notes.size {
+    rules.can_take(query, player, 0, at, shift) == (at <= result)
+  }
+
+  var low = 0, high = query.phrase.notes.size
+  while low < high {
+    invariant rules.can_take(query, player, 0, low, shift)
+    invariant every at in high + 1..=query.phrase.notes.size {
+      not rules.can_take(query, player, 0, at, shift)
+    }
+
+    middle = (low + high + 1) / 2
+    passage = Passage { from: 0, to: middle, shift }
+    if query.can_play(Part { player, passage }) { low = middle } else { high = middle - 1 }
+  }
+
+  low
+}
+
+fn ending_start(query: Query, player: Size, shift: Shift) -> Size {
+  require player < query.orchestra.size, shift.abs() <= query.max_shift
+  claim every at in 0..=query.phrase.notes.size {
+    rules.can_take(query, player, at, query.phrase.notes.size, shift) == (at >= result)
+  }
+
+  size = query.phrase.notes.size
+  var low = 0, high = size
+  while low < high {
+    invariant rules.can_take(query, player, high, size, shift)
+    invariant every at in 0..low { not rules.can_take(query, player, at, size, shift) }
+
+    middle = (low + high) / 2
+    passage = Passage { from: middle, to: size, shift }
+    if query.can_play(Part { player, passage }) { high = middle } else { low = middle + 1 }
+  }
+
+  high
+}
