@@ -15,6 +15,15 @@ pub data Part { player: Size, passage: Passage }
 // The first player begins the phrase, and the second ends it.
 pub data Pair { first: Part, second: Part }
 
+pub type Arrangement = solo(Part) | shared(Pair)
+
+pub fn Arrangement.parts(self) -> List<Part> {
+  match self {
+    :solo(part) => [part]
+    :shared(pair) => [pair.first, pair.second]
+  }
+}
+
 // The shifts that are allowed, in order of preference: 0, 1, -1, 2, -2 and so on.
 pub fn Query.shifts(self) -> List<Shift> {
   claim every shift in result { shift.abs() <= @max_shift }

@@ -2,7 +2,20 @@
 // it shares no logic with the code that it judges.
 import ./instrument { Amount, Instrument }
 import ./phrase { Note, Phrase }
-import ./query { Pair, Part, Query }
+import ./query { Arrangement, Pair, Part, Query }
+
+pub spec fn is_sound(query: Query, arrangement: Arrangement) -> Bool {
+  match arrangement {
+    :solo(part) => is_solo(query, part)
+    :shared(pair) => is_shared(query, pair)
+  }
+}
+
+pub spec fn can_anyone_manage_alone(query: Query) -> Bool {
+  any player in 0..query.orchestra.size {
+    any shift: Int { can_take(query, player, 0, query.phrase.notes.size, shift) }
+  }
+}
 
 pub spec fn is_playable(query: Query, part: Part) -> Bool {
   can_take(query, part.player, part.passage.from, part.passage.to, part.passage.shift)

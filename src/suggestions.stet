@@ -1,0 +1,94 @@
+// The answer to a query: the instruments that can play the phrase, or failing that, the pairs.
+import ./pairs
+import ./query { Arrangement, Query }
+import ./rules
+import ./solos
+
+// The arrangements that need the least shifting come first, and among those, the ones with the
+// fewest awkward notes. Ties keep the order of the composer's file.
+pub fn find(query: Query) -> List<Arrangement> {
+  // Everything that's offered is within the composer's limits.
+  claim every offered in result { rules.is_sound(query, offered) }
+
+  // No note is dropped or doubled.
+  claim every offered in result {
+    every at in 0..query.phrase.notes.size {
+      match offered {
+        :solo(part) => rules.has_note(part, at)
+        :shared(pair) => rules.has_note(pair.first, at) != rules.has_note(pair.second, at)
+      }
+    }
+  }
+
+  // Nobody who can play it alone is left out, or is shifted further than they need to be.
+  claim every player in 0..query.orchestra.size {
+    every shift: Int {
+      if rules.can_take(query, player, 0, query.phrase.notes.size, shift) {
+        any offered in result {
+          offered is :solo(part)
+            and part.player == player
+            and part.passage.shift.abs() <= shift.abs()
+        }
+      }
+    }
+  }
+
+  // Pairs are offered only if nobody can, and then no pair is left out.
+  claim every offered in result {
+    (offered is :solo(_)) == rules.can_anyone_manage_alone(query)
+  }
+
+  claim if not rules.can_anyone_manage_alone(query) {
+    every first in 0..query.orchestra.size {
+      every second in 0..query.orchestra.size {
+        every at: Int {
+          if rules.can_share(query, first, second, at) {
+            any offered in result {
+              offered is :shared(pair)
+                and pair.first.player == first
+                and pair.second.player == second
+            }
+          }
+        }
+      }
+    }
+  }
+
+  alone = solos.find(query)
+  found = if alone.is_empty() {
+    pairs.find(query).map(pair => Arrangement.shared(pair))
+  } else {
+    alone.map(part => Arrangement.solo(part))
+  }
+
+  ranked(query, found)
+}
+
+fn ranked(query: Query, found: [Arrangement]) -> List<Arrangement> {
+  claim every arrangement in result { found.has(arrangement) }
+  claim every arrangement in found { result.has(arrangement) }
+
+  // Counting awkward notes takes a pass over the phrase, so it's done once for each arrangement.
+  var costed = found.map(arrangement => (cost(query, arrangement), arrangement))
+  costed.sort_by(entry => entry.0)
+  costed.map(entry => entry.1)
+}
+
+fn cost(query: Query, arrangement: Arrangement) -> (Int, Int) {
+  parts = arrangement.parts()
+  (parts.sum(part => part.passage.shift.abs()), parts.sum(part => query.awkward_notes(part).size))
+}
+
+// Returns all the ways for the same players to play the phrase: a soloist at each octave from low
+// to high, or a pair at each rest.
+pub fn alternatives(query: Query, chosen: Arrangement) -> List<Arrangement> {
+  claim every offered in result { rules.is_sound(query, offered) }
+
+  match chosen {
+    :solo(part) => solos.at_each_octave(query, part.player)
+      .sorted_by(other => other.passage.shift)
+      .map(other => Arrangement.solo(other))
+    :shared(pair) => pairs.at_each_rest(query, pair.first.player, pair.second.player)
+      .map(other => Arrangement.shared(other))
+  }
+}
