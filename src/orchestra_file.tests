@@ -83,3 +83,7 @@ test "every instrument has a name of its own" {
 test "no value causes a panic" (setting: Setting, value: Text) {
   _ = mistake_in("[Erhu]\n{setting.label}: {value}\nrange: D4-D7")
 }
+
+const sample: Str = embed "../orchestra.txt"
+
+test "the sample orchestra is read" { expect mistake_in(sample) == "none" }

@@ -1,0 +1,34 @@
+// Answers what the composer has typed into the screen's three fields.
+import ./instrument { Instrument }
+import ./phrase { Tempo }
+import ./pitch { Pitch }
+import ./query { Arrangement, MaxShift, Query }
+import ./score { Written }
+import ./suggestions
+
+pub data Fields { key: Text = "D", tempo: Text = "80", phrase: Text = "" }
+
+pub data Results { key: Pitch, written: List<Written>, query: Query, found: List<Arrangement> }
+
+pub type Answer = results(Results) | mistake(Text)
+
+// A mistake quotes this many characters of the phrase, to make the place easy to find.
+const quoted_chars = 8
+
+pub fn to(fields: Fields, orchestra: [Instrument], max_shift: MaxShift) -> Answer {
+  key = pitch.parse_key(fields.key.trim())
+    else return :mistake("The key is a note, such as D, Bb or G3.")
+  tempo = parse_tempo(fields.tempo)
+    else return :mistake("The tempo is a whole number of beats a minute, from 1 to 999.")
+  parsed = score.parse(fields.phrase, key, tempo) catch mistake {
+    chars = fields.phrase.char_list()[mistake.column - 1..]
+      .first_items(quoted_chars)
+      .map(char => "{char}")
+    return :mistake("At character {mistake.column}, “{chars.join("")}”: {mistake.message}.")
+  }
+
+  query = Query { orchestra, phrase: parsed.phrase, max_shift }
+  :results(Results { key, written: parsed.written, query, found: suggestions.find(query) })
+}
+
+fn parse_tempo(text: Str) -> Tempo? { Tempo.of(try text.trim().to_int()) }
