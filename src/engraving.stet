@@ -1,0 +1,116 @@
+// Draws signs as numbered notation is printed, with octave dots above and below the digits and
+// beams under short notes. Below each note is the pitch that it sounds at, and a mark if it's
+// awkward.
+import extra/tui { Run, Style }
+import ./limits
+import ./pitch
+import ./query { Part, Query }
+import ./score { Written }
+import ./signs { Figure, Sign }
+import ./styles
+
+pub type Line = List<Run>
+
+// The rows that make up one line of music, from top to bottom.
+type Layer = dots_above | digits | beams | dots_below | sounding | marks
+
+// One sign, drawn as a column.
+type Cell { sign: Sign, sounding: Text = "", mark: Text = "" }
+
+// Draws one player's part, wrapped to `width` columns.
+pub fn draw(query: Query, written: [Written], part: Part, width: Size) -> List<Line> {
+  awkward = Set.of(query.awkward_notes(part))
+  cells = signs_for(written, part).map(each_sign => {
+    :begins(at) = each_sign.role else return Cell { sign: each_sign.sign }
+    sounding = limits.sounding_pitch(query.phrase.notes[at], part.passage.shift)
+    mark = if awkward.has(at) { "!{at + 1}" } else { "" }
+    Cell { sign: each_sign.sign, sounding: pitch.name(sounding), mark }
+  })
+
+  var lines = List<Line>(), start = 0
+  while start < cells.size {
+    end = start + count_that_fit(cells[start..], width)
+    lines.push([])
+    for layer in Layer.all {
+      if cells[start..end].any(cell => not cell.text(layer).is_empty()) {
+        lines.push(cells[start..end].map(cell => cell.run(layer)))
+      }
+    }
+
+    start = end
+  }
+
+  lines
+}
+
+// The rest at a handover goes with the player who stops.
+fn signs_for(written: [Written], part: Part) -> [Written] {
+  (from, to) = (part.passage.from, part.passage.to)
+  start = if from == 0 { 0 } else { position_of_note(written, from) }
+  written[start..position_of_note(written, to)]
+}
+
+// The note after the last one is at the end.
+fn position_of_note(written: [Written], at: Size) -> Size {
+  written.find_where(each_sign => each_sign.role == :begins(at)) else written.size
+}
+
+// A line ends at a bar line if it can, and always has at least one cell.
+fn count_that_fit(cells: [Cell], width: Size) -> Size {
+  var used = 0, count_to_last_bar: Size? = none
+  for count, cell in cells {
+    used += cell.width()
+    if used > width and count > 0 { return count_to_last_bar else count }
+    if cell.sign is :bar { count_to_last_bar = count + 1 }
+  }
+
+  cells.size
+}
+
+// This includes the space that follows it.
+fn Cell.width(self) -> Size {
+  var widest = 0
+  for layer in Layer.all { widest = max(widest, @text(layer).char_count()) }
+  widest + 1
+}
+
+fn Cell.run(self, layer: Layer) -> Run {
+  style: Style = match layer {
+    _ if not @mark.is_empty() => styles.awkward
+    :sounding => styles.muted
+    else => styles.plain
+  }
+
+  Run { text: @text(layer).pad_end(@width()), style }
+}
+
+fn Cell.text(self, layer: Layer) -> Text {
+  match (layer, @sign) {
+    (:sounding, _) => @sounding
+    (:marks, _) => @mark
+    (_, :figure(figure)) => figure_text(figure, layer)
+    (:digits, :dash) => "–"
+    (:digits, :tie) => "⁀"
+    (:digits, :breath) => "v"
+    (:digits, :bar) => "│"
+    else => ""
+  }
+}
+
+const beams: List<Text> = ["", "─", "═", "≡", "≣"]
+
+fn figure_text(figure: Figure, layer: Layer) -> Text {
+  accidental = figure.accidental.symbol
+  digits =
+    "{accidental}{figure.step}{"·".repeat(figure.dots)}{if figure.is_triplet { "³" } else { "" }}"
+  indent = " ".repeat(accidental.size)
+  match layer {
+    :digits => digits
+    :beams => beams[figure.halvings].repeat(digits.char_count())
+    :dots_above if figure.octaves > 0 => indent + octave_dots(figure.octaves)
+    :dots_below if figure.octaves < 0 => indent + octave_dots(-figure.octaves)
+    else => ""
+  }
+}
+
+fn octave_dots(count: Int) -> Text { ":".repeat(count / 2) + "·".repeat(count % 2) }
