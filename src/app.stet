@@ -1,7 +1,8 @@
 // The state of the interface, and what the composer can do to it.
 import ./answer { Answer, Fields }
 import ./instrument { Instrument }
-import ./query { MaxShift }
+import ./query { Arrangement, MaxShift }
+import ./suggestions
 
 // Only this module can change what `current` depends on, so that the list is never out of date.
 pub type App {
@@ -11,7 +12,14 @@ pub type App {
   pub readonly current: Answer,
   // A row of the list.
   pub selected: Size = 0,
+  pub readonly overlay: Overlay? = none,
 }
+
+// A screen that covers the list.
+pub type Overlay = opened(Opened)
+
+// All the ways for the chosen players to play the phrase, and which of them is on the screen.
+pub data Opened { choices: List<Arrangement>, shown: Size } where shown < choices.size
 
 // How far a passage may be shifted.
 pub table Octaves | max_shift: MaxShift | label: Str {
@@ -37,7 +45,28 @@ pub fn App.cycle_octaves(edit self) {
   @refresh()
 }
 
+// Does nothing until there's a phrase, and a row to open.
+pub fn App.open_selected(edit self) {
+  :results(results) = @current else return
+  chosen = results.found.get(@selected) else return
+  if results.query.phrase.notes.is_empty() { return }
+
+  choices = suggestions.alternatives(results.query, chosen)
+  shown = choices.find(chosen) else panic("a suggestion is among its own alternatives")
+  @overlay = :opened(Opened { choices, shown })
+}
+
+// Stepping past either end goes round to the other.
+pub fn App.step_choice(edit self, step: Int) {
+  if edit @overlay is some(:opened(opened)) {
+    opened.shown = (opened.shown + step).floor_mod(opened.choices.size)
+  }
+}
+
+pub fn App.close(edit self) { @overlay = none }
+
 fn App.refresh(edit self) {
   @current = answer.to(@fields, @orchestra, @octaves.max_shift)
   @selected = 0
+  @overlay = none
 }

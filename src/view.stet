@@ -2,14 +2,17 @@
 import extra/term_ui as ui
 import ./answer { Results }
 import ./app { App }
+import ./part_view
 import ./pitch
 import ./query { Part, Query }
 import ./styles
 import ./wording
 
+const example = "such as 3 3_5_ 6_1'_ 1'_6_ | 5 - 0"
+
 // This runs again after every key, so change the state only inside a handler.
 pub fn show(edit app: App) {
-  input_fields(edit app)
+  is_entered = input_fields(edit app)
   match app.current {
     :results(results) => app.selected = result_list(results, app.selected)
     :mistake(message) => ui.panel("Can't read that yet", height: :fill, () => {
@@ -17,29 +20,34 @@ pub fn show(edit app: App) {
     })
   }
 
+  if is_entered { app.open_selected() }
   if ui.is_pressed(:char('o'), mods: :ctrl, help: "octaves") { app.cycle_octaves() }
   if ui.is_pressed(:char('q'), mods: :ctrl, help: "quit") { ui.quit() }
-  ui.key_help()
+  ui.row(gap: 2, () => {
+    ui.label("enter open")  // The fields take Enter, so key_help leaves it out.
+    ui.key_help()
+  })
+
+  if app.current is :results(results) and app.overlay is some(:opened(opened)) {
+    part_view.show(edit app, results, opened)
+  }
 }
 
-fn input_fields(edit app: App) {
-  var fields = app.fields
+// Returns true when Enter is pressed in any of them.
+fn input_fields(edit app: App) -> Bool {
+  var fields = app.fields, is_entered = false
   ui.autofocus("phrase")
   ui.panel("Who can play this phrase?", padding: (1, 0), () => {
     ui.row(gap: 1, () => {
       ui.label("Phrase", style: styles.muted)
-      _ = ui.text_input(
-        "phrase",
-        edit fields.phrase,
-        placeholder: "such as 3 3_5_ 6_1'_ 1'_6_ | 5 - 0",
-      )
+      if ui.text_input("phrase", edit fields.phrase, placeholder: example) { is_entered = true }
     })
 
     ui.row(gap: 1, () => {
       ui.label("Key 1=", style: styles.muted)
-      _ = ui.text_input("key", edit fields.key, width: :fixed(5))
+      if ui.text_input("key", edit fields.key, width: :fixed(5)) { is_entered = true }
       ui.label("Tempo", style: styles.muted)
-      _ = ui.text_input("tempo", edit fields.tempo, width: :fixed(5))
+      if ui.text_input("tempo", edit fields.tempo, width: :fixed(5)) { is_entered = true }
       ui.label("Octaves", style: styles.muted)
       ui.label(app.octaves.label)
       ui.spacer()
@@ -48,6 +56,7 @@ fn input_fields(edit app: App) {
   })
 
   app.set_fields(fields)
+  is_entered
 }
 
 fn phrase_summary(results: Results) -> Text {

@@ -3,6 +3,9 @@ import extra/tui { Frame }
 import ./fixtures { orchestra_of }
 
 const down = "\x1b[B"
+const left = "\x1b[D"
+const right = "\x1b[C"
+const escape = "\x1b"
 const backspace = "\x7f"
 const ctrl_o = "\x0f"
 const ctrl_u = "\x15"
@@ -86,4 +89,49 @@ test "the arrows move through the list, and typing goes back to its top" {
 
 test "a narrow screen still states the shift" {
   expect frame_after("1'", (30, 12)).text().contains("2 octaves down")
+}
+
+// Returns the rows inside the border of a screen that covers the list, apart from its key help.
+fn overlay_after(keys: Str) -> List<Text> {
+  rows = frame_after(keys, (80, 40)).text().lines()[1..38].map(squeezed)
+  rows.filter(row => not row.is_empty() and not row.starts_with("───"))
+}
+
+test "Enter opens the selected instrument, with its shift stated and its awkward notes marked" {
+  expect overlay_after("1 b3 5 b3{down}{down}\r") == [
+    "Qudi 曲笛 plays notes 1–4, 1 octave up (1=D5).",
+    "Qudi 曲笛",
+    "Limits: A4–B6, 6 s a breath",
+    "1 b3 5 b3",
+    "D5 F5 A5 F5",
+    "!2 !4",
+    "F5 at !2 !4: half hole",
+  ]
+}
+
+test "Left and Right go round the octaves that a soloist can manage" {
+  expect overlay_after("1\r")[0] == "Erhu plays note 1, as written (1=D4)."
+  expect overlay_after("1\r{right}")[0] == "Erhu plays note 1, 1 octave up (1=D5)."
+  expect overlay_after("1\r{left}")[0] == "Erhu plays note 1, 2 octaves up (1=D6)."
+}
+
+test "a pair opens with both parts, and the arrows go to another rest" {
+  keys = "1,, 5,, 0 1, 0 1'{ctrl_o}{down}\r"
+  expect overlay_after(keys)[..2] == [
+    "Gehu plays notes 1–3, as written (1=D4).",
+    "After the rest, Erhu plays note 4, as written (1=D4).",
+  ]
+  expect overlay_after("{keys}{left}")[..2] == [
+    "Gehu plays notes 1–2, as written (1=D4).",
+    "After the rest, Erhu plays notes 3–4, 1 octave up (1=D5).",
+  ]
+}
+
+test "Esc goes back to the phrase, and nothing is typed while an instrument is open" {
+  expect list_after("1 b3\r7{escape} 1'") == list_after("1 b3 1'")
+}
+
+test "there's nothing to open without a phrase that someone can play" {
+  keys = each("", "8", "1,, 1'''")
+  expect frame_after("{keys}\r").text() == frame_after(keys).text()
 }
