@@ -2,6 +2,7 @@
 import ./answer { Answer, Fields }
 import ./instrument { Instrument }
 import ./query { Arrangement, MaxShift }
+import ./refusals { Refusal }
 import ./suggestions
 
 // Only this module can change what `current` depends on, so that the list is never out of date.
@@ -16,7 +17,7 @@ pub type App {
 }
 
 // A screen that covers the list.
-pub type Overlay = opened(Opened)
+pub type Overlay = opened(Opened) | why_not(List<Refusal>)
 
 // All the ways for the chosen players to play the phrase, and which of them is on the screen.
 pub data Opened { choices: List<Arrangement>, shown: Size } where shown < choices.size
@@ -61,6 +62,10 @@ pub fn App.step_choice(edit self, step: Int) {
   if edit @overlay is some(:opened(opened)) {
     opened.shown = (opened.shown + step).floor_mod(opened.choices.size)
   }
+}
+
+pub fn App.show_why_not(edit self) {
+  if @current is :results(results) { @overlay = :why_not(refusals.find(results.query)) }
 }
 
 pub fn App.close(edit self) { @overlay = none }

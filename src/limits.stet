@@ -35,6 +35,21 @@ pub fn can_play(player: Instrument, phrase: Phrase, passage: Passage) -> Bool {
   true
 }
 
+// Returns the index of each note that can't be played, and why. `can_play` stops at the first.
+pub fn faults(player: Instrument, phrase: Phrase, passage: Passage) -> List<(Size, Fault)> {
+  require passage.to <= phrase.notes.size
+
+  var found = List<(Size, Fault)>(), breath_start = passage.from
+  for at in passage.from..passage.to {
+    if at > passage.from and can_breathe_before(player, phrase, at) { breath_start = at }
+    if fault_at(player, phrase, passage, at, breath_start) is some(fault) {
+      found.push((at, fault))
+    }
+  }
+
+  found
+}
+
 // Returns the indexes in the phrase of the notes that are awkward at the pitch they're played at.
 pub fn awkward_notes(player: Instrument, phrase: Phrase, passage: Passage) -> List<Size> {
   require passage.to <= phrase.notes.size

@@ -1,4 +1,5 @@
 import ./fixtures { orchestra_of, phrase_of }
+import ./refusals
 
 fn query_of(instruments: Str, text: Str) -> Query {
   Query { orchestra: orchestra_of(instruments), phrase: phrase_of(text), max_shift: 9 }
@@ -138,6 +139,7 @@ test "the suggestions and their alternatives match the model" (
   found = find(query)
   all = found.flat_map(best => alternatives(query, best))
   expect found.all(best => all.has(best))
+  expect refusals.find(query).size == sketches.count(sketch => sketch.nearest_shift(events) is none)
   expect all
       .map(
         way => way.parts()

@@ -5,6 +5,7 @@ import ./app { App }
 import ./part_view
 import ./pitch
 import ./query { Part, Query }
+import ./refusals { Refusal }
 import ./styles
 import ./wording
 
@@ -21,6 +22,7 @@ pub fn show(edit app: App) {
   }
 
   if is_entered { app.open_selected() }
+  if ui.is_pressed(:char('x'), mods: :ctrl, help: "why not") { app.show_why_not() }
   if ui.is_pressed(:char('o'), mods: :ctrl, help: "octaves") { app.cycle_octaves() }
   if ui.is_pressed(:char('q'), mods: :ctrl, help: "quit") { ui.quit() }
   ui.row(gap: 2, () => {
@@ -28,9 +30,30 @@ pub fn show(edit app: App) {
     ui.key_help()
   })
 
-  if app.current is :results(results) and app.overlay is some(:opened(opened)) {
-    part_view.show(edit app, results, opened)
+  match (app.overlay, app.current) {
+    (some(:opened(opened)), :results(results)) => part_view.show(edit app, results, opened)
+    (some(:why_not(refused)), _) => why_not(edit app, refused)
+    else => {}
   }
+}
+
+fn why_not(edit app: App, refused: [Refusal]) {
+  ui.dialog(
+    "why not",
+    "Who can't play it alone, at their best octave",
+    width: :fill,
+    height: :fill,
+    () => {
+      if refused.is_empty() { ui.label("Nobody is ruled out.") }
+      ui.scroll_list("refusals", refused.size, row => {
+        ui.label(refused[row].name, style: styles.heading)
+        ui.column(padding: (2, 0), () => ui.text(refused[row].reason))
+      })
+
+      if ui.is_pressed(:escape, help: "back") { app.close() }
+      ui.key_help()
+    },
+  )
 }
 
 // Returns true when Enter is pressed in any of them.

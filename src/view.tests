@@ -9,6 +9,7 @@ const escape = "\x1b"
 const backspace = "\x7f"
 const ctrl_o = "\x0f"
 const ctrl_u = "\x15"
+const ctrl_x = "\x18"
 
 const instruments = """
   [Qudi 曲笛]; range: A4-B6; awkward: F (half hole); breath: 6 seconds
@@ -134,4 +135,11 @@ test "Esc goes back to the phrase, and nothing is typed while an instrument is o
 test "there's nothing to open without a phrase that someone can play" {
   keys = each("", "8", "1,, 1'''")
   expect frame_after("{keys}\r").text() == frame_after(keys).text()
+}
+
+test "Ctrl-X says why the others were left out" {
+  expect overlay_after("1 1'{ctrl_x}")
+    == ["Gehu", "2 octaves down: note 2, D3, is a leap of over 7 semitones"]
+  expect overlay_after("1{ctrl_x}") == ["Nobody is ruled out."]
+  expect list_after("1 1'{ctrl_x}{escape}") == list_after("1 1'")
 }

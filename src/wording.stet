@@ -1,6 +1,6 @@
 // The words for what the screens report.
 import ./instrument { Amount, Instrument }
-import ./limits { Passage }
+import ./limits { Fault, Passage }
 import ./pitch { Shift }
 
 pub fn shift(octaves: Shift) -> Text {
@@ -22,6 +22,26 @@ pub fn limits_of(player: Instrument) -> Text {
   if player.breath is some(breath) { items.push("{amount(breath)} s a breath") }
   "Limits: {items.join(", ")}"
 }
+
+// This completes a sentence whose subject is the note.
+pub fn fault(player: Instrument, kind: Fault) -> Text {
+  match kind {
+    :too_low => "is below its range of {range(player)}"
+    :too_high => "is above its range of {range(player)}"
+    :missing => "is missing from the instrument"
+    :too_fast => "comes faster than {limit(player.speed)} a second"
+    :too_fast_for_awkward_note => {
+      "comes faster than the {limit(player.awkward_speed)} a second allowed around an awkward note"
+    }
+    :leap_too_wide => {
+      widest = player.leap else panic("it broke this limit")
+      "is a leap of over {widest.with_noun("semitone", "semitones")}"
+    }
+    :out_of_breath => "runs past a breath of {limit(player.breath)} s"
+  }
+}
+
+fn limit(broken: Amount?) -> Text { amount(broken else panic("it broke this limit")) }
 
 fn amount(value: Amount) -> Text { value.text().without_trailing_zeros() }
 

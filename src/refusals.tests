@@ -1,0 +1,34 @@
+import ./fixtures { orchestra_of, phrase_of }
+
+fn reasons(settings: Str, text: Str) -> List<Text> {
+  orchestra = orchestra_of("[Flute]; range: C4-B4; {settings}")
+  find(Query { orchestra, phrase: phrase_of(text), max_shift: 9 }).map(refusal => refusal.reason)
+}
+
+test "an instrument that can play it at some octave isn't refused" {
+  expect reasons("", each("", "1", "1'' 7''")) == []
+}
+
+test "each kind of fault names the note and the limit" {
+  expect reasons("", "1 7,") == ["as written: note 2, B3, is below its range of C4–B4"]
+  expect reasons("", "1 1'") == ["as written: note 2, C5, is above its range of C4–B4"]
+  expect reasons("missing: F", "4") == ["as written: note 1, F4, is missing from the instrument"]
+  expect reasons("speed: 1.5 per second", "1_ 2")
+    == ["as written: note 2, D4, comes faster than 1.5 a second"]
+  expect reasons("awkward: C; awkward speed: 1 per second", "1_ 2")
+    == ["as written: note 2, D4, comes faster than the 1 a second allowed around an awkward note"]
+  expect reasons("leap: 6 semitones", "1 5")
+    == ["as written: note 2, G4, is a leap of over 6 semitones"]
+  expect reasons("breath: 2 seconds", "1 0 1 2 3")
+    == ["as written: note 4, E4, runs past a breath of 2 s"]
+}
+
+test "the reason is for the octave that comes closest" {
+  expect reasons("", "1' 2' 3' 1'' 2''")
+    == ["1 octave down: note 4, C5, is above its range of C4–B4 (and 1 more note)"]
+}
+
+test "a fault that no shift can mend is given at an octave that's in range" {
+  expect reasons("missing: F", "4'")
+    == ["1 octave down: note 1, F4, is missing from the instrument"]
+}
