@@ -7,7 +7,7 @@ import ./suggestions
 
 // Only this module can change what `current` depends on, so that the list is never out of date.
 pub type App {
-  orchestra: List<Instrument>,
+  orchestra: Orchestra,
   pub readonly fields: Fields,
   pub readonly octaves: Octaves,
   pub readonly current: Answer,
@@ -15,6 +15,10 @@ pub type App {
   pub selected: Size = 0,
   pub readonly overlay: Overlay? = none,
 }
+
+// What the file held when it was last read. If that failed, the limits from before may be ones that
+// the composer has since changed, so they aren't kept.
+pub type Orchestra = loaded(List<Instrument>) | unreadable(Text)
 
 // A screen that covers the list.
 pub type Overlay = opened(Opened) | why_not(List<Refusal>)
@@ -32,12 +36,17 @@ pub table Octaves | max_shift: MaxShift | label: Str {
 pub fn App.new(take orchestra: List<Instrument>) -> App {
   (fields, octaves) = (Fields {}, Octaves.any_octave)
   current = answer.to(fields, orchestra, octaves.max_shift)
-  App { orchestra, fields, octaves, current }
+  App { orchestra: :loaded(orchestra), fields, octaves, current }
 }
 
 pub fn App.set_fields(edit self, take fields: Fields) {
   if fields == @fields { return }
   @fields = fields
+  @refresh()
+}
+
+pub fn App.set_orchestra(edit self, take orchestra: Orchestra) {
+  @orchestra = orchestra
   @refresh()
 }
 
@@ -71,7 +80,11 @@ pub fn App.show_why_not(edit self) {
 pub fn App.close(edit self) { @overlay = none }
 
 fn App.refresh(edit self) {
-  @current = answer.to(@fields, @orchestra, @octaves.max_shift)
+  @current = match @orchestra {
+    :loaded(instruments) => answer.to(@fields, instruments, @octaves.max_shift)
+    :unreadable(problem) => :mistake("{problem}\nMend the file, and press Ctrl-R again.")
+  }
+
   @selected = 0
   @overlay = none
 }

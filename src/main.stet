@@ -7,7 +7,7 @@ import screen_io { ScreenIo }
 import system
 import terminal
 import extra/term_ui as ui
-import ./app { App }
+import ./app { App, Orchestra }
 import ./instrument { Instrument }
 import ./orchestra_file
 import ./view
@@ -29,11 +29,18 @@ fn load(path: Path) -> List<Instrument> {
   }
 }
 
+fn reload_on_request(path: Path, edit app: App) {
+  if ui.is_pressed(:char('r'), mods: :ctrl, help: "reread") {
+    app.set_orchestra(Orchestra.loaded(load(path)) catch e { :unreadable(e.message) })
+  }
+}
+
 // Takes over the terminal, runs the view until it ends, and then puts the terminal back.
-fn run_on_screen(edit app: App) -> ui.Ending {
+fn run_on_screen(path: Path, edit app: App) -> ui.Ending {
   (ending, received) = terminal.full_screen(time_to_stop, screen => with ScreenIo = screen.io() {
     ui.run(edit app, (edit draft, edit provider) => with ui.View = edit provider {
       view.show(edit draft)
+      reload_on_request(path, edit draft)
     })
   })
 
@@ -44,12 +51,13 @@ fn run_on_screen(edit app: App) -> ui.Ending {
 
 fn main() -> u8 {
   options = cli.read<Options>("whoplays") catch e { return cli.report(e) }
-  orchestra = load(options.file.path()) catch e {
+  path = options.file.path()
+  orchestra = load(path) catch e {
     return io.report(1, "whoplays: {system.unquoted_line(e.message)}")
   }
 
   var app = App.new(orchestra)
-  ending = run_on_screen(edit app) catch e {
+  ending = run_on_screen(path, edit app) catch e {
     return io.report(1, "whoplays: can't use the terminal: {e}")
   }
 

@@ -143,3 +143,14 @@ test "Ctrl-X says why the others were left out" {
   expect overlay_after("1{ctrl_x}") == ["Nobody is ruled out."]
   expect list_after("1 1'{ctrl_x}{escape}") == list_after("1 1'")
 }
+
+test "nobody is listed while the file can't be read" {
+  var app = App.new(orchestra_of(instruments)), session = ui.Session.new((80, 24))
+  app.set_orchestra(:unreadable("line 2 is wrong"))
+  session.send_keys("1 2")
+  screen = render(edit session, edit app).text()
+  expect screen.contains("line 2 is wrong") and not screen.contains("Erhu")
+
+  app.set_orchestra(:loaded(orchestra_of("[Xiao]; range: D4-E6")))
+  expect render(edit session, edit app).text().contains("1 of 1 can play it")
+}

@@ -33,6 +33,14 @@ fn main() {
   wait_for(terminal, edit screen, "2 instruments")
   terminal.add("1 5''".bytes)
   wait_for(terminal, edit screen, "1 of 2 can play it")
+
+  // Ctrl-R reads the file again, and the phrase is kept even if that fails.
+  io.save("orchestra.txt", "[Erhu]\nrange: D4\n")
+  terminal.add("\x12".bytes)
+  wait_for(terminal, edit screen, "orchestra.txt: line 2: expected")
+  io.save("orchestra.txt", "[Erhu]\nrange: D4-D7\n[Xiao]\nrange: D4-A6\n")
+  terminal.add("\x12".bytes)
+  wait_for(terminal, edit screen, "2 of 2 can play it")
   terminal.add("\x11".bytes)
 
   // Read to the end, since it can't end while the terminal's buffer is full.
