@@ -21,7 +21,7 @@ pub type App {
 pub type Orchestra = loaded(List<Instrument>) | unreadable(Text)
 
 // A screen that covers the list.
-pub type Overlay = opened(Opened) | why_not(List<Refusal>)
+pub type Overlay = opened(Opened) | why_not(List<Refusal>) | help
 
 // All the ways for the chosen players to play the phrase, and which of them is on the screen.
 pub data Opened { choices: List<Arrangement>, shown: Size } where shown < choices.size
@@ -76,6 +76,8 @@ pub fn App.step_choice(edit self, step: Int) {
 pub fn App.show_why_not(edit self) {
   if @current is :results(results) { @overlay = :why_not(refusals.find(results.query)) }
 }
+
+pub fn App.show_help(edit self) { @overlay = :help }
 
 pub fn App.close(edit self) { @overlay = none }
 

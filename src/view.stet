@@ -1,7 +1,9 @@
 // The main screen and its keys: the fields, and below them the list that they narrow.
 import extra/term_ui as ui
+import extra/tui { Run }
 import ./answer { Results }
 import ./app { App }
+import ./help
 import ./part_view
 import ./pitch
 import ./query { Part, Query }
@@ -21,20 +23,38 @@ pub fn show(edit app: App) {
     })
   }
 
+  ui.intercept_keys(event => {
+    if app.overlay is not none or event is not :key(:char('?'), _) { return false }
+    app.show_help()
+    true
+  })
+
   if is_entered { app.open_selected() }
   if ui.is_pressed(:char('x'), mods: :ctrl, help: "why not") { app.show_why_not() }
   if ui.is_pressed(:char('o'), mods: :ctrl, help: "octaves") { app.cycle_octaves() }
   if ui.is_pressed(:char('q'), mods: :ctrl, help: "quit") { ui.quit() }
-  ui.row(gap: 2, () => {
-    ui.label("enter open")  // The fields take Enter, so key_help leaves it out.
-    ui.key_help()
-  })
+  if app.overlay is none { key_help() }
 
   match (app.overlay, app.current) {
     (some(:opened(opened)), :results(results)) => part_view.show(edit app, results, opened)
     (some(:why_not(refused)), _) => why_not(edit app, refused)
+    (some(:help), _) => help.show(edit app)
     else => {}
   }
+}
+
+// The fields would take ? and Enter, so ui.key_help doesn't list them.
+fn key_help() {
+  ui.row(gap: 2, () => {
+    for (key, action) in [("?", "help"), ("enter", "open")] {
+      ui.styled_text(
+        [Run { text: "{key} " }, Run { text: action, style: styles.muted }],
+        wraps: false,
+      )
+    }
+
+    ui.key_help()
+  })
 }
 
 fn why_not(edit app: App, refused: [Refusal]) {

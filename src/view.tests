@@ -154,3 +154,46 @@ test "nobody is listed while the file can't be read" {
   app.set_orchestra(:loaded(orchestra_of("[Xiao]; range: D4-E6")))
   expect render(edit session, edit app).text().contains("1 of 1 can play it")
 }
+
+test "? shows the notation, and isn't typed into the phrase" {
+  expect frame_after("1?").text().contains("a breath mark")
+  expect frame_after("1?{escape}").text() == frame_after("1").text()
+}
+
+const some_keys: List<Text> = [
+  "1",
+  "5,,",
+  "b3'",
+  "1''",
+  " 0 ",
+  "_",
+  "-",
+  "~",
+  "v",
+  "|",
+  "?",
+  "\r",
+  "\t",
+  down,
+  left,
+  right,
+  escape,
+  backspace,
+  ctrl_o,
+  ctrl_u,
+  ctrl_x,
+]
+
+test "after any keys on a screen of any size, the list answers what's in the fields" (
+  choices: List<u8>,
+  columns: u8,
+  rows: u8,
+) {
+  orchestra = orchestra_of(instruments)
+  var app = App.new(orchestra), session = ui.Session.new((columns / 2, rows / 4))
+  for choice in choices.first_items(30) {
+    session.send_keys(some_keys[choice % some_keys.size])
+    _ = render(edit session, edit app)
+    expect app.current == answer.to(app.fields, orchestra, app.octaves.max_shift)
+  }
+}
