@@ -1,6 +1,6 @@
 // The main screen and its keys: the fields, and below them the list that they narrow.
 import extra/term_ui as ui
-import extra/tui { Run }
+import extra/tui { Run, Style }
 import ./answer { Results }
 import ./app { App }
 import ./help
@@ -18,7 +18,7 @@ pub fn show(edit app: App) {
   is_entered = input_fields(edit app)
   match app.current {
     :results(results) => app.selected = result_list(results, app.selected)
-    :mistake(message) => ui.panel("Can't read that yet", height: :fill, () => {
+    :mistake(message) => ui.panel("Can't read that yet", height: :fill, padding: (1, 0), () => {
       ui.text(message, style: styles.mistake)
     })
   }
@@ -141,12 +141,17 @@ fn part_row(query: Query, part: Part) {
     if query.phrase.notes.is_empty() { return ui.label(wording.range(player), width: :weighted(4)) }
 
     shift_style = if passage.shift == 0 { styles.plain } else { styles.shifted }
-    ui.label(wording.shift(passage.shift), style: shift_style, width: :fixed(15))
+    colored_label(wording.shift(passage.shift), shift_style, width: :fixed(15))
     is_shared = passage.to - passage.from < query.phrase.notes.size
     if is_shared { ui.label(wording.notes(passage), width: :weighted(2)) }
 
     awkward_count = query.awkward_notes(part).size
     awkward = if awkward_count == 0 { "" } else { "! {awkward_count} awkward" }
-    ui.label(awkward, style: styles.awkward, width: :weighted(if is_shared { 2 } else { 4 }))
+    colored_label(awkward, styles.awkward, width: :weighted(if is_shared { 2 } else { 4 }))
   })
+}
+
+// A styled ui.label colors its padding too, which shows as a block in the selected row.
+fn colored_label(text: Str, style: Style, width: ui.Length) {
+  ui.styled_text([Run { text, style }], wraps: false, width: width)
 }
