@@ -1,0 +1,55 @@
+#!/usr/bin/env python3
+"""Pastes a whole movement into the built program, with a very large orchestra, and opens a pair.
+
+Every instrument can take the opening or the ending but not both, so the search for pairs has the
+most to do: each of them pairs with all of the other kind, at every rest.
+"""
+import fcntl
+import os
+import pty
+import select
+import struct
+import termios
+import time
+
+INSTRUMENTS = 100
+BARS = 2500
+SECONDS_ALLOWED = 60
+
+with open("orchestra.txt", "w") as file:
+    for number in range(INSTRUMENTS):
+        lacks = "F" if number % 2 else "C"
+        file.write(f"[Flute {number}]\nrange: C3-C8\nmissing: {lacks}\nawkward: A (half hole)\n")
+        file.write("speed: 10 per second\nleap: 12 semitones\nbreath: 10 seconds\n")
+
+phrase = "b3 " + "1_ 2_ 5 6 0 | " * BARS + "b7"
+
+pid, terminal = pty.fork()
+if pid == 0:
+    fcntl.ioctl(0, termios.TIOCSWINSZ, struct.pack("HHHH", 24, 80, 0, 0))
+    os.execve(os.environ["PROGRAM"], ["whoplays", "orchestra.txt"], {"TERM": "xterm"})
+os.set_blocking(terminal, False)
+
+
+def type_and_wait(keys, text):
+    """Types the keys, and then Ctrl-L so that the whole screen is drawn, until it shows the text."""
+    started, unsent, output = time.monotonic(), keys.encode() + b"\x0c" * bool(keys), b""
+    while text.encode() not in output:
+        assert time.monotonic() - started < SECONDS_ALLOWED, f"no {text!r} in {output[-2000:]}"
+        readable, writable, _ = select.select([terminal], [terminal] if unsent else [], [], 1)
+        if readable:
+            output += os.read(terminal, 1 << 16)
+        if writable:
+            unsent = unsent[os.write(terminal, unsent[:1024]) :]
+    print(f"{time.monotonic() - started:.2f} s until {text!r}")
+
+
+try:
+    type_and_wait("", f"{INSTRUMENTS} instruments")
+    type_and_wait(f"\x1b[200~{phrase}\x1b[201~", f"{(INSTRUMENTS // 2) ** 2:,} pairs")
+    type_and_wait("\r", f"of {BARS}")
+    type_and_wait("\x1b[C", f"plays notes 1–{2 * BARS + 5}")
+finally:
+    os.kill(pid, 9)
+    _, _, usage = os.wait4(pid, 0)
+    print(f"{usage.ru_maxrss // 1024} MB")
