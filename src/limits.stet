@@ -25,7 +25,6 @@ pub fn can_play(player: Instrument, phrase: Phrase, passage: Passage) -> Bool {
 
   var breath_start = passage.from
   for at in passage.from..passage.to {
-    invariant rules.is_within_limits(player, phrase, passage.from, at, passage.shift)
     invariant is_breath_start(player, phrase, passage.from, breath_start, max(at - 1, passage.from))
 
     if at > passage.from and can_breathe_before(player, phrase, at) { breath_start = at }

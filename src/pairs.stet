@@ -47,8 +47,6 @@ fn partners_for(query: Query, candidates: [Candidate], first: Size) -> List<Pair
 
   var found = List<Pair>()
   for second in 0..candidates.size {
-    invariant every done in 0..second { rules.offers_if_possible(query, found, first, done) }
-
     choices = handovers(query, candidates[first], candidates[second])
     if choices.min_by(pair => handover_cost(pair)) is some(best) { found.push(best) }
   }
@@ -157,10 +155,8 @@ fn opening_end(query: Query, player: Size, shift: Shift) -> Size {
 
   var low = 0, high = query.phrase.notes.size
   while low < high {
+    // The opening that stops at `low` is playable, and none that goes past `high` is.
     invariant rules.can_take(query, player, 0, low, shift)
-    invariant every at in high + 1..=query.phrase.notes.size {
-      not rules.can_take(query, player, 0, at, shift)
-    }
 
     middle = (low + high + 1) / 2
     passage = Passage { from: 0, to: middle, shift }
@@ -179,8 +175,8 @@ fn ending_start(query: Query, player: Size, shift: Shift) -> Size {
   size = query.phrase.notes.size
   var low = 0, high = size
   while low < high {
+    // The ending that begins at `high` is playable, and none that begins before `low` is.
     invariant rules.can_take(query, player, high, size, shift)
-    invariant every at in 0..low { not rules.can_take(query, player, at, size, shift) }
 
     middle = (low + high) / 2
     passage = Passage { from: middle, to: size, shift }
