@@ -23,6 +23,21 @@ pub fn can_play(player: Instrument, phrase: Phrase, passage: Passage) -> Bool {
   require passage.to <= phrase.notes.size
   claim result == rules.is_within_limits(player, phrase, passage.from, passage.to, passage.shift)
 
+  // Whatever is allowed at rests and breath marks, nobody holds one note for longer than a breath,
+  claim if result and player.breath is some(longest) {
+    every note in phrase.notes[passage.from..passage.to] {
+      (note.end - note.start) * 60 * 1000 <= longest.units * ticks_per_beat * phrase.tempo
+    }
+  }
+
+  // or goes straight from one note to another that's beyond their widest leap.
+  claim if result and player.leap is some(widest) {
+    every at in passage.from + 1..passage.to {
+      phrase.notes[at - 1].end < phrase.notes[at].start
+        or (phrase.notes[at].pitch - phrase.notes[at - 1].pitch).abs() <= widest
+    }
+  }
+
   var breath_start = passage.from
   for at in passage.from..passage.to {
     invariant is_breath_start(player, phrase, passage.from, breath_start, max(at - 1, passage.from))
