@@ -24,15 +24,18 @@ pub fn show(edit app: App) {
   }
 
   ui.intercept_keys(event => {
-    if app.overlay is not none or event is not :key(:char('?'), _) { return false }
-    app.show_help()
+    match event {
+      :key(:char('?'), _) if app.overlay is none => app.show_help()
+      :key(:char('q'), :ctrl) => ui.quit()  // This works on the screens that cover the list too.
+      else => return false
+    }
+
     true
   })
 
   if is_entered { app.open_selected() }
   if ui.is_pressed(:char('x'), mods: :ctrl, help: "why not") { app.show_why_not() }
   if ui.is_pressed(:char('o'), mods: :ctrl, help: "octaves") { app.cycle_octaves() }
-  if ui.is_pressed(:char('q'), mods: :ctrl, help: "quit") { ui.quit() }
   if app.overlay is none { key_help() }
 
   match (app.overlay, app.current) {
@@ -43,10 +46,10 @@ pub fn show(edit app: App) {
   }
 }
 
-// The fields would take ? and Enter, so ui.key_help doesn't list them.
+// ui.key_help leaves out the keys that are intercepted or that the fields take.
 fn key_help() {
   ui.row(gap: 2, () => {
-    for (key, action) in [("?", "help"), ("enter", "open")] {
+    for (key, action) in [("?", "help"), ("ctrl+q", "quit"), ("enter", "open")] {
       ui.styled_text(
         [Run { text: "{key} " }, Run { text: action, style: styles.muted }],
         wraps: false,

@@ -160,6 +160,13 @@ test "? shows the notation, and isn't typed into the phrase" {
   expect frame_after("1?{escape}").text() == frame_after("1").text()
 }
 
+test "Ctrl-Q quits from every screen" {
+  var app = App.new(orchestra_of(instruments)), session = ui.Session.new((80, 24))
+  session.send_keys("1{each("", "\r", "?", ctrl_x)}\x11")
+  _ = render(edit session, edit app)
+  expect session.has_quit()
+}
+
 const some_keys: List<Text> = [
   "1",
   "5,,",
