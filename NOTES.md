@@ -14,3 +14,16 @@
 5. I'm offered pairs only when nobody can manage alone, and then no pair that could do it is left out.
 6. When I open an instrument, every note that's awkward at the pitch it will really play is marked, and no other is.
 7. Nothing that I wrote is skipped. A mistake in my file or my phrase is pointed out, and nobody is listed on a guess.
+
+## Other rules
+- The list puts the least shifted first, then those with the fewest awkward notes, and then follows the file's order. Between a shift up and the same shift down, up wins.
+- A pair is listed once for each order of its players, with the handover that needs the least shifting and then divides the notes most evenly. Each of the two has their own shift.
+- A breath mark, a bar line, or a rest before the first note or after the last isn't a place to hand over.
+- A player starts a passage with a full breath, and owes nothing to the other player's last note. A rest that's too short to breathe in counts toward the breath.
+- Notes are numbered from 1 through the whole phrase. Rests have no number, and tied notes share one.
+- Pitches are shown as C#, Eb, F#, Ab and Bb in every key.
+- The program starts in D at 80 beats a minute, with any shift allowed. It saves nothing.
+- Pitches go from C0 to B9, and the tempo from 1 to 999. Speeds and seconds go from 0 to 1000, with up to three decimal places, and need their units.
+- While the phrase, the key or the tempo has a mistake, even a sharp or a tie that's only half typed, the mistake takes the place of the list.
+- A mistake in the file stops the program from starting, with exit code 1 and the line's number. If Ctrl-R finds one, nobody is listed until the file has been mended and read again.
+- `missing` and `awkward` may be repeated, and may name notes outside the range. Any other line that's repeated is a mistake, and so is a repeated name. A note that's both missing and awkward is missing.
