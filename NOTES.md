@@ -16,7 +16,7 @@
 7. Nothing that I wrote is skipped. A mistake in my file or my phrase is pointed out, and nobody is listed on a guess.
 
 ## Other rules
-- The list puts the least shifted first, then those with the fewest awkward notes, and then follows the file's order. Between a shift up and the same shift down, up wins.
+- The list puts the least shifted first, then those with the fewest awkward notes, and then follows the file's order. A player who could go equally far up or down is shifted up.
 - A pair is listed once for each order of its players, with the handover that needs the least shifting and then divides the notes most evenly. Each of the two has their own shift.
 - A breath mark, a bar line, or a rest before the first note or after the last isn't a place to hand over.
 - A player starts a passage with a full breath, and owes nothing to the other player's last note. A rest that's too short to breathe in counts toward the breath.
