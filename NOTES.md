@@ -1,11 +1,5 @@
 # Notes
 
-## Open questions about the spec
-- **May a pair hand over more than once?** The spec says "hand over at a rest", so there is one handover: the first player stops at a rest, and the second plays to the end. A phrase that needs the first player back again gets no pair.
-- **Is a leap across a rest still a leap?** It's taken to be, as the stricter reading, unless the instrument's `reset` line says how long a rest frees the player from it.
-- **Does a sharp or a flat last to the end of the bar?** Here it belongs to its own note alone, since bar lines are optional and there's no time signature.
-- **Are two flutes two players?** Each instrument in the file is taken to have a player of its own. If one person plays several of the flutes, a pair of those may still be offered.
-
 ## Rules that must always hold
 1. If an instrument is listed as playable, every note and leap of its passage is within the limits that I wrote for it.
 2. An instrument that can play my phrase is never left off the list.
@@ -17,6 +11,10 @@
 
 ## Other rules
 - The list puts the least shifted first, then those with the fewest awkward notes, and then follows the file's order. A player who could go equally far up or down is shifted up.
+- A pair hands over once: the first player stops at a rest, and the second plays to the end. A phrase that needs the first player back again gets no pair.
+- Each entry in the file has a player of its own, so any two entries may be offered as a pair.
+- A leap across a rest counts, unless the instrument's `reset` line excuses it.
+- A sharp or a flat covers its own note alone, and not the rest of the bar.
 - A pair is listed once for each order of its players, with the handover that needs the least shifting and then divides the notes most evenly. Each of the two has their own shift.
 - A breath mark, a bar line, or a rest before the first note or after the last isn't a place to hand over.
 - A player starts a passage with a full breath, and owes nothing to the other player's last note. A rest that's too short to breathe in counts toward the breath.
