@@ -1,0 +1,79 @@
+// These tests run main as a process on a simulated machine, where the file can change as it runs.
+import extra/tui
+import server/scenarios { HostProcess, start_command, wait, write_file }
+import ./main
+
+fn write_qudi(lines: Str) { write_file("qudi.txt", "[Qudi]\nrange: A4-B6\n{lines}\n") }
+
+fn start_with(lines: Str) -> HostProcess {
+  write_qudi(lines)
+  start_command("qudi.txt", has_terminal: true)
+}
+
+// Types the keys, and returns what's then on the screen, with its spacing removed.
+fn screen_after(program: HostProcess, keys: Str) -> Text {
+  program.type_text(keys)
+  wait(1s)
+  var pane = tui.Pane.new(80, 24, 0)
+  _ = pane.push(program.terminal_output().bytes)
+  pane.frame(0).text().words().list().join(" ")
+}
+
+test "anything after a reason stops the program from starting" with scenarios {
+  line = each(
+    "missing: F5 (no hole) C6 (no hole)",
+    "awkward: F (half hole), G6-B6 (hard to play softly)",
+    "awkward: F (half hole) G6-B6",
+    "awkward: F (half hole) (slow)",
+    "awkward: F (half hole))",
+  )
+  scenarios.run(main.main, autostart: false, () => {
+    program = start_with(line)
+    expect program.wait_for_exit(1s) == 1
+    expect program.terminal_output().contains(
+      "line 3: the reason ends at its ), so other notes and reasons need a line of their own"
+    )
+  })
+}
+
+test "a reason that's never closed stops the program from starting" with scenarios {
+  scenarios.run(main.main, autostart: false, () => {
+    program = start_with("awkward: F (half hole G6-B6 (shrill)")
+    expect program.wait_for_exit(1s) == 1
+    expect program.terminal_output().contains("line 3: a ( has no ) to match it")
+  })
+}
+
+test "a reason may hold parentheses, and a note that it mentions isn't marked" with scenarios {
+  scenarios.run(main.main, autostart: false, () => {
+    program = start_with("awkward: F (half hole (left hand), like C)")
+    expect screen_after(program, "b3' b7'").contains("Qudi as written ! 1 awkward")
+    opened = screen_after(program, "\r")
+    expect opened.contains("F5 at !1: half hole (left hand), like C") and not opened.contains("!2")
+  })
+}
+
+const two_missing_notes = "missing: F5 (no hole)\nmissing: C6 (no hole)"
+
+test "missing notes on lines of their own all take effect" with scenarios {
+  phrase = each("1' b7'", "1' b3' 1''")
+  scenarios.run(main.main, autostart: false, () => {
+    expect screen_after(start_with(two_missing_notes), phrase)
+      .contains("Nobody can play it alone, and no pair can hand over at a rest.")
+  })
+}
+
+test "notes after a reason are refused at Ctrl-R, and the phrase is kept" with scenarios {
+  scenarios.run(main.main, autostart: false, () => {
+    program = start_with(two_missing_notes)
+    listed = screen_after(program, "1' 2'")
+    expect listed.contains("1' 2'") and listed.contains("Qudi as written")
+
+    write_qudi("missing: F5 (no hole) C6 (no hole)")
+    refused = screen_after(program, "\x12")
+    expect refused.contains("line 3") and not refused.contains("Qudi")
+
+    write_qudi(two_missing_notes)
+    expect screen_after(program, "\x12") == listed
+  })
+}
