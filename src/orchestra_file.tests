@@ -1,3 +1,7 @@
+import ./fixtures { phrase_of }
+import ./query { Query }
+import ./suggestions
+
 fn mistake_in(text: Str) -> Text {
   _ = parse(text) catch mistake { return "{mistake}" }
   "none"
@@ -82,6 +86,84 @@ test "every instrument has a name of its own" {
 
 test "no value causes a panic" (setting: Setting, value: Text) {
   _ = mistake_in("[Erhu]\n{setting.label}: {value}\nrange: D4-D7")
+}
+
+// Each piece is "(", ")" or a note. Returns how many parentheses are open after each of them.
+fn depths_in(pieces: [Text]) -> List<Int> {
+  List.filled_by(pieces.size, at => {
+    pieces[..=at].count(piece => piece == "(") - pieces[..=at].count(piece => piece == ")")
+  })
+}
+
+test "every short line of notes and parentheses is read in full, or else refused" {
+  (label, size) = (each("missing", "awkward"), each(1..=8))
+  for choices in 0..3.pow(size) {
+    // The note at each position is a different one, so none can stand in for another.
+    pieces = List.filled_by(size, at => ["(", ")", pitch.name(60 + at)][choices / 3.pow(at) % 3])
+    (value, depths) = (pieces.join(" "), depths_in(pieces))
+    text = "[Qudi]\nrange: A4-B6\n{label}: {value}"
+    note_count = pieces.find_where(piece => piece == "(" or piece == ")") else size
+    is_one_reason =
+      depths[size - 1] == 0 and depths[min(note_count, size - 1)..size - 1].all(depth => depth > 0)
+    if note_count == 0 or not is_one_reason {
+      expect (value, mistake_in(text).starts_with("line 3: ")) == (value, true)
+      continue
+    }
+
+    notes = List.filled_by(note_count, at => 60 + at)
+    reason = if note_count == size { "" } else { pieces[note_count + 1..size - 1].join(" ") }
+    plain = Instrument { name: "Qudi", lowest: 57, highest: 83 }
+    expected = if label == "missing" {
+      Instrument { ..plain, missing: Set.of(notes) }
+    } else {
+      Instrument { ..plain, awkward: Map.of(notes, note => (note, reason)) }
+    }
+
+    expect parse(text) == [expected]
+  }
+}
+
+// Some notes as they're written in the file, and each of them as a phrase in C4.
+table Listed   | text: Str | phrases: Str {
+  one_note     | "F5"      | "4'"
+  another_note | "C6"      | "1''"
+  span         | "G6-A6"   | "5'' #5'' 6''"
+  every_octave | "Eb"      | "b3' b3''"
+}
+
+table Remark | text: Str {
+  nothing    | ""
+  plain      | " (no hole)"
+  nested     | "(半孔 (left hand), like D5)"
+  empty      | " ()"
+  with_comma | " (no hole),"
+  unclosed   | " (no hole"
+}
+
+type Mentions = List<(Listed, Remark)> where 1 <= it.size <= 3
+data DrawnLine { is_missing: Bool, mentions: Mentions }
+type DrawnLines = List<DrawnLine> where it.size <= 3
+
+fn DrawnLine.text(self) -> Text {
+  value = @mentions.map(((listed, remark)) => "{listed.text}{remark.text}").join(" ")
+  "{if @is_missing { "missing" } else { "awkward" }}: {value}"
+}
+
+test "every note that's listed takes effect in the search, or the file is refused" (
+  lines: DrawnLines,
+) {
+  text = "[Qudi]\nrange: A4-B6\n{lines.map(line => line.text()).join("\n")}"
+  orchestra = parse(text) catch _ { return }
+  for line in lines {
+    for (listed, _) in line.mentions {
+      for note in listed.phrases.words() {
+        query = Query { orchestra, phrase: phrase_of(note), max_shift: 0 }
+        parts = suggestions.find(query).flat_map(found => found.parts())
+        if line.is_missing { expect parts.is_empty() }
+        expect parts.all(part => query.awkward_notes(part) == [0])
+      }
+    }
+  }
 }
 
 const sample: Str = embed "../orchestra.txt"
