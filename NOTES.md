@@ -1,5 +1,8 @@
 # Notes
 
+## Open questions about the spec
+- **Should the full-width `（` and `）` count as parentheses?** Only `(` and `)` do. Full-width ones are a mistake among the notes, and ordinary text inside a reason. So `missing: F5 (no hole） C6 （no hole)` is F5 with one long reason, which mentions C6 but doesn't list it.
+
 ## Rules that must always hold
 1. If an instrument is listed as playable, every note and leap of its passage is within the limits that I wrote for it.
 2. An instrument that can play my phrase is never left off the list.
@@ -8,6 +11,8 @@
 5. I'm offered pairs only when nobody can manage alone, and then no pair that could do it is left out.
 6. When I open an instrument, every note that's awkward at the pitch it will really play is marked, and no other is.
 7. Nothing that I wrote is skipped. A mistake in my file or my phrase is pointed out, and nobody is listed on a guess.
+8. Every note that I list as missing or awkward either takes effect or gets my file refused.
+9. No instrument is listed for a note that I said it can't play.
 
 ## Other rules
 - The list puts the least shifted first, then those with the fewest awkward notes, and then follows the file's order. A player who could go equally far up or down is shifted up.

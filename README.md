@@ -71,6 +71,8 @@ Give each flute its own entry. Pitches are as they sound, with C4 as middle C, a
 | `inhale` | The shortest rest that gives a breath. Without it, any rest does. A breath mark gives one if its note, with any rest after it, lasts longer than this |
 | `players` | With two or more, the instrument can share a phrase with itself |
 
+A `missing` or `awkward` line may have one reason, after its notes. The reason ends at the `)` that matches its opening `(`, and may hold parentheses that pair up, as in `awkward: F (half hole (left hand), like C)`. Parentheses that don't pair up are a mistake, and so is anything but spaces after the reason: other notes and reasons need a line of their own.
+
 ## What's proved
 
 These hold for any instruments and any notes. src/rules.stet says what "within the limits" means.
@@ -81,4 +83,4 @@ These hold for any instruments and any notes. src/rules.stet says what "within t
 - A pair gives each note to exactly one of its two players, and changes player at a rest.
 - The notes that are picked out as awkward are exactly those that are awkward at their shifted pitch.
 
-Reading the file and the phrase is only tested. So are the order of the list, a pair's choice of handover and shifts, the reasons at Ctrl-X, and all that's drawn, which includes stating the shift and placing the marks. The tests also compare the whole search with a plain model on small random orchestras, and paste 10,000 notes into the built program with 100 instruments, which takes it about a second and a half. Indexes and arithmetic that aren't proved safe are checked at run time.
+Reading the file and the phrase is only tested, which includes that each note listed as missing or awkward takes effect or gets the file refused. So are the order of the list, a pair's choice of handover and shifts, the reasons at Ctrl-X, and all that's drawn, which includes stating the shift and placing the marks. The tests also compare the whole search with a plain model on small random orchestras, and paste 10,000 notes into the built program with 100 instruments, which takes it about a second and a half. Indexes and arithmetic that aren't proved safe are checked at run time.

@@ -97,7 +97,7 @@ fn Section.to_instrument(self) -> Instrument {
 
   var described = Instrument { name: @name, lowest: 0, highest: 0 }
   for line in @lines {
-    if apply(edit described, line.setting, line.value) is none {
+    if apply(edit described, line) is none {
       message = "expected something like {line.setting.label}: {line.setting.example}"
       fail Mistake { line_number: line.number, message }
     }
@@ -106,14 +106,17 @@ fn Section.to_instrument(self) -> Instrument {
   described
 }
 
-// Returns none if the value can't be read.
-fn apply(edit described: Instrument, setting: Setting, value: Str) -> ()? {
-  match setting {
+// Returns none if the value can't be read, and fails if there's more to say about why.
+fn apply(edit described: Instrument, line: Line) -> ()? {
+  value = line.value
+  match line.setting {
     :range => (described.lowest, described.highest) = try parse_span(value)
-    :missing => for note in (try parse_notes(value)).0 { described.missing.add(note) }
+    :missing => for note in try parse_notes(split_off_reason(line).0) {
+      described.missing.add(note)
+    }
     :awkward => {
-      (notes, reason) = try parse_notes(value)
-      for note in notes {
+      (names, reason) = split_off_reason(line)
+      for note in try parse_notes(names) {
         add_reason(edit described.awkward.get_or_insert(note, ""), reason)
       }
     }
@@ -141,10 +144,32 @@ fn parse_span(text: Str) -> (Pitch, Pitch)? {
   if low <= high { (low, high) } else { none }
 }
 
-// Reads some notes, and the reason in parentheses that may follow them.
-fn parse_notes(text: Str) -> (List<Pitch>, Str)? {
-  (names, rest) = text.cut('(')
-  reason = if rest is some(inside) { try inside.strip_suffix(")") } else { "" }
+// Returns the names of a line's notes, and the reason in parentheses that may follow them.
+fn split_off_reason(line: Line) -> (Str, Str) {
+  (names, some(rest)) = line.value.cut('(') else return (line.value, "")
+  end = find_closing_parenthesis(rest)
+    else fail Mistake { line_number: line.number, message: "a ( has no ) to match it" }
+  if not rest[end + 1..].is_empty() {
+    message = "the reason ends at its ), so other notes and reasons need a line of their own"
+    fail Mistake { line_number: line.number, message }
+  }
+
+  (names, rest[..end].trim())
+}
+
+// Finds the ) that matches a ( which came just before the text.
+fn find_closing_parenthesis(text: Str) -> Int? {
+  var depth = 1
+  for at, byte in text.bytes {
+    if byte == '(' { depth += 1 }
+    if byte == ')' { depth -= 1 }
+    if depth == 0 { return at }
+  }
+
+  none
+}
+
+fn parse_notes(names: Str) -> List<Pitch>? {
   var notes = List<Pitch>()
   for word in names.words() {
     if parse_span(word) is some((low, high)) {
@@ -156,7 +181,7 @@ fn parse_notes(text: Str) -> (List<Pitch>, Str)? {
     }
   }
 
-  if notes.is_empty() { none } else { (notes, reason.trim()) }
+  if notes.is_empty() { none } else { notes }
 }
 
 // Units are required, so that nobody gives a breath in beats and has it read as seconds.

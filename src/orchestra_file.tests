@@ -64,11 +64,19 @@ test "a value that can't be read is refused with an example" {
     ("breath", each("8", "8 beats", "-1 seconds", "0.0001 seconds", "1001 seconds"), "10 seconds"),
     ("speed", each("8", "8 per beat", "8 seconds"), "8 per second"),
     ("leap", each("8", "1 octave", "0 semitones", "1.5 semitones"), "12 semitones"),
-    ("missing", each("", "H4", "F4 - G4", "G4-F4", "F (why", "F (why) G"), "Bb4 F6-G6"),
+    ("missing", each("", "H4", "F4 - G4", "G4-F4", "F why)", "(why)"), "Bb4 F6-G6"),
     ("players", each("0", "two"), "2"),
   )
   expect mistake_in("[Xiao]\nrange: D4-E6\n{label}: {value}")
     == "line 3: expected something like {label}: {example}"
+}
+
+test "a reason has to be closed, and only spaces may follow it" {
+  start = "[Xiao]\nrange: D4-E6\n{each("missing", "awkward")}: F (why"
+  expect mistake_in(start) == "line 3: a ( has no ) to match it"
+  expect mistake_in("{start}){each(" G", ",", " # why", "。")}")
+    == "line 3: the reason ends at its ), so other notes and reasons need a line of their own"
+  expect parse("{start}) \t\u{3000}\r\n") == parse("{start})")
 }
 
 test "an instrument has one range, from low to high" {
