@@ -15,12 +15,12 @@
 9. No instrument is listed for a note that I said it can't play.
 
 ## Other rules
-- The list puts the least shifted first, then those with the fewest awkward notes, and then follows the file's order. A player who could go equally far up or down is shifted up.
+- The list puts the least shifted first, then those with the fewest awkward notes, and then follows the file's order, by a pair's first player and then its second. A player who could go equally far up or down is shifted up.
 - A pair hands over once: the first player stops at a rest, and the second plays to the end. A phrase that needs the first player back again gets no pair.
 - Each entry in the file has a player of its own, so any two entries may be offered as a pair.
 - A leap across a rest counts, unless the instrument's `reset` line excuses it.
 - A sharp or a flat covers its own note alone, and not the rest of the bar.
-- A pair is listed once for each order of its players, with the handover that needs the least shifting and then divides the notes most evenly. Each of the two has their own shift.
+- A pair is listed once for each order of its players, with the handover that needs the least shifting and then divides the notes most evenly. If two handovers tie, it's the earlier. Each of the two has their own shift.
 - A breath mark, a bar line, or a rest before the first note or after the last isn't a place to hand over.
 - A player starts a passage with a full breath, and owes nothing to the other player's last note. A rest that's too short to breathe in counts toward the breath.
 - Notes are numbered from 1 through the whole phrase. Rests have no number, and tied notes share one.
