@@ -14,7 +14,10 @@ data Candidate { player: Size, reaches: List<Reach> }
 
 // Returns each pair of players who can share the phrase, with their best handover.
 pub fn find(query: Query) -> List<Pair> {
-  claim every pair in result { rules.is_shared(query, pair) }
+  claim every pair in result {
+    rules.is_handover(query, pair, pair.first.player, pair.second.player)
+  }
+
   claim every first in 0..query.orchestra.size {
     every second in 0..query.orchestra.size {
       rules.offers_if_possible(query, result, first, second)
@@ -40,7 +43,7 @@ fn partners_for(query: Query, candidates: [Candidate], first: Size) -> List<Pair
     each_one.player == player and is_candidate(query, each_one)
   }
 
-  claim every pair in result { rules.is_shared(query, pair) }
+  claim every pair in result { rules.is_handover(query, pair, first, pair.second.player) }
   claim every second in 0..candidates.size {
     rules.offers_if_possible(query, result, first, second)
   }
@@ -57,10 +60,7 @@ fn partners_for(query: Query, candidates: [Candidate], first: Size) -> List<Pair
 // Returns every way for these two to share the phrase, in the order of its rests.
 pub fn at_each_rest(query: Query, first: Size, second: Size) -> List<Pair> {
   require first < query.orchestra.size, second < query.orchestra.size
-  claim every pair in result {
-    rules.is_shared(query, pair) and pair.first.player == first and pair.second.player == second
-  }
-
+  claim every pair in result { rules.is_handover(query, pair, first, second) }
   claim every at: Int {
     if rules.can_share(query, first, second, at) {
       any pair in result { pair.first.passage.to == at }
@@ -78,12 +78,7 @@ fn handover_cost(pair: Pair) -> (Int, Int) {
 
 fn handovers(query: Query, first: Candidate, second: Candidate) -> List<Pair> {
   proved require is_candidate(query, first), is_candidate(query, second)
-  claim every pair in result {
-    rules.is_shared(query, pair)
-      and pair.first.player == first.player
-      and pair.second.player == second.player
-  }
-
+  claim every pair in result { rules.is_handover(query, pair, first.player, second.player) }
   claim every at: Int {
     if rules.can_share(query, first.player, second.player, at) {
       any pair in result { pair.first.passage.to == at }
@@ -123,6 +118,9 @@ spec fn is_candidate(query: Query, found: Candidate) -> Bool {
   found.player < query.orchestra.size
     and (every shift in -query.max_shift..=query.max_shift {
       any reach in found.reaches { reach.shift == shift }
+    })
+    and (every later, reach in found.reaches {
+      every nearer in found.reaches[..later] { rules.is_as_near(nearer.shift, reach.shift) }
     })
     and every reach in found.reaches {
       every at in 0..=size {

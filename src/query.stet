@@ -3,6 +3,7 @@ import ./instrument { Instrument }
 import ./limits { Passage }
 import ./phrase { Phrase }
 import ./pitch { Shift }
+import ./rules
 
 // How many octaves a passage may be moved, up or down.
 pub type MaxShift = Shift where it >= 0
@@ -29,7 +30,7 @@ pub fn Query.shifts(self) -> List<Shift> {
   claim every shift in result { shift.abs() <= @max_shift }
   claim every shift in -@max_shift..=@max_shift { result.has(shift) }
   claim every later, shift in result {
-    every nearer in result[..later] { nearer.abs() <= shift.abs() }
+    every nearer in result[..later] { rules.is_as_near(nearer, shift) }
   }
 
   var shifts: List<Shift> = [0]

@@ -56,6 +56,37 @@ pub spec fn offers_if_possible(query: Query, pairs: [Pair], first: Int, second: 
     or any pair in pairs { pair.first.player == first and pair.second.player == second }
 }
 
+// A smaller shift is better than a larger one, and going up is better than going as far down.
+pub spec fn is_as_near(shift: Int, other: Int) -> Bool {
+  shift.abs() < other.abs() or shift == other.abs() or shift == other
+}
+
+// Whether no better shift would let this player take these notes.
+pub spec fn has_nearest_shift(query: Query, part: Part) -> Bool {
+  every other: Int {
+    if can_take(query, part.player, part.passage.from, part.passage.to, other) {
+      is_as_near(part.passage.shift, other)
+    }
+  }
+}
+
+// Whether this is one of the ways for these two to share the phrase, of which a rest has one at
+// most.
+pub spec fn is_handover(query: Query, pair: Pair, first: Int, second: Int) -> Bool {
+  pair.first.player == first
+    and pair.second.player == second
+    and is_shared(query, pair)
+    and has_nearest_shift(query, pair.first)
+    and has_nearest_shift(query, pair.second)
+}
+
+pub spec fn has_nearest_shifts(query: Query, arrangement: Arrangement) -> Bool {
+  match arrangement {
+    :solo(part) => has_nearest_shift(query, part)
+    :shared(pair) => has_nearest_shift(query, pair.first) and has_nearest_shift(query, pair.second)
+  }
+}
+
 pub spec fn follows_rest(phrase: Phrase, at: Int) -> Bool {
   0 < at < phrase.notes.size and phrase.notes[at - 1].end < phrase.notes[at].start
 }

@@ -4,7 +4,10 @@ import ./rules
 
 // Returns a part for each such instrument, at the smallest shift that suits it.
 pub fn find(query: Query) -> List<Part> {
-  claim every part in result { rules.is_solo(query, part) }
+  claim every part in result {
+    rules.is_solo(query, part) and rules.has_nearest_shift(query, part)
+  }
+
   claim every player in 0..query.orchestra.size {
     every shift: Int {
       if rules.can_take(query, player, 0, query.phrase.notes.size, shift) {
@@ -29,7 +32,7 @@ pub fn at_each_octave(query: Query, player: Size) -> List<Part> {
   claim every part in result { part.player == player and rules.is_solo(query, part) }
   claim every shift: Int {
     if rules.can_take(query, player, 0, query.phrase.notes.size, shift) {
-      result.size > 0 and result[0].passage.shift.abs() <= shift.abs()
+      result.size > 0 and rules.is_as_near(result[0].passage.shift, shift)
     }
   }
 

@@ -10,6 +10,9 @@ pub fn find(query: Query) -> List<Arrangement> {
   // Everything that's offered is within the composer's limits.
   claim every offered in result { rules.is_sound(query, offered) }
 
+  // Every player, alone or in a pair, has the smallest shift that suits their notes.
+  claim every offered in result { rules.has_nearest_shifts(query, offered) }
+
   // No note is dropped or doubled.
   claim every offered in result {
     every at in 0..query.phrase.notes.size {
