@@ -3,12 +3,23 @@ import ./instrument { Instrument }
 import ./phrase { Tempo }
 import ./pitch { Pitch }
 import ./query { Arrangement, MaxShift, Query }
+import ./rules
 import ./score { Written }
 import ./suggestions
 
 pub data Fields { key: Text = "D", tempo: Text = "80", phrase: Text = "" }
 
-pub data Results { key: Pitch, written: List<Written>, query: Query, found: List<Arrangement> }
+pub type Results {
+  pub readonly key: Pitch,
+  pub readonly written: List<Written>,
+  pub readonly query: Query,
+  pub readonly found: List<Arrangement>,
+}
+  // The list is the search's whole answer to this query, in its order.
+  claim @found == suggestions.find(@query)
+  claim every offered in @found {
+    rules.is_sound(@query, offered) and rules.has_nearest_shifts(@query, offered)
+  }
 
 pub type Answer = results(Results) | mistake(Text)
 

@@ -1,6 +1,7 @@
 // The state of the interface, and what the composer can do to it.
 import ./answer { Answer, Fields }
 import ./instrument { Instrument }
+import ./limits
 import ./query { Arrangement, MaxShift }
 import ./refusals { Refusal }
 import ./suggestions
@@ -57,11 +58,15 @@ pub fn App.cycle_octaves(edit self) {
 
 // Does nothing until there's a phrase, and a row to open.
 pub fn App.open_selected(edit self) {
+  // The exceptions are products that could only overflow in a phrase of some 800 million beats.
+  claim never panics except [limits.time_over, limits.is_too_fast]
+
   :results(results) = @current else return
   chosen = results.found.get(@selected) else return
   if results.query.phrase.notes.is_empty() { return }
 
   choices = suggestions.alternatives(results.query, chosen)
+  prove choices.has(chosen)
   shown = choices.find(chosen) else panic("a suggestion is among its own alternatives")
   @overlay = :opened(Opened { choices, shown })
 }

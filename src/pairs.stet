@@ -61,6 +61,10 @@ fn partners_for(query: Query, candidates: [Candidate], first: Size) -> List<Pair
 pub fn at_each_rest(query: Query, first: Size, second: Size) -> List<Pair> {
   require first < query.orchestra.size, second < query.orchestra.size
   claim every pair in result { rules.is_handover(query, pair, first, second) }
+  claim every pair: Pair {
+    if rules.is_handover(query, pair, first, second) { result.has(pair) }
+  }
+
   claim every at: Int {
     if rules.can_share(query, first, second, at) {
       any pair in result { pair.first.passage.to == at }

@@ -87,6 +87,17 @@ pub spec fn has_nearest_shifts(query: Query, arrangement: Arrangement) -> Bool {
   }
 }
 
+// Whether `other` is a way for the chosen players to play the phrase: a soloist at any octave, or a
+// pair at any rest.
+pub spec fn is_alternative(query: Query, chosen: Arrangement, other: Arrangement) -> Bool {
+  match (chosen, other) {
+    (:solo(part), :solo(moved)) => moved.player == part.player and is_solo(query, moved)
+    (:shared(pair), :shared(moved)) =>
+      is_handover(query, moved, pair.first.player, pair.second.player)
+    else => false
+  }
+}
+
 pub spec fn follows_rest(phrase: Phrase, at: Int) -> Bool {
   0 < at < phrase.notes.size and phrase.notes[at - 1].end < phrase.notes[at].start
 }

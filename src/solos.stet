@@ -1,4 +1,5 @@
 // Finds the instruments that can play the whole phrase alone.
+import ./pitch { Shift }
 import ./query { Part, Query }
 import ./rules
 
@@ -30,13 +31,26 @@ pub fn find(query: Query) -> List<Part> {
 pub fn at_each_octave(query: Query, player: Size) -> List<Part> {
   require player < query.orchestra.size
   claim every part in result { part.player == player and rules.is_solo(query, part) }
+  claim every part: Part {
+    if part.player == player and rules.is_solo(query, part) { result.has(part) }
+  }
+
   claim every shift: Int {
     if rules.can_take(query, player, 0, query.phrase.notes.size, shift) {
       result.size > 0 and rules.is_as_near(result[0].passage.shift, shift)
     }
   }
 
-  query.shifts()
-    .map(shift => query.whole_phrase(player, shift))
-    .filter(part => query.can_play(part))
+  playable_shifts(query, player).map(shift => query.whole_phrase(player, shift))
+}
+
+fn playable_shifts(query: Query, player: Size) -> List<Shift> {
+  require player < query.orchestra.size
+  claim every shift: Shift {
+    result.has(shift) == rules.can_take(query, player, 0, query.phrase.notes.size, shift)
+  }
+
+  claim every shift in result { rules.is_as_near(result[0], shift) }
+
+  query.shifts().filter(shift => query.can_play(query.whole_phrase(player, shift)))
 }

@@ -86,6 +86,14 @@ fn cost(query: Query, arrangement: Arrangement) -> (Int, Int) {
 // to high, or a pair at each rest.
 pub fn alternatives(query: Query, chosen: Arrangement) -> List<Arrangement> {
   claim every offered in result { rules.is_sound(query, offered) }
+  claim every other: Arrangement {
+    result.has(other) == rules.is_alternative(query, chosen, other)
+  }
+
+  // `find` claims both of these of all that it lists.
+  claim if rules.is_sound(query, chosen) and rules.has_nearest_shifts(query, chosen) {
+    result.has(chosen)
+  }
 
   match chosen {
     :solo(part) => solos.at_each_octave(query, part.player)
