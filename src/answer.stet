@@ -27,6 +27,25 @@ pub type Answer = results(Results) | mistake(Text)
 const quoted_chars = 8
 
 pub fn to(fields: Fields, orchestra: [Instrument], max_shift: MaxShift) -> Answer {
+  // There's a list only if all three fields can be read, and it's for what they were read as.
+  claim if result is :results(results) {
+    identical(results.query.orchestra, orchestra)
+      and results.query.max_shift == max_shift
+      and pitch.parse_key(fields.key.trim()) == results.key
+      and fields.tempo.trim().to_int() == results.query.phrase.tempo
+      and score.parse(fields.phrase, results.key, results.query.phrase.tempo) returns parsed
+      and parsed.phrase == results.query.phrase
+      and parsed.written == results.written
+  }
+
+  // Fields that can be read are never called a mistake.
+  claim if pitch.parse_key(fields.key.trim()) is some(read_key)
+      and fields.tempo.trim().to_int() is some(beats)
+      and 1 <= beats <= 999
+      and score.parse(fields.phrase, read_key, beats) succeeds {
+    result is :results(_)
+  }
+
   key = pitch.parse_key(fields.key.trim())
     else return :mistake("The key is a note, such as D, Bb or G3.")
   tempo = parse_tempo(fields.tempo)

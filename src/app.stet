@@ -2,8 +2,10 @@
 import ./answer { Answer, Fields }
 import ./instrument { Instrument }
 import ./limits
+import ./pitch { Pitch }
 import ./query { Arrangement, MaxShift }
 import ./refusals { Refusal }
+import ./rules
 import ./suggestions
 
 // Only this module can change what `current` depends on, so that the list is never out of date.
@@ -16,6 +18,17 @@ pub type App {
   pub selected: Size = 0,
   pub readonly overlay: Overlay? = none,
 }
+  // The list answers what's in the fields now, for the file as it was last read.
+  claim match @orchestra {
+    :loaded(instruments) => identical(@current, answer.to(@fields, instruments, @octaves.max_shift))
+    :unreadable(_) => @current is :mistake(_)
+  }
+
+  // Nothing stays open that isn't within the limits for that same phrase and file.
+  claim if @overlay is some(:opened(opened)) {
+    @current is :results(results)
+      and every choice in opened.choices { rules.is_sound(results.query, choice) }
+  }
 
 // What the file held when it was last read. If that failed, the limits from before may be ones that
 // the composer has since changed, so they aren't kept.
@@ -34,32 +47,46 @@ pub table Octaves | max_shift: MaxShift | label: Str {
   as_written      | 0                   | "as written"
 }
 
+// "Any shift" leaves nobody out, since no greater one could bring a note into anyone's range.
+claim every player: Instrument {
+  every note: Pitch {
+    every shift: Int {
+      if rules.has_pitch(player, note + 12 * shift) { shift.abs() <= Octaves.any_octave.max_shift }
+    }
+  }
+}
+
 pub fn App.new(take orchestra: List<Instrument>) -> App {
-  (fields, octaves) = (Fields {}, Octaves.any_octave)
-  current = answer.to(fields, orchestra, octaves.max_shift)
-  App { orchestra: :loaded(orchestra), fields, octaves, current }
+  answered(:loaded(orchestra), Fields {}, :any_octave)
 }
 
 pub fn App.set_fields(edit self, take fields: Fields) {
-  if fields == @fields { return }
-  @fields = fields
-  @refresh()
+  claim @fields == fields and identical(@orchestra, old @orchestra) and @octaves == old @octaves
+
+  if fields != @fields { self = answered(@orchestra, fields, @octaves) }
 }
 
 pub fn App.set_orchestra(edit self, take orchestra: Orchestra) {
-  @orchestra = orchestra
-  @refresh()
+  claim identical(@orchestra, orchestra) and @fields == old @fields and @octaves == old @octaves
+
+  self = answered(orchestra, @fields, @octaves)
 }
 
 pub fn App.cycle_octaves(edit self) {
-  @octaves = Octaves.all[(Int(@octaves) + 1) % Octaves.all.size]
-  @refresh()
+  self = answered(@orchestra, @fields, Octaves.all[(Int(@octaves) + 1) % Octaves.all.size])
 }
 
 // Does nothing until there's a phrase, and a row to open.
 pub fn App.open_selected(edit self) {
   // The exceptions are products that could only overflow in a phrase of some 800 million beats.
   claim never panics except [limits.time_over, limits.is_too_fast]
+
+  // It opens at the row that was selected, with the same players, notes and shifts.
+  claim if old @current is :results(results)
+      and results.found.get(old @selected) is some(chosen)
+      and not results.query.phrase.notes.is_empty() {
+    @overlay is some(:opened(opened)) and opened.choices[opened.shown] == chosen
+  }
 
   :results(results) = @current else return
   chosen = results.found.get(@selected) else return
@@ -86,12 +113,12 @@ pub fn App.show_help(edit self) { @overlay = :help }
 
 pub fn App.close(edit self) { @overlay = none }
 
-fn App.refresh(edit self) {
-  @current = match @orchestra {
-    :loaded(instruments) => answer.to(@fields, instruments, @octaves.max_shift)
+// Starts at the top of a new list, with nothing open.
+fn answered(take orchestra: Orchestra, take fields: Fields, octaves: Octaves) -> App {
+  current: Answer = match orchestra {
+    :loaded(instruments) => answer.to(fields, instruments, octaves.max_shift)
     :unreadable(problem) => :mistake("{problem}\nMend the file, and press Ctrl-R again.")
   }
 
-  @selected = 0
-  @overlay = none
+  App { orchestra, fields, octaves, current }
 }
