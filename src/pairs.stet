@@ -18,6 +18,7 @@ pub fn find(query: Query) -> List<Pair> {
     rules.is_handover(query, pair, pair.first.player, pair.second.player)
   }
 
+  claim every pair in result { rules.has_best_handover(query, pair) }
   claim every first in 0..query.orchestra.size {
     every second in 0..query.orchestra.size {
       rules.offers_if_possible(query, result, first, second)
@@ -44,17 +45,31 @@ fn partners_for(query: Query, candidates: [Candidate], first: Size) -> List<Pair
   }
 
   claim every pair in result { rules.is_handover(query, pair, first, pair.second.player) }
+  claim every pair in result { rules.has_best_handover(query, pair) }
   claim every second in 0..candidates.size {
     rules.offers_if_possible(query, result, first, second)
   }
 
   var found = List<Pair>()
   for second in 0..candidates.size {
-    choices = handovers(query, candidates[first], candidates[second])
-    if choices.min_by(pair => handover_cost(pair)) is some(best) { found.push(best) }
+    if best_handover(query, candidates[first], candidates[second]) is some(best) {
+      found.push(best)
+    }
   }
 
   found
+}
+
+fn best_handover(query: Query, first: Candidate, second: Candidate) -> Pair? {
+  proved require is_candidate(query, first), is_candidate(query, second)
+  claim if result is some(best) {
+    rules.is_handover(query, best, first.player, second.player)
+      and rules.has_best_handover(query, best)
+  } else {
+    every at: Int { not rules.can_share(query, first.player, second.player, at) }
+  }
+
+  handovers(query, first, second).min_by(pair => handover_cost(pair))
 }
 
 // Returns every way for these two to share the phrase, in the order of its rests.
@@ -83,6 +98,10 @@ fn handover_cost(pair: Pair) -> (Int, Int) {
 fn handovers(query: Query, first: Candidate, second: Candidate) -> List<Pair> {
   proved require is_candidate(query, first), is_candidate(query, second)
   claim every pair in result { rules.is_handover(query, pair, first.player, second.player) }
+  claim every later, pair in result {
+    every earlier in result[..later] { earlier.first.passage.to < pair.first.passage.to }
+  }
+
   claim every at: Int {
     if rules.can_share(query, first.player, second.player, at) {
       any pair in result { pair.first.passage.to == at }

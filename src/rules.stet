@@ -98,6 +98,39 @@ pub spec fn is_alternative(query: Query, chosen: Arrangement, other: Arrangement
   }
 }
 
+pub spec fn pair_shifting(pair: Pair) -> Int {
+  pair.first.passage.shift.abs() + pair.second.passage.shift.abs()
+}
+
+// How many notes the busier of the two plays.
+pub spec fn longer_part(pair: Pair) -> Int {
+  max(
+    pair.first.passage.to - pair.first.passage.from,
+    pair.second.passage.to - pair.second.passage.from,
+  )
+}
+
+// The better handover needs less shifting, or else is more even, or else is earlier.
+pub spec fn is_as_good(pair: Pair, other: Pair) -> Bool {
+  if pair_shifting(pair) != pair_shifting(other) {
+    return pair_shifting(pair) < pair_shifting(other)
+  }
+
+  if longer_part(pair) != longer_part(other) { return longer_part(pair) < longer_part(other) }
+  pair.first.passage.to <= other.first.passage.to
+}
+
+// Whether the same two players have no better way to share the phrase, at any rest and any shifts.
+pub spec fn has_best_handover(query: Query, pair: Pair) -> Bool {
+  every other: Pair {
+    if other.first.player == pair.first.player
+        and other.second.player == pair.second.player
+        and is_shared(query, other) {
+      is_as_good(pair, other)
+    }
+  }
+}
+
 pub spec fn follows_rest(phrase: Phrase, at: Int) -> Bool {
   0 < at < phrase.notes.size and phrase.notes[at - 1].end < phrase.notes[at].start
 }

@@ -13,6 +13,11 @@ pub fn find(query: Query) -> List<Arrangement> {
   // Every player, alone or in a pair, has the smallest shift that suits their notes.
   claim every offered in result { rules.has_nearest_shifts(query, offered) }
 
+  // A pair is listed with its best handover.
+  claim every offered in result {
+    if offered is :shared(pair) { rules.has_best_handover(query, pair) }
+  }
+
   // No note is dropped or doubled.
   claim every offered in result {
     every at in 0..query.phrase.notes.size {
