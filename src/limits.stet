@@ -72,6 +72,8 @@ pub fn awkward_notes(player: Instrument, phrase: Phrase, passage: Passage) -> Li
     result.has(at) == player.awkward.has(phrase.notes[at].pitch + 12 * passage.shift)
   }
 
+  claim result.size == rules.awkward_count(player, phrase, passage.from, passage.to, passage.shift)
+
   var found = List<Size>()
   for at in passage.from..passage.to {
     if is_awkward(player, phrase.notes[at], passage.shift) { found.push(at) }

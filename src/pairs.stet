@@ -19,6 +19,10 @@ pub fn find(query: Query) -> List<Pair> {
   }
 
   claim every pair in result { rules.has_best_handover(query, pair) }
+  claim every later, pair in result {
+    every earlier in result[..later] { rules.is_pair_earlier_in_file(earlier, pair) }
+  }
+
   claim every first in 0..query.orchestra.size {
     every second in 0..query.orchestra.size {
       rules.offers_if_possible(query, result, first, second)
@@ -46,12 +50,21 @@ fn partners_for(query: Query, candidates: [Candidate], first: Size) -> List<Pair
 
   claim every pair in result { rules.is_handover(query, pair, first, pair.second.player) }
   claim every pair in result { rules.has_best_handover(query, pair) }
+  claim every later, pair in result {
+    every earlier in result[..later] { rules.is_pair_earlier_in_file(earlier, pair) }
+  }
+
   claim every second in 0..candidates.size {
     rules.offers_if_possible(query, result, first, second)
   }
 
   var found = List<Pair>()
   for second in 0..candidates.size {
+    invariant every pair in found { pair.first.player == first and pair.second.player < second }
+    invariant every later, pair in found {
+      every earlier in found[..later] { earlier.second.player < pair.second.player }
+    }
+
     if best_handover(query, candidates[first], candidates[second]) is some(best) {
       found.push(best)
     }

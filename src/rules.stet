@@ -131,6 +131,59 @@ pub spec fn has_best_handover(query: Query, pair: Pair) -> Bool {
   }
 }
 
+pub spec fn shifting(arrangement: Arrangement) -> Int {
+  match arrangement {
+    :solo(part) => part.passage.shift.abs()
+    :shared(pair) => pair_shifting(pair)
+  }
+}
+
+pub spec fn awkward_count(
+  player: Instrument,
+  phrase: Phrase,
+  from: Int,
+  to: Int,
+  shift: Int,
+) -> Int {
+  range_list(from, to)
+    .count(at => phrase.notes.get(at) is some(note) and player.awkward.has(note.pitch + 12 * shift))
+}
+
+pub spec fn part_awkwardness(query: Query, part: Part) -> Int {
+  player = query.orchestra.get(part.player) else return 0
+  awkward_count(player, query.phrase, part.passage.from, part.passage.to, part.passage.shift)
+}
+
+pub spec fn awkwardness(query: Query, arrangement: Arrangement) -> Int {
+  match arrangement {
+    :solo(part) => part_awkwardness(query, part)
+    :shared(pair) => part_awkwardness(query, pair.first) + part_awkwardness(query, pair.second)
+  }
+}
+
+pub spec fn is_pair_earlier_in_file(pair: Pair, other: Pair) -> Bool {
+  pair.first.player < other.first.player
+    or (pair.first.player == other.first.player and pair.second.player < other.second.player)
+}
+
+pub spec fn is_earlier_in_file(arrangement: Arrangement, other: Arrangement) -> Bool {
+  match (arrangement, other) {
+    (:solo(part), :solo(other_part)) => part.player < other_part.player
+    (:shared(pair), :shared(other_pair)) => is_pair_earlier_in_file(pair, other_pair)
+    else => false
+  }
+}
+
+// The list puts the least shifted first, then the least awkward, and then follows the file.
+pub spec fn goes_above(query: Query, upper: Arrangement, lower: Arrangement) -> Bool {
+  if shifting(upper) != shifting(lower) { return shifting(upper) < shifting(lower) }
+  if awkwardness(query, upper) != awkwardness(query, lower) {
+    return awkwardness(query, upper) < awkwardness(query, lower)
+  }
+
+  is_earlier_in_file(upper, lower)
+}
+
 pub spec fn follows_rest(phrase: Phrase, at: Int) -> Bool {
   0 < at < phrase.notes.size and phrase.notes[at - 1].end < phrase.notes[at].start
 }

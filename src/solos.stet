@@ -9,6 +9,10 @@ pub fn find(query: Query) -> List<Part> {
     rules.is_solo(query, part) and rules.has_nearest_shift(query, part)
   }
 
+  claim every later, part in result {
+    every earlier in result[..later] { earlier.player < part.player }
+  }
+
   claim every player in 0..query.orchestra.size {
     every shift: Int {
       if rules.can_take(query, player, 0, query.phrase.notes.size, shift) {

@@ -62,6 +62,11 @@ pub fn find(query: Query) -> List<Arrangement> {
     }
   }
 
+  // The rows are in order.
+  claim every row, lower in result {
+    every upper in result[..row] { rules.goes_above(query, upper, lower) }
+  }
+
   alone = solos.find(query)
   found = if alone.is_empty() {
     pairs.find(query).map(pair => Arrangement.shared(pair))
@@ -73,6 +78,14 @@ pub fn find(query: Query) -> List<Arrangement> {
 }
 
 fn ranked(query: Query, found: [Arrangement]) -> List<Arrangement> {
+  proved require every row, lower in found {
+    every upper in found[..row] { rules.is_earlier_in_file(upper, lower) }
+  }
+
+  claim every row, lower in result {
+    every upper in result[..row] { rules.goes_above(query, upper, lower) }
+  }
+
   claim every arrangement in result { found.has(arrangement) }
   claim every arrangement in found { result.has(arrangement) }
 
@@ -83,6 +96,9 @@ fn ranked(query: Query, found: [Arrangement]) -> List<Arrangement> {
 }
 
 fn cost(query: Query, arrangement: Arrangement) -> (Int, Int) {
+  claim result.0 == rules.shifting(arrangement)
+    and result.1 == rules.awkwardness(query, arrangement)
+
   parts = arrangement.parts()
   (parts.sum(part => part.passage.shift.abs()), parts.sum(part => query.awkward_notes(part).size))
 }
