@@ -1,4 +1,5 @@
 // Turns what was typed into a phrase, and remembers which signs belong to which note.
+import ./notation
 import ./phrase { Note, Phrase, Tempo, ticks_per_beat }
 import ./pitch { Pitch }
 import ./signs { Figure, Mistake, Sign, Typed }
@@ -16,13 +17,85 @@ const tie_rule = "~ ties two notes of the same pitch, as in 5~5_"
 
 // `key` is the pitch of scale step 1.
 pub fn parse(text: Str, key: Pitch, tempo: Tempo) -> Score {
-  var reader = Reader { key }
-  written = signs.parse(text).map(typed => Written { sign: typed.sign, role: reader.add(typed) })
+  claim if succeeds {
+    signs.parse(text) returns row and is_score_of(result, row, key) and result.phrase.tempo == tempo
+  }
+
+  claim succeeds == (signs.parse(text) returns row and notation.has_no_mistake(row, key))
+
+  from_signs(signs.parse(text), key, tempo)
+}
+
+// The notes have the pitches, times and breath marks that the signs call for, and each is numbered
+// at the digit that begins it.
+spec fn is_score_of(score: Score, row: [Typed], key: Int) -> Bool {
+  notation.are_same(score.phrase.notes, notation.tones(row, key))
+    and score.written.size == row.size
+    and every at, written in score.written {
+      is_written_after(row[..at], row[at].sign, written, key)
+    }
+}
+
+spec fn is_written_after(before: [Typed], sign: Sign, written: Written, key: Int) -> Bool {
+  written.sign == sign
+    and if written.role is :begins(at) {
+      notation.begins_note(before, sign) and at == notation.tones(before, key).size
+    } else {
+      not notation.begins_note(before, sign)
+    }
+}
+
+// Whether the reader is in the state that these signs lead to.
+spec fn Reader.has_read(self, row: [Typed]) -> Bool {
+  last_sign = notation.last_sign(row)
+  notation.are_same(@notes, notation.tones(row, @key))
+    and @now == notation.total_length(row)
+    and (@now == 0) == (last_sign is none)
+    and last_sign is not some(:bar)
+    and (@open_tie_column is not none) == (last_sign is some(:tie))
+    and match notation.last_pitch(row, @key) {
+      some(pitch) => @notes.last() is some(last)
+        and last.pitch == pitch
+        and last.end == @now
+        and last.has_breath_mark == (last_sign is some(:breath))
+      none => last_sign is not some(:tie | :breath)
+        and (@notes.last() is none or @notes[@notes.size - 1].end < @now)
+    }
+}
+
+fn from_signs(row: [Typed], key: Pitch, tempo: Tempo) -> Score {
+  claim if succeeds {
+    is_score_of(result, row, key) and result.phrase.tempo == tempo
+  }
+
+  claim succeeds == notation.has_no_mistake(row, key)
+
+  var reader = Reader { key }, written = List<Written>()
+  for at, typed in row {
+    invariant reader.key == key and reader.has_read(row[..at])
+    invariant every done in 0..at { notation.can_follow(row[..done], row[done].sign, key) }
+    invariant written.size == at and every done in 0..at {
+      is_written_after(row[..done], row[done].sign, written[done], key)
+    }
+
+    prove row[..at + 1] == row[..at] + [typed]
+    written.push(Written { sign: typed.sign, role: reader.add(typed, proof_only(row[..at])) })
+  }
+
   reader.refuse_open_tie()
   Score { written, phrase: Phrase { notes: reader.notes, tempo } }
 }
 
-fn Reader.add(edit self, typed: Typed) -> Role {
+fn Reader.add(edit self, typed: Typed, before: ProofOnly<List<Typed>>) -> Role {
+  proved require @has_read(before)
+  claim @key == old @key
+  claim succeeds == notation.can_follow(before, typed.sign, @key)
+  claim if succeeds { @has_read(before + [typed]) }
+  claim if succeeds {
+    is_written_after(before, typed.sign, Written { sign: typed.sign, role: result }, @key)
+  }
+
+  prove (before + [typed])[..before.size] == before
   column = typed.column
   match typed.sign {
     :figure(figure) => @add_figure(figure, column)

@@ -1,5 +1,6 @@
 // The signs of numbered notation (jianpu), and how they're typed on one line.
 import scan
+import ./notation
 import ./phrase { ticks_per_beat }
 
 pub type Step = Int where 0 <= it <= 7
@@ -32,11 +33,15 @@ const major_scale = [0, 2, 4, 5, 7, 9, 11]
 
 // Returns none for a rest.
 pub fn Figure.semitones_above_key(self) -> Int? {
+  claim result == notation.pitch_of(self, 0)
+
   if @step == 0 { return none }
   major_scale[@step - 1] + @accidental.semitones + 12 * @octaves
 }
 
 pub fn Figure.ticks(self) -> Int {
+  claim result == notation.figure_length(self)
+
   plain = ticks_per_beat >> @halvings
   dotted = 2 * plain - (plain >> @dots)
   if @is_triplet { dotted * 2 / 3 } else { dotted }

@@ -1,0 +1,118 @@
+// What a row of signs means, as README.md gives it. Only claims use this module, and it shares no
+// logic with the reader that it judges. Lengths are in ticks, of which a beat has 192.
+import ./phrase { Note }
+import ./signs { Figure, Sign, Typed }
+
+// A note, as the signs call for it.
+pub spec data Tone { pitch: Int, start: Int, end: Int, has_breath_mark: Bool }
+
+// Returns none for a rest.
+pub spec fn pitch_of(figure: Figure, key: Int) -> Int? {
+  natural = match figure.step {
+    1 => 0
+    2 => 2
+    3 => 4
+    4 => 5
+    5 => 7
+    6 => 9
+    7 => 11
+    else => return none
+  }
+
+  accidental = match figure.accidental {
+    :natural => 0
+    :sharp => 1
+    :flat => -1
+  }
+
+  key + natural + accidental + 12 * figure.octaves
+}
+
+pub spec fn figure_length(figure: Figure) -> Int {
+  opaque
+
+  claim result > 0
+
+  plain = [192, 96, 48, 24, 12][figure.halvings]
+  dotted = [plain, plain * 3 / 2, plain * 7 / 4][figure.dots]
+  if figure.is_triplet { dotted * 2 / 3 } else { dotted }
+}
+
+pub spec fn length_of(sign: Sign) -> Int {
+  match sign {
+    :figure(figure) => figure_length(figure)
+    :dash => 192
+    :tie | :breath | :bar => 0
+  }
+}
+
+pub spec fn total_length(row: [Typed]) -> Int { row.sum(typed => length_of(typed.sign)) }
+
+// Bar lines are only for the eye, so this looks past them.
+pub spec fn last_sign(row: [Typed]) -> Sign? {
+  last = row.last() else return none
+  if last.sign is :bar { last_sign(row[..row.size - 1]) } else { last.sign }
+}
+
+// The pitch of the last digit, or none if that's a rest or there isn't one.
+pub spec fn last_pitch(row: [Typed], key: Int) -> Int? {
+  last = row.last() else return none
+  if last.sign is :figure(figure) {
+    pitch_of(figure, key)
+  } else {
+    last_pitch(row[..row.size - 1], key)
+  }
+}
+
+pub spec fn can_follow(before: [Typed], sign: Sign, key: Int) -> Bool {
+  is_after_time = last_sign(before) is some(:figure(_) | :dash)
+  is_tied = last_sign(before) is some(:tie)
+  match sign {
+    :figure(figure) => match pitch_of(figure, key) {
+      some(pitch) => 0 <= pitch <= 119 and (not is_tied or last_pitch(before, key) == pitch)
+      none => not is_tied
+    }
+    :dash => is_after_time
+    :tie | :breath => is_after_time and last_pitch(before, key) is not none
+    :bar => true
+  }
+}
+
+pub spec fn has_no_mistake(row: [Typed], key: Int) -> Bool {
+  (every at in 0..row.size { can_follow(row[..at], row[at].sign, key) })
+    and last_sign(row) is not some(:tie)
+}
+
+// Every digit but a rest begins a note, unless it's tied to the one before.
+pub spec fn begins_note(before: [Typed], sign: Sign) -> Bool {
+  sign is :figure(figure) and figure.step != 0 and last_sign(before) is not some(:tie)
+}
+
+// The notes of a row that has no mistake.
+pub spec fn tones(row: [Typed], key: Int) -> [Tone] {
+  last = row.last() else return []
+  before = row[..row.size - 1]
+  earlier = tones(before, key)
+  pitch = last_pitch(row, key) else return earlier
+  end = total_length(row)
+  if begins_note(before, last.sign) {
+    return earlier + [Tone { pitch, start: total_length(before), end, has_breath_mark: false }]
+  }
+
+  // Until the next digit, each sign belongs to the note that has begun.
+  held = earlier.last() else return earlier
+  earlier.with_item_at(earlier.size - 1, Tone {
+    ..held,
+    end,
+    has_breath_mark: last_sign(row) is some(:breath),
+  })
+}
+
+pub spec fn are_same(notes: [Note], called_for: [Tone]) -> Bool {
+  notes.size == called_for.size and every at, note in notes {
+    note.pitch == called_for[at].pitch
+      and note.start == called_for[at].start
+      and note.end == called_for[at].end
+      and note.has_breath_mark == called_for[at].has_breath_mark
+  }
+}
