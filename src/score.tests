@@ -1,3 +1,5 @@
+import random
+
 // Describes each note, in the key of D, with its start and end in quarters of a beat.
 fn notes_in(text: Str) -> Text {
   score = parse(text, 50, 60) catch mistake { return "{mistake.column}: {mistake.message}" }
@@ -62,4 +64,99 @@ test "every note of any phrase begins at one sign, in order" (choices: List<u8>,
   score = parse(text, key, 60) catch _ { return }
   begun = score.written.filter_map(written => if written.role is :begins(at) { at } else { none })
   expect begun == List.filled_by(score.phrase.notes.size, at => Size(at))
+}
+
+// The next test starts from the music, types it in one of the ways that it can be typed, and
+// expects to get it back.
+type Octaves = Int where -2 <= it <= 2
+type Halvings = Int where 0 <= it <= 4
+type UpToTwo = Int where 0 <= it <= 2
+
+table Alteration | semitones: Int | text: Str {
+  unaltered      | 0              | ""
+  sharp          | 1              | "#"
+  sharp_sign     | 1              | "♯"
+  flat           | -1             | "b"
+  flat_sign      | -1             | "♭"
+}
+
+// What's typed after each sign.
+table Gap  | text: Str {
+  nothing  | ""
+  space    | " "
+  bar      | "|"
+  wide_bar | "\u{3000}|  "
+}
+
+data Length {
+  halvings: Halvings,
+  dots: UpToTwo,
+  is_triplet: Bool,
+  dashes: UpToTwo,
+  gap: Gap,
+  marks_order: u64,
+}
+
+type Lengths = List<Length> where it.size <= 2
+type Degree = Int where 1 <= it <= 7
+
+// A note, the ones that are tied to it, and the rests that come before it.
+data Sound {
+  rests: Lengths,
+  degree: Degree,
+  alteration: Alteration,
+  octaves: Octaves,
+  length: Length,
+  tied: Lengths,
+  has_breath_mark: Bool,
+}
+
+fn Length.ticks(self) -> Int {
+  beats =
+    [1.0, 1.5, 1.75][@dots] / F64(2.pow(@halvings)) * (if @is_triplet { 2.0 / 3.0 } else { 1.0 })
+  ((beats + F64(@dashes)) * F64(ticks_per_beat)).round().to_int() else panic("it's a small number")
+}
+
+fn Length.text(self, digit: Str, octave_marks: Str) -> Text {
+  var marks = "{octave_marks}{"_".repeat(@halvings)}{".".repeat(@dots)}{if @is_triplet { "t" } else { "" }}".char_list()
+  var rng = random.new(@marks_order)
+  rng.shuffle(edit marks)
+  "{digit}{marks.map(mark => "{mark}").join("")}{@gap.text}{"-{@gap.text}".repeat(@dashes)}"
+}
+
+fn Sound.text(self) -> Text {
+  octave_marks = (if @octaves > 0 { "'" } else { "," }).repeat(@octaves.abs())
+  held = ([@length] + @tied)
+    .map(length => length.text("{@alteration.text}{@degree}", octave_marks))
+    .join("~{@length.gap.text}")
+  "{@rests.map(rest => rest.text("0", "")).join("")}{held}{if @has_breath_mark { "v" } else { "" }}"
+}
+
+// A major scale climbs by whole tones, apart from the half step after 3.
+fn Sound.above_key(self) -> Int {
+  2 * (@degree - 1) - (if @degree > 3 { 1 } else { 0 }) + @alteration.semitones + 12 * @octaves
+}
+
+test "any phrase is read with the pitches, lengths, rests and breath marks that were typed" (
+  sounds: List<Sound>,
+  last_rests: Lengths,
+  any_key: Pitch,
+  tempo: Tempo,
+) {
+  key = each(any_key, 50)  // Every one of these notes fits in D4.
+  text =
+    sounds.map(sound => sound.text()).join("") + last_rests.map(rest => rest.text("0", "")).join("")
+  var notes = List<Note>(), now = 0
+  for sound in sounds {
+    sounding = Pitch.of(key + sound.above_key()) else {
+      expect parse(text, key, tempo) fails Mistake { message: "that note is outside C0 to B9", .. }
+      return
+    }
+
+    start = now + sound.rests.sum(rest => rest.ticks())
+    now = start + sound.length.ticks() + sound.tied.sum(length => length.ticks())
+    notes.push(Note { pitch: sounding, start, end: now, has_breath_mark: sound.has_breath_mark })
+  }
+
+  expect parse(text, key, tempo).phrase == Phrase { notes, tempo }
 }

@@ -47,3 +47,71 @@ test "a mistake is explained, at a column that counts characters" {
 }
 
 test "no text causes a panic" (text: Text) { _ = mistake_in(text) }
+
+// Every way to type a sign with the digit 0 or 5 and its marks sorted, and the sign that it stands
+// for.
+fn spellings() -> Map<Text, Sign> {
+  var found: Map<Text, Sign> =
+    Map.of_pairs([("-", Sign.dash), ("~", Sign.tie), ("v", Sign.breath), ("|", Sign.bar)])
+  for (start, step, accidental) in [
+    ("0", 0, Accidental.natural),
+    ("5", 5, Accidental.natural),
+    ("#5", 5, Accidental.sharp),
+    ("♭5", 5, Accidental.flat),
+  ] {
+    for octaves in -4..=4 {
+      if step == 0 and octaves != 0 { continue }
+      for lengths in 0..30 {
+        (dots, halvings, triplets) = (lengths % 3, lengths / 3 % 5, lengths / 15)
+        suffix = (if octaves > 0 { "'" } else { "," }).repeat(octaves.abs())
+          + ".".repeat(dots)
+          + "_".repeat(halvings)
+          + "t".repeat(triplets)
+        found["{start}{suffix}"] =
+          :figure(Figure { step, accidental, octaves, halvings, dots, is_triplet: triplets == 1 })
+      }
+    }
+  }
+
+  found
+}
+
+const known = spellings()
+const marks: List<Text> = ["'", ",", ".", "_", "t"]
+const alphabet: List<Text> = marks + ["0", "5", "8", "#", "♭", "-", "~", "v", "|", " "]
+
+// Cuts the characters into words, and looks each one up. Returns none if one isn't a sign.
+fn looked_up(chars: [Text]) -> List<Typed>? {
+  var found = List<Typed>(), at = 0
+  while at < chars.size {
+    start = at
+    at += 1
+    if chars[start] == " " { continue }
+    if chars[start] is "#" | "♭" and at < chars.size { at += 1 }
+    first_mark = at
+    while at < chars.size and marks.has(chars[at]) { at += 1 }
+    word = chars[start..first_mark].join("") + chars[first_mark..at].sorted().join("")
+    found.push(Typed { sign: try known.get(word), column: start + 1 })
+  }
+
+  found
+}
+
+test "every short text is read in full, or else refused" {
+  (size, first) = (each(0..=4), alphabet[each(0..15)])
+  for choices in 0..alphabet.size.pow(size) {
+    chars = [first]
+      + List.filled_by(size, at => alphabet[choices / alphabet.size.pow(at) % alphabet.size])
+    text = chars.join("")
+    read: List<Typed>? = some(parse(text)) catch _ { none }
+    expect (text, read) == (text, looked_up(chars))
+  }
+}
+
+test "a character that isn't part of the notation is pointed out, and never skipped" {
+  for code in 0..0x10000 {
+    char = Char.of(u32(code)) else continue
+    if char.is_space() or "01234567#♯b♭',_.t-~vV|".contains("{char}") { continue }
+    expect (code, mistake_in("1{char}2").starts_with("2: ")) == (code, true)
+  }
+}
