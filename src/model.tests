@@ -1,7 +1,8 @@
 // A model of README.md's words, on small orchestras and phrases. It starts from the text's meaning
 // and counts in eighths of a second, so it shares neither the parsers nor the ticks with the code.
-import ./fixtures { orchestra_of, phrase_of }
-import ./query { MaxShift, Query }
+import ./answer { Fields }
+import ./fixtures { orchestra_of }
+import ./instrument { Instrument }
 
 type Small = Int where 0 <= it <= 3
 
@@ -10,6 +11,7 @@ pub data Sketch {
   width: Small,
   lacks_e4: Bool,
   is_g_awkward: Bool,
+  is_lowest_note_awkward: Bool,
   has_two_players: Bool,
   speed: Small,
   awkward_speed: Small,
@@ -19,19 +21,47 @@ pub data Sketch {
   inhale: Small,
 }
 
-pub data Event { tone: Small, length: Small, rest: Small, is_marked: Bool }
+// A note and what follows it. A tied one is typed as two halves.
+pub data Event {
+  tone: Small,
+  length: Small,
+  rest: Small,
+  is_marked: Bool,
+  is_tied: Bool,
+  ends_bar: Bool,
+}
 
-const tones: List<(Text, Int)> = [("1", 48), ("3", 52), ("5", 55), ("3'", 64)]
-const lengths: List<(Text, Int)> = [("__", 1), ("_", 2), ("", 4), (" -", 8)]
+// C4, E4, G4 and E5, which are typed differently in each key.
+const tones = [48, 52, 55, 64]
+
+pub table Key | text: Str | pitch: Int | steps: Str {
+  c4          | "C"       | 48         | "1 3 5 3'"
+  d4          | "D"       | 50         | "b7, 2 4 2'"
+  g3          | "G3"      | 43         | "4 6 1' 6'"
+  b_flat4     | "Bb"      | 58         | "2, #4, 6, #4"
+}
+
+// What follows the digit for 1, 2, 4 and 8 eighths of a second, and for half of each.
+const lengths: List<(Text, Text)> = [("__", "___"), ("_", "__"), ("", "_"), (" -", "")]
+
+fn Event.eighths(self) -> Int { 1 << @length }
+
+pub fn Event.sounding(self, shift: Int) -> Int { tones[@tone] + 12 * shift }
+
+pub fn Sketch.is_awkward(self, sounding: Int) -> Bool {
+  (@is_g_awkward and sounding % 12 == 7)
+    or (@is_lowest_note_awkward and sounding == 12 * (3 + @low))
+}
 
 // The widest range has room for a passage an octave up and an octave down, so that the two can tie.
 fn Sketch.top_octave(self) -> Int { 3 + @low + [0, 0, 1, 2][@width] }
 
 // The choice 0 leaves a setting out.
 fn Sketch.text(self, name: Int) -> Text {
-  var text = "[{name}]; range: C{3 + @low}-G{@top_octave()}"
+  var text = "[P{name}]; range: C{3 + @low}-G{@top_octave()}"
   if @lacks_e4 { text.add("; missing: E4") }
   if @is_g_awkward { text.add("; awkward: G") }
+  if @is_lowest_note_awkward { text.add("; awkward: C{3 + @low} (breathy)") }
   if @has_two_players { text.add("; players: 2") }
   if @speed > 0 { text.add("; speed: {1 << @speed} per second") }
   if @awkward_speed > 0 {
@@ -45,26 +75,28 @@ fn Sketch.text(self, name: Int) -> Text {
   text
 }
 
-fn Event.text(self) -> Text {
-  mark = if @is_marked { " v" } else { "" }
-  "{tones[@tone].0}{lengths[@length].0}{mark}{" 0__".repeat(@rest)}"
+// There's a space between each sign and the next.
+pub fn Event.text(self, key: Key) -> Text {
+  (step, (whole, half)) = (key.steps.words().list()[@tone], lengths[@length])
+  note = if @is_tied { "{step}{half} ~ {step}{half}" } else { "{step}{whole}" }
+  "{note}{if @is_marked { " v" } else { "" }}{" 0__".repeat(@rest)}{if @ends_bar { " |" } else { "" }}"
 }
 
 fn Sketch.plays(self, events: [Event], shift: Int) -> Bool {
   var on_breath = 0
   for at, event in events {
-    sounding = tones[event.tone].1 + 12 * shift
+    sounding = event.sounding(shift)
     if sounding < 12 * (3 + @low) or sounding > 12 * @top_octave() + 7 { return false }
     if @lacks_e4 and sounding == 52 { return false }
-    on_breath += lengths[event.length].1
+    on_breath += event.eighths()
     if @breath > 0 and on_breath > 8 * @breath { return false }
 
     next = events.get(at + 1) else break
-    apart = lengths[event.length].1 + event.rest
+    apart = event.eighths() + event.rest
     if @speed > 0 and apart << @speed < 8 { return false }
-    touches_g = @is_g_awkward and (event.tone == 2 or next.tone == 2)
-    if touches_g and @awkward_speed > 0 and apart << @awkward_speed < 8 { return false }
-    distance = (tones[next.tone].1 - tones[event.tone].1).abs()
+    touches_awkward = @is_awkward(sounding) or @is_awkward(next.sounding(shift))
+    if touches_awkward and @awkward_speed > 0 and apart << @awkward_speed < 8 { return false }
+    distance = (next.sounding(shift) - sounding).abs()
     if @leap > 0 and distance > 4 * @leap and not (0 < @reset <= event.rest) { return false }
     breathes = event.rest >= max(@inhale, 1) or (event.is_marked and apart > @inhale)
     on_breath = if breathes { 0 } else { on_breath + event.rest }
@@ -83,18 +115,23 @@ fn Sketch.nearest_shift(self, events: [Event], max_shift: Int) -> Int? {
 type MoreEvents = List<Event> where it.size <= 7
 
 // An orchestra, and a phrase of at least one note.
-pub data World { sketches: [Sketch; 3], start: Event, more: MoreEvents }
+pub data World { sketches: [Sketch; 3], key: Key, start: Event, more: MoreEvents }
 
 // One player's notes. A way to play the phrase is a list of these.
 pub data Turn { player: Int, from: Int, to: Int, shift: Int }
 
 pub fn World.events(self) -> List<Event> { [@start] + @more }
 
-pub fn World.query(self, max_shift: MaxShift) -> Query {
-  Query {
-    orchestra: orchestra_of(List.filled_by(3, at => @sketches[at].text(at)).join(";")),
-    phrase: phrase_of(@events().map(event => event.text()).join(" "), 120),
-    max_shift,
+// The players are named P0, P1 and P2.
+pub fn World.orchestra(self) -> List<Instrument> {
+  orchestra_of(List.filled_by(3, at => @sketches[at].text(at)).join(";"))
+}
+
+pub fn World.fields(self) -> Fields {
+  Fields {
+    key: @key.text,
+    tempo: "120",
+    phrase: @events().map(event => event.text(@key)).join(" "),
   }
 }
 
@@ -103,12 +140,12 @@ pub fn World.refused(self, max_shift: Int) -> List<Int> {
   [0, 1, 2].filter(player => @sketches[player].nearest_shift(@events(), max_shift) is none)
 }
 
-// The indexes of a turn's awkward notes. A G is a G at any shift.
+// The indexes of a turn's awkward notes.
 pub fn World.awkward(self, turn: Turn) -> List<Int> {
   events = @events()
   List
     .filled_by(turn.to - turn.from, offset => turn.from + offset)
-    .filter(at => @sketches[turn.player].is_g_awkward and events[at].tone == 2)
+    .filter(at => @sketches[turn.player].is_awkward(events[at].sounding(turn.shift)))
 }
 
 // A row of the list, and all that Left and Right go through once it's open.

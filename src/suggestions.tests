@@ -1,3 +1,4 @@
+import ./answer
 import ./fixtures { orchestra_of, phrase_of }
 import ./model { Entry, Turn, World }
 import ./refusals
@@ -40,13 +41,15 @@ fn turns_of(arrangement: Arrangement) -> List<Turn> {
 
 test "the list, its order and each row's alternatives match the model" (world: World) {
   for max_shift in [9, 1, 0] {
-    query = world.query(max_shift)
-    entries = find(query).map(best => {
+    :results(results) =
+      answer.to(world.fields(), world.orchestra(), max_shift) else panic("there's a mistake")
+    query = results.query
+    entries = results.found.map(best => {
       Entry { best: turns_of(best), ways: alternatives(query, best).map(turns_of) }
     })
 
     expect entries == world.entries(max_shift)
     expect refusals.find(query).map(refusal => refusal.name)
-      == world.refused(max_shift).map(player => "{player}")
+      == world.refused(max_shift).map(player => "P{player}")
   }
 }
