@@ -1,0 +1,192 @@
+// These tests type the model's phrases, press keys, and read the screen back as the composer would.
+import extra/term_ui as ui
+import ./app { App }
+import ./fixtures { orchestra_of }
+import ./model { Turn, World }
+import ./view
+
+const down = "\x1b[B"
+const right = "\x1b[C"
+const escape = "\x1b"
+const ctrl_o = "\x0f"
+const ctrl_u = "\x15"
+
+type Screen { app: App, session: ui.Session }
+
+// Presses the keys, and returns the rows that are then drawn.
+fn Screen.after(edit self, keys: Str) -> List<Text> {
+  @session.send_keys(keys, uses_alt: false)
+  frame = @session.render((edit provider) => with ui.View = edit provider { view.show(edit @app) })
+  frame.text().lines().map(row => Text(row))
+}
+
+fn squeezed(rows: [Text]) -> Text { rows.join(" ").words().list().join(" ") }
+
+const letters: List<Text> = ["C", "C#", "D", "Eb", "E", "F", "F#", "G", "Ab", "A", "Bb", "B"]
+
+fn name_of(sounding: Int) -> Text { "{letters[sounding % 12]}{sounding / 12}" }
+
+fn shift_in_words(turn: Turn) -> Text {
+  match turn.shift {
+    0 => "as written"
+    1 => "1 octave up"
+    -1 => "1 octave down"
+    _ if turn.shift > 0 => "{turn.shift} octaves up"
+    else => "{-turn.shift} octaves down"
+  }
+}
+
+fn notes_in_words(turn: Turn) -> Text {
+  if turn.to == turn.from + 1 { "note {turn.to}" } else { "notes {turn.from + 1}–{turn.to}" }
+}
+
+fn expected_row(world: World, turn: Turn, is_shared: Bool) -> Text {
+  awkward_count = world.awkward(turn).size
+  squeezed([
+    if turn.from > 0 { "└ then" } else { "" },
+    "P{turn.player} {shift_in_words(turn)}",
+    if is_shared { notes_in_words(turn) } else { "" },
+    if awkward_count > 0 { "! {awkward_count} awkward" } else { "" },
+  ])
+}
+
+// The list's rows, which lie between its title and the key help.
+fn read_list(rows: [Text]) -> List<Text> {
+  rows[5..rows.size - 1].map(row => squeezed([row])).filter(row => not row.is_empty())
+}
+
+// An open entry is compared as one line of words, so that it doesn't matter where its lines wrap. A
+// column of music is one word, such as 5/G4/!3 for a digit, the pitch below it and its mark.
+fn expected_opened(world: World, way: [Turn]) -> Text {
+  summaries = way.map(turn => {
+    lead = if turn.from > 0 { "After the rest," } else { "" }
+    key = name_of(world.key.pitch + 12 * turn.shift)
+    "{lead} P{turn.player} plays {notes_in_words(turn)}, {shift_in_words(turn)} (1={key})."
+  })
+
+  squeezed(
+    summaries + way.map(
+      turn => "P{turn.player} {expected_music(world, turn)} {expected_remarks(world, turn)}"
+    )
+  )
+}
+
+fn expected_music(world: World, turn: Turn) -> Text {
+  var columns = List<Text>()
+  for at in turn.from..turn.to {
+    event = world.events()[at]
+    typed = event.text(world.key).replace("_", "").replace("'", "").replace(",", "")
+    printed = typed.replace("-", "–").replace("~", "⁀").replace("|", "│")
+    (digit, others) = printed.cut(' ')
+    mark = if world.awkward(turn).has(at) { "/!{at + 1}" } else { "" }
+    columns.push("{digit}/{name_of(event.sounding(turn.shift))}{mark} {others else ""}")
+  }
+
+  columns.join(" ")
+}
+
+fn expected_remarks(world: World, turn: Turn) -> Text {
+  if world.awkward(turn).is_empty() { return "No awkward notes." }
+  world.awkward(turn)
+    .group_by(at => name_of(world.events()[at].sounding(turn.shift)))
+    .map((name, indexes) => {
+      marks = indexes.map(at => "!{at + 1}").join(" ")
+      "{name} at {marks}: {if name.starts_with("C") { "breathy" } else { "awkward" }}"
+    })
+    .join(" ")
+}
+
+fn read_opened(rows: [Text]) -> Text {
+  inside = rows[1..rows.size - 1].map(row => Text(row.trim_prefix("│").trim_suffix("│")))
+  rule = inside.find_where(row => row.contains("──────────")) else panic("there's no separator")
+  above_key_help = inside.find_last_where(row => row.is_blank()) else panic("the screen is full")
+  blocks = inside[rule + 1..above_key_help].split_where(row => row.is_blank()).map(block => {
+    words = squeezed(block)
+    if words.contains("Limits:") { return block[0] }
+    if words.contains("awkward") or words.contains("breathy") { words } else { read_music(block) }
+  })
+
+  summaries = squeezed(inside[..rule]).replace("– ", "–")  // A line may wrap inside "notes 2–3".
+  squeezed([summaries] + blocks)
+}
+
+// Reads down each column, leaving out the beams and the octave dots.
+fn read_music(rows: [Text]) -> Text {
+  var columns = Map<Int, List<Text>>()
+  for row in rows {
+    var column = 0
+    for word in row.split(' ') {
+      if not word.chars.all(char => "·:─═≡≣".contains("{char}")) {
+        columns.get_or_insert(column, []).push(word)
+      }
+
+      column += word.char_count() + 1
+    }
+  }
+
+  columns.entry_list().sorted_by(entry => entry.key).map(entry => entry.value.join("/")).join(" ")
+}
+
+// Tall enough that nothing has to be scrolled.
+const height = 120
+
+type Width = Int where 24 <= it <= 100
+
+test "the screen shows the model's rows, shifts, pitches and marks" (world: World, width: Width) {
+  (presses, max_shift) = each((0, 9), (1, 1), (2, 0))
+  (fields, entries) = (world.fields(), world.entries(max_shift))
+  var screen = Screen { app: App.new(world.orchestra()), session: ui.Session.new((80, height)) }
+  listed = screen.after(
+    "\x1b[200~{fields.phrase}\x1b[201~\t{ctrl_u}{fields.key}\t{ctrl_u}{fields.tempo}{ctrl_o.repeat(presses)}"
+  )
+  expect read_list(listed) == entries.flat_map(
+    entry => entry.best.map(turn => expected_row(world, turn, entry.best.size == 2))
+  )
+
+  screen.session.resize((width, height))
+  for entry in entries {
+    start = entry.ways.find(entry.best) else panic("the best is one of the ways")
+    for step in 0..=entry.ways.size {
+      opened = screen.after(if step == 0 { "\r" } else { right })
+      expect read_opened(opened)
+        == expected_opened(world, entry.ways[(start + step) % entry.ways.size])
+    }
+
+    _ = screen.after("{escape}{down}")
+  }
+}
+
+fn screen_for(instruments: Str, size: (Int, Int) = (80, 24)) -> Screen {
+  Screen { app: App.new(orchestra_of(instruments)), session: ui.Session.new(size) }
+}
+
+test "every shift is stated in the list and once it's open, however long the name" {
+  (shift, name) = (each(-9..=9), each("Erhu", "Second erhu 二胡, ".repeat(6).trim()))
+  (written, sounding) = if shift > 0 { (0, shift) } else { (9, 9 + shift) }
+  stated = shift_in_words(Turn { player: 0, from: 0, to: 1, shift })
+  var screen = screen_for("[{name}]; range: C{sounding}-C{sounding}", (each(30, 80), 24))
+  expect squeezed(screen.after("1\t{ctrl_u}C{written}")[5..6]).ends_with(" {stated}")
+  expect squeezed(screen.after("\r").map(row => row.replace("│", " ")))
+    .contains("plays note 1, {stated} (1=C{sounding}).")
+}
+
+test "scrolling through a long phrase shows every mark, and keeps the shift in sight" {
+  var screen = screen_for("[Qudi]; range: A4-B6; awkward: F5"), marked = Set<Text>()
+  var rows = screen.after("\x1b[200~{"1 b3 b3' 5 | ".repeat(100)}\x1b[201~\r")
+  for _ in 0..200 {
+    expect rows[1].contains("1 octave up")
+
+    // Only the music's rows count, and not the remark that lists the marks again.
+    for at in 1..rows.size {
+      if rows[at - 1].contains("D5") {
+        marked.extend(
+          rows[at].words().filter(word => word.starts_with("!")).map(word => Text(word))
+        )
+      }
+    }
+
+    rows = screen.after(down)
+  }
+
+  expect marked == Set.of(List.filled_by(100, bar => "!{4 * bar + 2}"))
+}
