@@ -1,3 +1,4 @@
+import random
 import ./fixtures { phrase_of }
 import ./query { Query }
 import ./suggestions
@@ -172,6 +173,98 @@ test "every note that's listed takes effect in the search, or the file is refuse
       }
     }
   }
+}
+
+// The next test starts from instruments, writes a file for them in one of the ways that it can be
+// written, and expects to get them back.
+type Count = Int where 1 <= it <= 200
+type Milli = Int where 0 <= it <= 1_000_000
+type Spans = List<(Pitch, Pitch)> where it.size <= 3
+
+data Described {
+  range: (Pitch, Pitch),
+  missing: Spans,
+  awkward: Spans,
+  speed: Milli?,
+  awkward_speed: Milli?,
+  leap: Count?,
+  reset: Milli?,
+  breath: Milli?,
+  inhale: Milli?,
+  players: Count?,
+}
+
+type Descriptions = List<Described> where 1 <= it.size <= 3
+
+const sharp_names: List<Text> = ["C", "C#", "D", "D#", "E", "F", "F#", "G", "G#", "A", "A#", "B"]
+
+// The low end is spelled with sharps, and the high end as the program shows it.
+fn span_text(span: (Pitch, Pitch)) -> Text {
+  (low, high) = (min(span.0, span.1), max(span.0, span.1))
+  "{sharp_names[low % 12]}{low / 12}-{pitch.name(high)}"
+}
+
+fn pitches_in(spans: Spans) -> List<Int> {
+  List
+    .filled_by(120, at => Int(at))
+    .filter(at => spans.any(((a, b)) => a <= at <= b or b <= at <= a))
+}
+
+fn Described.lines(self) -> List<Text> {
+  var lines: List<Text> = ["range: {span_text(@range)}"]
+  for span in @missing { lines.push("missing: {span_text(span)} (no hole)") }
+  for span in @awkward { lines.push("awkward: {span_text(span)}") }
+  if @leap is some(leap) { lines.push("leap: {leap} semitones") }
+  if @players is some(players) { lines.push("players: {players}") }
+  for (label, amount, unit) in [
+    ("speed", @speed, "per second"),
+    ("awkward speed", @awkward_speed, "per second"),
+    ("reset", @reset, "seconds"),
+    ("breath", @breath, "seconds"),
+    ("inhale", @inhale, "seconds"),
+  ] {
+    if amount is some(milli) {
+      lines.push("{label}: {milli / 1000}.{(milli % 1000).zero_pad(3)} {unit}")
+    }
+  }
+
+  lines
+}
+
+fn amount_of(milli: Milli) -> Amount { Amount(Thousandths.units(milli)) }
+
+fn Described.instrument(self, name: Str) -> Instrument {
+  Instrument {
+    name,
+    lowest: min(@range.0, @range.1),
+    highest: max(@range.0, @range.1),
+    players: @players else 1,
+    missing: Set.of(pitches_in(@missing)),
+    awkward: Map.of(pitches_in(@awkward), note => (note, Text())),
+    speed: @speed.map(amount_of),
+    awkward_speed: @awkward_speed.map(amount_of),
+    leap: @leap.map(leap => Int(leap)),
+    reset: @reset.map(amount_of),
+    breath: @breath.map(amount_of),
+    inhale: amount_of(@inhale else 0),
+  }
+}
+
+const line_breaks: List<Text> = ["\n", "\r\n", " \n\n\t", "\n# leap: 1 semitone\n"]
+
+test "every limit reaches its own instrument, in any order and with any spacing" (
+  descriptions: Descriptions,
+  seed: u64,
+) {
+  var rng = random.new(seed), text = ""
+  for at, described in descriptions {
+    var lines = described.lines()
+    rng.shuffle(edit lines)
+    for line in ["[笛 {at}]"] + lines { text.add(line + line_breaks[rng.below(line_breaks.size)]) }
+  }
+
+  expect parse(text)
+    == List.filled_by(descriptions.size, at => descriptions[at].instrument("笛 {at}"))
 }
 
 const sample: Str = embed "../orchestra.txt"
