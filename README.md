@@ -56,7 +56,7 @@ The key is the pitch of step 1, such as `D`, `Bb` or `G3`. With no number, it's 
     inhale: 0.25 seconds
     players: 2
 
-Give each flute its own entry. Pitches are as they sound, with C4 as middle C, and a note with no octave means that note in all of them. Only `range` is required, and a limit that you leave out doesn't apply. Being exactly at a limit is allowed.
+Give each flute its own entry. A name has a line to itself, and any square brackets inside it have to pair up. Pitches are as they sound, with C4 as middle C, and a note with no octave means that note in all of them. Only `range` is required, and a limit that you leave out doesn't apply. Being exactly at a limit is allowed.
 
 | Line | What it means |
 |-|-|

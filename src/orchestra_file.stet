@@ -60,8 +60,11 @@ fn split_into_sections(text: Str) -> List<Section> {
   sections
 }
 
+// The ] that matches the first [ has to end the line, so that the name can't swallow a limit.
 fn heading(line: Str) -> Str? {
-  name = unicode.trim(try (try line.strip_prefix("[")).strip_suffix("]"))
+  rest = try line.strip_prefix("[")
+  if find_closing(rest, '[', ']') != rest.size - 1 { return none }
+  name = unicode.trim(rest[..rest.size - 1])
   if name.is_empty() { none } else { name }
 }
 
@@ -147,7 +150,7 @@ fn parse_span(text: Str) -> (Pitch, Pitch)? {
 // Returns the names of a line's notes, and the reason in parentheses that may follow them.
 fn split_off_reason(line: Line) -> (Str, Str) {
   (names, some(rest)) = line.value.cut('(') else return (line.value, "")
-  end = find_closing_parenthesis(rest)
+  end = find_closing(rest, '(', ')')
     else fail Mistake { line_number: line.number, message: "a ( has no ) to match it" }
   if not rest[end + 1..].is_empty() {
     message = "the reason ends at its ), so other notes and reasons need a line of their own"
@@ -157,12 +160,12 @@ fn split_off_reason(line: Line) -> (Str, Str) {
   (names, rest[..end].trim())
 }
 
-// Finds the ) that matches a ( which came just before the text.
-fn find_closing_parenthesis(text: Str) -> Int? {
+// Finds the `close` that matches an `open` which came just before the text.
+fn find_closing(text: Str, open: u8, close: u8) -> Int? {
   var depth = 1
   for at, byte in text.bytes {
-    if byte == '(' { depth += 1 }
-    if byte == ')' { depth -= 1 }
+    if byte == open { depth += 1 }
+    if byte == close { depth -= 1 }
     if depth == 0 { return at }
   }
 

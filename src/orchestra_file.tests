@@ -267,6 +267,28 @@ test "every limit reaches its own instrument, in any order and with any spacing"
     == List.filled_by(descriptions.size, at => descriptions[at].instrument("笛 {at}"))
 }
 
+test "a missing note that's run on to the end of another line gets the file refused" {
+  lines: List<Text> = [
+    "[Qudi]",
+    "range: A4-B6",
+    "missing: F5",
+    "awkward: G5 (breathy)",
+    "leap: 9 semitones",
+    "players: 2",
+  ]
+  (at, gap) = (each(0..6), each("", " ", ", ", "; ", "\r", "\u{2028}"))
+  added = each("missing: C6", "missing: C6 (no hole)", "missing: C6 [no hole]")
+  text = (lines[..=at].join("\n") + gap + added + "\n" + lines[at + 1..].join("\n"))
+  expect (text, mistake_in(text).starts_with("line {at + 1}: ")) == (text, true)
+}
+
+test "a name ends at the ] that matches its [" {
+  expect parse("[Qudi [D] [spare]]\nrange: A4-B6")[0].name == "Qudi [D] [spare]"
+  expect mistake_in(
+    "{each("[Qudi] missing: C6 [no hole]", "[Qudi] [Xiao]", "[Qudi]]", "[Qudi [D]")}\nrange: A4-B6"
+  ) == "line 1: expected an instrument's name, as in [Erhu]"
+}
+
 const sample: Str = embed "../orchestra.txt"
 
 test "the sample orchestra is read" { expect mistake_in(sample) == "none" }
