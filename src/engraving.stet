@@ -19,14 +19,7 @@ type Cell { sign: Sign, sounding: Text = "", mark: Text = "" }
 
 // Draws one player's part, wrapped to `width` columns.
 pub fn draw(query: Query, written: [Written], part: Part, width: Size) -> List<Line> {
-  awkward = Set.of(query.awkward_notes(part))
-  cells = signs_for(written, part).map(each_sign => {
-    :begins(at) = each_sign.role else return Cell { sign: each_sign.sign }
-    sounding = limits.sounding_pitch(query.phrase.notes[at], part.passage.shift)
-    mark = if awkward.has(at) { "!{at + 1}" } else { "" }
-    Cell { sign: each_sign.sign, sounding: pitch.name(sounding), mark }
-  })
-
+  cells = cells_for(query, signs_for(written, part), part)
   var lines = List<Line>(), start = 0
   while start < cells.size {
     end = start + count_that_fit(cells[start..], width)
@@ -41,6 +34,34 @@ pub fn draw(query: Query, written: [Written], part: Part, width: Size) -> List<L
   }
 
   lines
+}
+
+fn cells_for(query: Query, shown: [Written], part: Part) -> List<Cell> {
+  require part.player < query.orchestra.size, part.passage.to <= query.phrase.notes.size
+  claim result.size == shown.size
+    and every column, cell in result { cell.sign == shown[column].sign }
+
+  // Below each of the player's notes is the pitch that it really sounds at, and a mark just if that
+  // pitch is awkward. No other sign has either.
+  claim every column, cell in result {
+    if shown[column].role is :begins(at) {
+      if part.passage.from <= at < part.passage.to {
+        played = query.phrase.notes[at].pitch + 12 * part.passage.shift
+        cell.sounding == pitch.name(played)
+          and cell.mark.is_empty() != query.orchestra[part.player].awkward.has(played)
+      }
+    } else {
+      cell.sounding.is_empty() and cell.mark.is_empty()
+    }
+  }
+
+  awkward = Set.of(query.awkward_notes(part))
+  shown.map(each_sign => {
+    :begins(at) = each_sign.role else return Cell { sign: each_sign.sign }
+    sounding = limits.sounding_pitch(query.phrase.notes[at], part.passage.shift)
+    mark = if awkward.has(at) { "!{at + 1}" } else { "" }
+    Cell { sign: each_sign.sign, sounding: pitch.name(sounding), mark }
+  })
 }
 
 // The rest at a handover goes with the player who stops.
