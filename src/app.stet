@@ -92,10 +92,16 @@ pub fn App.open_selected(edit self) {
   chosen = results.found.get(@selected) else return
   if results.query.phrase.notes.is_empty() { return }
 
-  choices = suggestions.alternatives(results.query, chosen)
-  prove choices.has(chosen)
+  @overlay = :opened(opened_at(suggestions.alternatives(results.query, chosen), chosen))
+}
+
+fn opened_at(take choices: List<Arrangement>, chosen: Arrangement) -> Opened {
+  proved require choices.has(chosen)
+  claim never panics
+  claim result.choices == old choices and result.choices[result.shown] == chosen
+
   shown = choices.find(chosen) else panic("a suggestion is among its own alternatives")
-  @overlay = :opened(Opened { choices, shown })
+  Opened { choices, shown }
 }
 
 // Stepping past either end goes round to the other.

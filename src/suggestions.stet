@@ -1,4 +1,5 @@
 // The answer to a query: the instruments that can play the phrase, or failing that, the pairs.
+import ./limits
 import ./pairs
 import ./query { Arrangement, Query }
 import ./rules
@@ -106,15 +107,15 @@ fn cost(query: Query, arrangement: Arrangement) -> (Int, Int) {
 // Returns all the ways for the same players to play the phrase: a soloist at each octave from low
 // to high, or a pair at each rest.
 pub fn alternatives(query: Query, chosen: Arrangement) -> List<Arrangement> {
+  proved require rules.is_sound(query, chosen)
+  claim never panics except [limits.time_over, limits.is_too_fast]
   claim every offered in result { rules.is_sound(query, offered) }
   claim every other: Arrangement {
     result.has(other) == rules.is_alternative(query, chosen, other)
   }
 
-  // `find` claims both of these of all that it lists.
-  claim if rules.is_sound(query, chosen) and rules.has_nearest_shifts(query, chosen) {
-    result.has(chosen)
-  }
+  // `find` claims this condition of all that it lists.
+  claim if rules.has_nearest_shifts(query, chosen) { result.has(chosen) }
 
   match chosen {
     :solo(part) => solos.at_each_octave(query, part.player)
