@@ -296,6 +296,14 @@ test "a comment can't hide what an editor shows as the next line" {
   expect parse("{start}\nmissing: C6")[0].missing == Set.of([72])
 }
 
+test "an instrument with hundreds of lines loses none of them" {
+  lines = List.filled_by(120, note => "missing: {pitch.name(note)}\nawkward: {pitch.name(note)}\n")
+  [described] = parse("[Sheng]\n{lines.join("")}range: C0-B9") else panic("there's one instrument")
+  expect described.missing.size == 120
+    and described.awkward.size == 120
+    and described.highest == 119
+}
+
 const sample: Str = embed "../orchestra.txt"
 
 test "the sample orchestra is read" { expect mistake_in(sample) == "none" }
