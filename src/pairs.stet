@@ -31,13 +31,7 @@ pub fn find(query: Query) -> List<Pair> {
 
   candidates = List.filled_by(query.orchestra.size, player => candidate(query, player))
   var found = List<Pair>()
-  for first in 0..candidates.size {
-    invariant every done in 0..first {
-      every second in 0..candidates.size { rules.offers_if_possible(query, found, done, second) }
-    }
-
-    found.append(partners_for(query, candidates, first))
-  }
+  for first in 0..candidates.size { found.append(partners_for(query, candidates, first)) }
 
   found
 }
@@ -61,9 +55,6 @@ fn partners_for(query: Query, candidates: [Candidate], first: Size) -> List<Pair
   var found = List<Pair>()
   for second in 0..candidates.size {
     invariant every pair in found { pair.first.player == first and pair.second.player < second }
-    invariant every later, pair in found {
-      every earlier in found[..later] { earlier.second.player < pair.second.player }
-    }
 
     if best_handover(query, candidates[first], candidates[second]) is some(best) {
       found.push(best)

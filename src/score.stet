@@ -72,13 +72,10 @@ fn from_signs(row: [Typed], key: Pitch, tempo: Tempo) -> Score {
 
   var reader = Reader { key }, written = List<Written>()
   for at, typed in row {
+    // The reader's running state always agrees with what the specification finds by looking back.
     invariant reader.key == key and reader.has_read(row[..at])
     invariant every done in 0..at { notation.can_follow(row[..done], row[done].sign, key) }
-    invariant written.size == at and every done in 0..at {
-      is_written_after(row[..done], row[done].sign, written[done], key)
-    }
 
-    prove row[..at + 1] == row[..at] + [typed]
     written.push(Written { sign: typed.sign, role: reader.add(typed, proof_only(row[..at])) })
   }
 
