@@ -75,12 +75,32 @@ A `missing` or `awkward` line may have one reason, after its notes. The reason e
 
 ## What's proved
 
-These hold for any instruments and any notes. src/rules.stet says what "within the limits" means.
+These hold for any instruments and any phrase. src/notation.stet says what the signs mean, and src/rules.stet says what "within the limits" means.
 
+**The phrase.** This starts once the text has been cut into signs, such as `b7,_` or `~`.
+- The notes have exactly the pitches, lengths, rests and breath marks that the signs call for, and each is numbered at the digit that begins it.
+- The signs are refused exactly when a `-`, `~` or `v` is out of place, or a note is outside C0 to B9.
+
+**The search.** This starts from instruments that have already been read.
 - Whoever is suggested is within all of their limits on range, missing notes, speed, leaps and breath, with one octave shift for their whole passage.
-- Every instrument that can play the phrase alone is suggested, at the smallest shift that works.
+- Every instrument that can play the phrase alone is suggested. "Any shift" allows every shift that could work.
 - Pairs are suggested only when there's no such instrument, and then every pair that can hand over once at a rest is.
 - A pair gives each note to exactly one of its two players, and changes player at a rest.
-- The notes that are picked out as awkward are exactly those that are awkward at their shifted pitch.
+- Every player who's listed has the smallest shift that suits their notes, upward if there's a tie. A pair has the handover that needs the least shifting, then the most even, and then the earliest.
+- The list puts the least shifted first, then the least awkward, and then follows the file.
+- A soloist's alternatives are exactly the octaves that they can manage, and a pair's are exactly the rests at which they can hand over.
 
-Reading the file and the phrase is only tested, which includes that each note listed as missing or awkward takes effect or gets the file refused. So are the order of the list, a pair's choice of handover and shifts, the reasons at Ctrl-X, and all that's drawn, which includes stating the shift and placing the marks. The tests also compare the whole search with a plain model on small random orchestras, and paste 10,000 notes into the built program with 100 instruments, which takes it about a second and a half. Indexes and arithmetic that aren't proved safe are checked at run time.
+**The interface.** This stops short of the keys and the drawing.
+- The list is always the search's answer for the phrase, key, tempo, Ctrl-O setting and instruments that the program now holds. If any of those can't be read, there's no list.
+- Opening an entry starts at the players, notes and shifts that were listed, and whatever is open is within the limits. Working out its alternatives and finding it among them can't panic, short of an overflow in a phrase of some 800 million beats.
+- Each of a player's notes that's handed to the engraver gets the pitch that it really sounds at, and a mark exactly if that pitch is awkward.
+
+## What's only tested
+
+- **Cutting the text into signs,** and reading the key and the names of pitches. Drawn music is typed and read back, and every text of up to five characters from a small alphabet is compared with a lookup.
+- **Reading the file,** which includes that each note listed as missing or awkward takes effect or gets the file refused. Drawn instruments are written out and read back.
+- **The keys, and all that's drawn,** which includes choosing a player's signs, stating the shift and placing the marks. On small random orchestras, at each Ctrl-O setting, a test opens every row, steps through its alternatives and compares the screen with a plain model. The search is compared with that model too.
+- **On fixed examples alone:** the beams and octave dots, the wording of mistakes and of the reasons at Ctrl-X, and reading the file again at Ctrl-R.
+- **Size.** A script pastes 10,000 notes into the built program with 100 instruments, which takes it about a second.
+
+Indexes and arithmetic that aren't proved safe are checked at run time, and the claims other than the one about panics only cover calls that return.
