@@ -77,3 +77,13 @@ test "notes after a reason are refused at Ctrl-R, and the phrase is kept" with s
     expect screen_after(program, "\x12") == listed
   })
 }
+
+test "Ctrl-R reads the file again while an instrument is open" with scenarios {
+  scenarios.run(main.main, autostart: false, () => {
+    program = start_with("")
+    expect screen_after(program, "b3'\r").contains("Qudi plays note 1, as written")
+
+    write_qudi("missing: F")
+    expect screen_after(program, "\x12").contains("Nobody can play it alone")
+  })
+}
