@@ -87,3 +87,23 @@ test "Ctrl-R reads the file again while an instrument is open" with scenarios {
     expect screen_after(program, "\x12").contains("Nobody can play it alone")
   })
 }
+
+// Every key in README.md's table that isn't for typing, choosing or quitting.
+const commands: List<Text> = ["\x18", "\x0f", "\x12", "?"]
+
+// The list, an open entry, the reasons at Ctrl-X and the help.
+const keys_to_each_screen: List<Text> = ["", "\r", "\x18", "?"]
+
+test "a command does on every screen what it does at the list" with scenarios {
+  (command, keys) = (each(commands), each(keys_to_each_screen))
+  scenarios.run(main.main, autostart: false, () => {
+    (at_list, elsewhere) = (start_with(""), start_with(""))
+    before = screen_after(at_list, "b3'")
+    _ = screen_after(elsewhere, "b3'{keys}")
+
+    write_qudi("missing: F")
+    expected = screen_after(at_list, command)
+    expect expected != before
+    expect screen_after(elsewhere, command) == expected
+  })
+}
