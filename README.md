@@ -26,6 +26,8 @@ orchestra.txt is a sample of fourteen instruments, whose limits are only illustr
 | ? | Shows the notation and the keys |
 | Ctrl-Q | Quits |
 
+The last five work on every screen. Ctrl-O and Ctrl-R go back to the list, since they can change it.
+
 ## The notation
 
 The key is the pitch of step 1, such as `D`, `Bb` or `G3`. With no number, it's in the octave that starts at middle C. The tempo is in beats a minute. Spaces between notes are optional.

@@ -29,10 +29,13 @@ fn load(path: Path) -> List<Instrument> {
   }
 }
 
+// Like the view's own commands, this works on every screen.
 fn reload_on_request(path: Path, edit app: App) {
-  if ui.is_pressed(:char('r'), mods: :ctrl, help: "reread") {
+  ui.intercept_keys(event => {
+    if event is not :key(:char('r'), :ctrl) { return false }
     app.set_orchestra(Orchestra.loaded(load(path)) catch e { :unreadable(e.message) })
-  }
+    true
+  })
 }
 
 // Takes over the terminal, runs the view until it ends, and then puts the terminal back.

@@ -23,10 +23,13 @@ pub fn show(edit app: App) {
     })
   }
 
+  // Commands are intercepted, since a screen that covers the list would turn off a shortcut.
   ui.intercept_keys(event => {
     match event {
-      :key(:char('?'), _) if app.overlay is none => app.show_help()
-      :key(:char('q'), :ctrl) => ui.quit()  // This works on the screens that cover the list too.
+      :key(:char('?'), _) => app.show_help()
+      :key(:char('x'), :ctrl) => app.show_why_not()
+      :key(:char('o'), :ctrl) => app.cycle_octaves()
+      :key(:char('q'), :ctrl) => ui.quit()
       else => return false
     }
 
@@ -34,8 +37,6 @@ pub fn show(edit app: App) {
   })
 
   if is_entered { app.open_selected() }
-  if ui.is_pressed(:char('x'), mods: :ctrl, help: "why not") { app.show_why_not() }
-  if ui.is_pressed(:char('o'), mods: :ctrl, help: "octaves") { app.cycle_octaves() }
   if app.overlay is none { key_help() }
 
   match (app.overlay, app.current) {
@@ -46,18 +47,24 @@ pub fn show(edit app: App) {
   }
 }
 
-// ui.key_help leaves out the keys that are intercepted or that the fields take.
-fn key_help() {
-  ui.row(gap: 2, () => {
-    for (key, action) in [("?", "help"), ("ctrl+q", "quit"), ("enter", "open")] {
-      ui.styled_text(
-        [Run { text: "{key} " }, Run { text: action, style: styles.muted }],
-        wraps: false,
-      )
-    }
+const hints: List<(Text, Text)> = [
+  ("?", "help"),
+  ("ctrl+q", "quit"),
+  ("enter", "open"),
+  ("ctrl+x", "why not"),
+  ("ctrl+o", "octaves"),
+  ("ctrl+r", "reread"),
+]
 
-    ui.key_help()
-  })
+// ui.key_help would leave these out, since they're intercepted or the fields take them.
+fn key_help() {
+  var runs = List<Run>()
+  for (key, action) in hints {
+    runs.push(Run { text: "{key} " })
+    runs.push(Run { text: "{action}  ", style: styles.muted })
+  }
+
+  ui.styled_text(runs)
 }
 
 fn why_not(edit app: App, refused: [Refusal]) {
