@@ -307,3 +307,8 @@ test "an instrument with hundreds of lines loses none of them" {
 const sample: Str = embed "../orchestra.txt"
 
 test "the sample orchestra is read" { expect mistake_in(sample) == "none" }
+
+test "a reason can't swallow a note by ending with a full-width parenthesis" {
+  expect mistake_in("[Qudi]\nrange: A4-B6\nmissing: F5 (no hole） C6 （no hole)")
+    == "line 3: the （ and ） in this line don't pair up"
+}
