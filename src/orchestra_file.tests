@@ -97,10 +97,10 @@ test "no value causes a panic" (setting: Setting, value: Text) {
   _ = mistake_in("[Erhu]\n{setting.label}: {value}\nrange: D4-D7")
 }
 
-// Each piece is "(", ")" or a note. Returns how many parentheses are open after each of them.
-fn depths_in(pieces: [Text]) -> List<Int> {
+// Returns how many brackets are open after each piece.
+fn depths_in(pieces: [Text], open: Str = "(", close: Str = ")") -> List<Int> {
   List.filled_by(pieces.size, at => {
-    pieces[..=at].count(piece => piece == "(") - pieces[..=at].count(piece => piece == ")")
+    pieces[..=at].count(piece => piece == open) - pieces[..=at].count(piece => piece == close)
   })
 }
 
@@ -129,6 +129,32 @@ test "every short line of notes and parentheses is read in full, or else refused
     }
 
     expect parse(text) == [expected]
+  }
+}
+
+// Chinese input gives the last two of each, which can be hard to tell from the first two.
+table Enclosure | brackets: Str | before: Str                          | after: Str {
+  reason        | "( ) （ ）"   | "[Qudi]\nrange: A4-B6\nmissing: F5 " | ""
+  name          | "[ ] 【 】"   | ""                                   | "\nrange: A4-B6"
+  name_wide     | "[ ] ［ ］"   | ""                                   | "\nrange: A4-B6"
+}
+
+test "a reason or a name is accepted just if its brackets pair up, full-width ones too" {
+  (enclosure, size) = (each(Enclosure.all), each(0..=6))
+  [open, close, wide_open, wide_close] =
+    enclosure.brackets.words().list() else panic("there are four")
+  for choices in 0..4.pow(size) {
+    inside = List.filled_by(
+      size,
+      at => Text([open, close, wide_open, wide_close][choices / 4.pow(at) % 4]),
+    )
+    is_whole = [(open, close), (wide_open, wide_close)].all(((left, right)) => {
+      depths = depths_in([""] + inside, left, right)
+      depths.all(depth => depth >= 0) and depths.last() == 0
+    })
+
+    text = "{enclosure.before}{open}C6 {inside.join(" C6 ")}{close}{enclosure.after}"
+    expect (text, mistake_in(text) == "none") == (text, is_whole)
   }
 }
 
