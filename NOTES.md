@@ -1,7 +1,7 @@
 # Notes
 
 ## Open questions about the spec
-- **Should the full-width `（` and `）` count as parentheses?** Only `(` and `)` do. Full-width ones are a mistake among the notes, and ordinary text inside a reason. So `missing: F5 (no hole） C6 （no hole)` is F5 with one long reason, which mentions C6 but doesn't list it.
+- **May the full-width `（` and `）` enclose a reason?** Only `(` and `)` do, so `missing: F5 （no hole）` gets the file refused. Accepting it would save switching out of Chinese input.
 
 ## Rules that must always hold
 1. If an instrument is listed as playable, every note and leap of its passage is within the limits that I wrote for it.

@@ -58,7 +58,7 @@ The key is the pitch of step 1, such as `D`, `Bb` or `G3`. With no number, it's 
     inhale: 0.25 seconds
     players: 2
 
-Give each flute its own entry. A name has a line to itself, and any square brackets inside it have to pair up. Pitches are as they sound, with C4 as middle C, and a note with no octave means that note in all of them. Only `range` is required, and a limit that you leave out doesn't apply. Being exactly at a limit is allowed.
+Give each flute its own entry. A name has a line to itself, and any square brackets inside it have to pair up, including `【】` and `［］`. Pitches are as they sound, with C4 as middle C, and a note with no octave means that note in all of them. Only `range` is required, and a limit that you leave out doesn't apply. Being exactly at a limit is allowed.
 
 | Line | What it means |
 |-|-|
@@ -73,7 +73,7 @@ Give each flute its own entry. A name has a line to itself, and any square brack
 | `inhale` | The shortest rest that gives a breath. Without it, any rest does. A breath mark gives one if its note, with any rest after it, lasts longer than this |
 | `players` | With two or more, the instrument can share a phrase with itself |
 
-A `missing` or `awkward` line may have one reason, after its notes. The reason ends at the `)` that matches its opening `(`, and may hold parentheses that pair up, as in `awkward: F (half hole (left hand), like C)`. Parentheses that don't pair up are a mistake, and so is anything but spaces after the reason: other notes and reasons need a line of their own.
+A `missing` or `awkward` line may have one reason, after its notes. The reason ends at the `)` that matches its opening `(`, and may hold parentheses that pair up, as in `awkward: F (half hole (left hand), like C)`. Parentheses that don't pair up are a mistake, and so is anything but spaces after the reason: other notes and reasons need a line of their own. The full-width `（` and `）` can't enclose a reason. Inside one, they have to pair up with each other.
 
 ## What's proved
 

@@ -51,6 +51,8 @@ fn split_into_sections(text: Str) -> List<Section> {
 
     if line.is_empty() or line.starts_with("#") { continue }
     if heading(line) is some(name) {
+      refuse_unpaired(name, '【', '】', line_number)
+      refuse_unpaired(name, '［', '］', line_number)
       if names.has(name) {
         fail Mistake { line_number, message: "{name} is described twice" }
       }
@@ -169,7 +171,22 @@ fn split_off_reason(line: Line) -> (Str, Str) {
     fail Mistake { line_number: line.number, message }
   }
 
+  refuse_unpaired(rest[..end], '（', '）', line.number)
   (names, rest[..end].trim())
+}
+
+// Full-width brackets don't end a name or a reason, but one that isn't paired would seem to.
+fn refuse_unpaired(text: Str, open: Char, close: Char, line_number: Int) {
+  var depth = 0
+  for char in text.chars {
+    if char == open { depth += 1 }
+    if char == close { depth -= 1 }
+    if depth < 0 { break }
+  }
+
+  if depth != 0 {
+    fail Mistake { line_number, message: "the {open} and {close} in this line don't pair up" }
+  }
 }
 
 // Finds the `close` that matches an `open` which came just before the text.
