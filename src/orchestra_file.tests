@@ -338,3 +338,8 @@ test "a reason can't swallow a note by ending with a full-width parenthesis" {
   expect mistake_in("[Qudi]\nrange: A4-B6\nmissing: F5 (no hole） C6 （no hole)")
     == "line 3: the （ and ） in this line don't pair up"
 }
+
+test "a word processor's line break or page break can't hide a missing note in a comment" {
+  expect mistake_in("[Qudi]\nrange: A4-B6\n# Cracked{each("\u{b}", "\u{c}")}missing: C6")
+    .starts_with("line 3: ")
+}
