@@ -1,4 +1,5 @@
 import random
+import extra/tui { Run }
 import ./fixtures { phrase_of }
 import ./query { Query }
 import ./suggestions
@@ -342,4 +343,25 @@ test "a reason can't swallow a note by ending with a full-width parenthesis" {
 test "a word processor's line break or page break can't hide a missing note in a comment" {
   expect mistake_in("[Qudi]\nrange: A4-B6\n# Cracked{each("\u{b}", "\u{c}")}missing: C6")
     .starts_with("line 3: ")
+}
+
+// These come from the library that draws text, so that one which the reader forgets is still tried.
+fn all_line_breaks() -> List<Char> {
+  List
+    .filled_by(0x3000, code => Char.of(u32(code)) else panic("there are no surrogates so low"))
+    .filter(char => char == '\r' or tui.wrap([Run { text: "a{char}b" }], 80).size > 1)
+}
+
+test "any line break anywhere in the file is read as one, or gets the file refused" {
+  text = "# Ours\n[Qudi in D]\nrange: A4 - B6\n# missing: C6\nawkward: F G (half hole)\nplayers: 2"
+  breaks = all_line_breaks()
+  expect breaks.has('\u{2028}')
+  for char in breaks {
+    for at in 0..=text.size {
+      broken = "{text[..at]}{char}{text[at..]}"
+      read = parse(broken) catch _ { continue }
+      as_shown: List<Instrument>? = some(parse("{text[..at]}\n{text[at..]}")) catch _ { none }
+      expect (broken, some(read)) == (broken, as_shown)
+    }
+  }
 }
