@@ -42,10 +42,10 @@ fn split_into_sections(text: Str) -> List<Section> {
   var sections = List<Section>(), names = Set<Text>()
   for index, untrimmed in text.lines() {
     (line, line_number) = (unicode.trim(untrimmed), index + 1)
-    if line.starts_with("#") and has_line_break(line) {
+    if has_line_break(line) {
       fail Mistake {
         line_number,
-        message: "this comment ends with an unusual line break, so type that break again",
+        message: "this line ends with an unusual line break, so type that break again",
       }
     }
 
@@ -71,7 +71,7 @@ fn split_into_sections(text: Str) -> List<Section> {
 
 // `lines` doesn't split at these, but an editor may show what follows one as a line of its own.
 fn has_line_break(line: Str) -> Bool {
-  line.chars.any(char => char is '\r' | '\u{85}' | '\u{2028}' | '\u{2029}')
+  line.chars.any(char => char is '\r' | '\u{b}' | '\u{c}' | '\u{85}' | '\u{2028}' | '\u{2029}')
 }
 
 // The ] that matches the first [ has to end the line, so that the name can't swallow a limit.

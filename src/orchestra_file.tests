@@ -319,7 +319,7 @@ test "a name ends at the ] that matches its [" {
 test "a comment can't hide what an editor shows as the next line" {
   start = "[Qudi]\nrange: A4-B6\n# Cracked{each("\r", "\u{85}", "\u{2028}", "\u{2029}")}"
   expect mistake_in("{start}missing: C6")
-    == "line 3: this comment ends with an unusual line break, so type that break again"
+    == "line 3: this line ends with an unusual line break, so type that break again"
   expect parse("{start}\nmissing: C6")[0].missing == Set.of([72])
 }
 
