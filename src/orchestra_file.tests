@@ -365,3 +365,8 @@ test "any line break anywhere in the file is read as one, or gets the file refus
     }
   }
 }
+
+test "a note that a line names twice has its reason once" {
+  awkward = parse("[Qudi]\nrange: A4-B6\nawkward: F F5-G5 (half hole)")[0].awkward
+  expect awkward.get(65) == "half hole"
+}
