@@ -133,7 +133,7 @@ fn apply(edit described: Instrument, line: Line) -> ()? {
     }
     :awkward => {
       (names, reason) = split_off_reason(line)
-      for note in try parse_notes(names) {
+      for note in Set.of(try parse_notes(names)) {
         add_reason(edit described.awkward.get_or_insert(note, ""), reason)
       }
     }
