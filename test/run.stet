@@ -2,6 +2,7 @@
 //
 // Keep this to starting, a key or two and quitting. Test whole screens with a ui.Session.
 import exec
+import file_details
 import io
 import net
 import settings
@@ -41,6 +42,12 @@ fn main() {
   io.save("orchestra.txt", "[Erhu]\nrange: D4-D7\n[Xiao]\nrange: D4-A6\n")
   terminal.add("\x12".bytes)
   wait_for(terminal, edit screen, "2 of 2 can play it")
+
+  // Ctrl-R doesn't wait for someone to write to a pipe.
+  io.remove("orchestra.txt")
+  file_details.make_pipe("orchestra.txt", 0o600)
+  terminal.add("\x12".bytes)
+  wait_for(terminal, edit screen, "Can't read that yet")
   terminal.add("\x11".bytes)
 
   // Read to the end, since it can't end while the terminal's buffer is full.
