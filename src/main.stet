@@ -2,6 +2,7 @@
 //
 // Narrows the instruments in FILE to those that can play a phrase, as it's typed.
 import cli
+import file_details
 import io
 import screen_io { ScreenIo }
 import system
@@ -29,11 +30,17 @@ fn load(path: Path) -> List<Instrument> {
   }
 }
 
+// Only a regular file is read again, since no key is taken while a read waits for a pipe's writer.
+fn reload(path: Path) -> List<Instrument> {
+  _ = file_details.open_regular_file(path) catch e { fail Unreadable { message: "{e.unquoted()}" } }
+  load(path)
+}
+
 // Like the view's own commands, this works on every screen.
 fn reload_on_request(path: Path, edit app: App) {
   ui.intercept_keys(event => {
     if event is not :key(:char('r'), :ctrl) { return false }
-    app.set_orchestra(Orchestra.loaded(load(path)) catch e { :unreadable(e.message) })
+    app.set_orchestra(Orchestra.loaded(reload(path)) catch e { :unreadable(e.message) })
     true
   })
 }
