@@ -66,6 +66,11 @@ test "Ctrl-O limits the shift" {
   expect list_after("1'{ctrl_o.repeat(3)}") == list_after("1'")
 }
 
+test "the screen says which Ctrl-O setting is in force" {
+  (presses, label) = each((0, "any shift"), (1, "one at most"), (2, "as written"))
+  expect frame_after(ctrl_o.repeat(presses)).text().contains("Octaves {label}")
+}
+
 test "pairs are listed with each player's notes and shift" {
   expect list_after("1,, 2,, 0 1'' 1'''{ctrl_o}") == [
     "Nobody can play it alone. 2 pairs can hand over at a rest.",
