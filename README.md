@@ -95,13 +95,13 @@ These hold for any instruments and any phrase. src/notation.stet says what the s
 **The interface.** This stops short of the keys and the drawing.
 - The list is always the search's answer for the phrase, key, tempo, Ctrl-O setting and instruments that the program now holds. If any of those can't be read, there's no list.
 - Opening an entry starts at the players, notes and shifts that were listed, and whatever is open is within the limits. Working out its alternatives and finding it among them can't panic, short of an overflow in a phrase of some 800 million beats.
-- Each of a player's notes that's handed to the engraver gets the pitch that it really sounds at, and a mark exactly if that pitch is awkward.
+- Each of a player's notes that's handed to the engraver gets the pitch that it really sounds at, and a mark exactly if that pitch is awkward. Spelling the pitch's name and numbering the mark are only tested.
 
 ## What's only tested
 
 - **Cutting the text into signs,** and reading the key and the names of pitches. Drawn music is typed and read back, and every text of up to five characters from a small alphabet is compared with a lookup.
-- **Reading the file,** which includes that each note listed as missing or awkward takes effect or gets the file refused. Drawn instruments are written out and read back.
-- **The keys, and all that's drawn,** which includes choosing a player's signs, stating the shift and placing the marks. On small random orchestras, at each Ctrl-O setting, a test opens every row, steps through its alternatives and compares the screen with a plain model. The search is compared with that model too.
+- **Reading the file,** which includes that each note listed as missing or awkward takes effect or gets the file refused. Drawn instruments are written out and read back, every short run of brackets is tried in a name and a reason, and every kind of line break is tried at each place in a file.
+- **The keys, and all that's drawn,** which includes choosing a player's signs, stating the shift and placing the marks. On small random orchestras, at each Ctrl-O setting, a test opens every row, steps through its alternatives and compares the screen with a plain model. The search is compared with that model too. Ctrl-R, Ctrl-O, Ctrl-X and ? are tried on every screen.
 - **On fixed examples alone:** the beams and octave dots, the wording of mistakes and of the reasons at Ctrl-X, and reading the file again at Ctrl-R.
 - **Size.** A script pastes 10,000 notes into the built program with 100 instruments, which takes it about a second.
 
