@@ -107,3 +107,19 @@ test "a command does on every screen what it does at the list" with scenarios {
     expect screen_after(elsewhere, command) == expected
   })
 }
+
+test "a flat step in the file is refused, at the start and at Ctrl-R" with scenarios {
+  line = each("missing: b7", "awkward: b3 b7 (half hole)", "missing: g5-b5")
+  scenarios.run(main.main, autostart: false, () => {
+    refused = start_with(line)
+    expect refused.wait_for_exit(1s) == 1
+    expect refused.terminal_output().contains("line 3: ")
+
+    program = start_with("")
+    expect screen_after(program, "5 b7").contains("Qudi as written")
+    write_qudi(line)
+    screen = screen_after(program, "\x12")
+    expect screen.contains("line 3: ") and not screen.contains("Qudi")
+    expect screen.contains("takes pitches and not steps, and the note B needs a capital here")
+  })
+}
