@@ -2,6 +2,7 @@ import random
 import extra/tui { Run }
 import ./fixtures { phrase_of }
 import ./query { Query }
+import ./signs
 import ./suggestions
 
 fn mistake_in(text: Str) -> Text {
@@ -369,4 +370,27 @@ test "any line break anywhere in the file is read as one, or gets the file refus
 test "a note that a line names twice has its reason once" {
   awkward = parse("[Qudi]\nrange: A4-B6\nawkward: F F5-G5 (half hole)")[0].awkward
   expect awkward.get(65) == "half hole"
+}
+
+fn reading_of(line: Str) -> List<Instrument>? {
+  some(parse("[Qudi]\nrange: A4-B6\n{line}")) catch _ { none }
+}
+
+// The phrase's own reader says what a step looks like.
+fn is_step_in_a_phrase(word: Str) -> Bool {
+  typed = signs.parse(word) catch _ { return false }
+  typed.size == 1 and typed[0].sign is :figure(_)
+}
+
+test "a step is refused wherever a note can stand, and any other word may have a small letter" {
+  (label, first) = (each("missing", "awkward"), each("abcdefg#♭♯".char_list()))
+  (before, after) = each(("", ""), ("F\t", " G (why)"), ("", "-B9"), ("F C0-", "(why)"))
+  for accidental in ["", "b", "#", "♭", "♯"] {
+    for ending in ["", "7'", "3,"] + List.filled_by(10, digit => "{digit}") {
+      word = "{first}{accidental}{ending}"
+      with_capital = reading_of("{label}: {before}{first.upper_ascii()}{accidental}{ending}{after}")
+      expected = if is_step_in_a_phrase(word) { none } else { with_capital }
+      expect (word, reading_of("{label}: {before}{word}{after}")) == (word, expected)
+    }
+  }
 }
