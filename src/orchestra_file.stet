@@ -128,12 +128,12 @@ fn apply(edit described: Instrument, line: Line) -> ()? {
   value = line.value
   match line.setting {
     :range => (described.lowest, described.highest) = try parse_span(value)
-    :missing => for note in try parse_notes(split_off_reason(line).0) {
+    :missing => for note in try parse_notes(split_off_reason(line).0, line.number) {
       described.missing.add(note)
     }
     :awkward => {
       (names, reason) = split_off_reason(line)
-      for note in Set.of(try parse_notes(names)) {
+      for note in Set.of(try parse_notes(names, line.number)) {
         add_reason(edit described.awkward.get_or_insert(note, ""), reason)
       }
     }
@@ -201,9 +201,10 @@ fn find_closing(text: Str, open: u8, close: u8) -> Int? {
   none
 }
 
-fn parse_notes(names: Str) -> List<Pitch>? {
+fn parse_notes(names: Str, line_number: Int) -> List<Pitch>? {
   var notes = List<Pitch>()
   for word in names.words() {
+    for name in word.split('-') { refuse_flat_step(name, line_number) }
     if parse_span(word) is some((low, high)) {
       for note in low..=high { notes.push(Pitch(note)) }
     } else if pitch.parse(word) is some(note) {
@@ -214,6 +215,14 @@ fn parse_notes(names: Str) -> List<Pitch>? {
   }
 
   if notes.is_empty() { none } else { notes }
+}
+
+// In a phrase, b7 is the flat seventh, but `pitch.parse` would take it for the note B7.
+fn refuse_flat_step(name: Str, line_number: Int) {
+  if name.bytes is ['b', '1'..='7', ..] {
+    message = "this line takes pitches and not steps, and the note B needs a capital here"
+    fail Mistake { line_number, message: "{name} is a step, but {message}" }
+  }
 }
 
 // Units are required, so that nobody gives a breath in beats and has it read as seconds.

@@ -394,3 +394,9 @@ test "a step is refused wherever a note can stand, and any other word may have a
     }
   }
 }
+
+test "a step is named in the message, even with an octave mark" {
+  (notes, step) = each(("F b3 b7", "b3"), ("g5-b5", "b5"), ("b7-b3", "b7"), ("b3'", "b3'"))
+  expect mistake_in("[Qudi]\nrange: A4-B6\nawkward: {notes}")
+    == "line 3: {step} is a step, but this line takes pitches and not steps, and the note B needs a capital here"
+}

@@ -25,6 +25,7 @@ test "a name with no octave stands for all ten" {
 
 test "a key is in the octave of middle C unless it gives another" {
   expect parse_key("D") == 50 and parse_key("Bb") == 58 and parse_key("G3") == 43
+  expect parse_key("b3") == 47
   expect parse_key(each("", "X", "D44")) is none
 }
 

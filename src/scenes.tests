@@ -3,6 +3,10 @@ import extra/tui
 import server/scenarios { HostProcess, start_command, wait, write_file }
 import ./main
 
+// Ctrl-O, twice.
+const no_shift = "\x0f\x0f"
+const nobody = "Nobody can play it alone, and no pair can hand over at a rest."
+
 fn write_qudi(lines: Str) { write_file("qudi.txt", "[Qudi]\nrange: A4-B6\n{lines}\n") }
 
 fn start_with(lines: Str) -> HostProcess {
@@ -10,13 +14,13 @@ fn start_with(lines: Str) -> HostProcess {
   start_command("qudi.txt", has_terminal: true)
 }
 
-// Types the keys, and returns what's then on the screen, with its spacing removed.
+// Types the keys, and returns what's then on the screen, with its spacing and sides removed.
 fn screen_after(program: HostProcess, keys: Str) -> Text {
   program.type_text(keys)
   wait(1s)
   var pane = tui.Pane.new(80, 24, 0)
   _ = pane.push(program.terminal_output().bytes)
-  pane.frame(0).text().words().list().join(" ")
+  pane.frame(0).text().replace("│", " ").words().list().join(" ")
 }
 
 test "anything after a reason stops the program from starting" with scenarios {
@@ -58,8 +62,7 @@ const two_missing_notes = "missing: F5 (no hole)\nmissing: C6 (no hole)"
 test "missing notes on lines of their own all take effect" with scenarios {
   phrase = each("1' b7'", "1' b3' 1''")
   scenarios.run(main.main, autostart: false, () => {
-    expect screen_after(start_with(two_missing_notes), phrase)
-      .contains("Nobody can play it alone, and no pair can hand over at a rest.")
+    expect screen_after(start_with(two_missing_notes), phrase).contains(nobody)
   })
 }
 
@@ -121,5 +124,14 @@ test "a flat step in the file is refused, at the start and at Ctrl-R" with scena
     screen = screen_after(program, "\x12")
     expect screen.contains("line 3: ") and not screen.contains("Qudi")
     expect screen.contains("takes pitches and not steps, and the note B needs a capital here")
+  })
+}
+
+test "other small letters are pitches, and a reason may mention a step" with scenarios {
+  (phrase, shown) = each(("5 6", "Qudi as written"), ("5 6'", nobody))
+  scenarios.run(main.main, autostart: false, () => {
+    write_file("qudi.txt", "[Qudi]\nrange: a4-b6\nmissing: B5 bb4 eb6 (not b7)")
+    program = start_command("qudi.txt", has_terminal: true)
+    expect screen_after(program, "{no_shift}{phrase}").contains(shown)
   })
 }
