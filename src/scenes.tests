@@ -135,3 +135,50 @@ test "other small letters are pitches, and a reason may mention a step" with sce
     expect screen_after(program, "{no_shift}{phrase}").contains(shown)
   })
 }
+
+fn at_tempo(tempo: Int, phrase: Str) -> Text { "{no_shift}{phrase}\t\t\x15{tempo}" }
+
+const marked_half_beat = "5 - - - 6_ 5_v 5 - - -"
+const lungs = "breath: 4 seconds\ninhale: 0.25 seconds"
+
+test "a breath mark gives no breath if it would leave its note too short" with scenarios {
+  (tempo, shown) = each((85, "Qudi as written"), (86, nobody), (116, nobody))
+  scenarios.run(main.main, autostart: false, () => {
+    program = start_with("speed: 10 per second\n{lungs}")
+    expect screen_after(program, at_tempo(tempo, marked_half_beat)).contains(shown)
+    if tempo == 116 {
+      expect screen_after(program, "\x18").contains("note 4, A4, runs past a breath of 4 s")
+    }
+  })
+}
+
+test "with no speed line, any time that a breath mark leaves is enough" with scenarios {
+  keys = at_tempo(each(85, 86, 116), marked_half_beat)
+  scenarios.run(main.main, autostart: false, () => {
+    expect screen_after(start_with(lungs), keys).contains("Qudi as written")
+  })
+}
+
+test "a marked note may be left exactly as short as speed allows, even if it's awkward"
+    with scenarios {
+  awkward = each("", "awkward: B4\nawkward speed: 2 per second")
+  (inhale, shown) = each(("0.4", "Qudi as written"), ("0.401", nobody))
+  scenarios.run(main.main, autostart: false, () => {
+    program =
+      start_with("speed: 10 per second\nbreath: 2 seconds\ninhale: {inhale} seconds\n{awkward}")
+    expect screen_after(program, at_tempo(120, "5 - 6v 5 - -")).contains(shown)
+  })
+}
+
+test "a rest after a marked note adds to its time, or gives the breath by itself" with scenarios {
+  (phrase, shown) = each(
+    ("5 - 6___v 0_ 5 - -", "Qudi as written"),
+    ("5 - 6___ 0_ 5 - -", "Qudi as written"),
+    ("5 - 6_v 0__ 5 - -", "Qudi as written"),
+    ("5 - 6__v 0__. 5 - -", nobody),
+  )
+  scenarios.run(main.main, autostart: false, () => {
+    program = start_with("speed: 10 per second\nbreath: 2 seconds\ninhale: 0.25 seconds")
+    expect screen_after(program, at_tempo(120, phrase)).contains(shown)
+  })
+}
