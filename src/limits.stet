@@ -38,6 +38,23 @@ pub fn can_play(player: Instrument, phrase: Phrase, passage: Passage) -> Bool {
     }
   }
 
+  // If two notes are too long for one breath, and there's no room to breathe between them, then
+  // cutting the first short by the time to inhale leaves a note that's within the player's speed.
+  claim if result and player.breath is some(longest) and player.speed is some(fastest) {
+    every at in passage.from + 1..passage.to {
+      (first, second) = (phrase.notes[at - 1], phrase.notes[at])
+      ticks_per_minute = ticks_per_beat * phrase.tempo
+
+      // These two are in thousandths of a tick, times 60.
+      inhale = player.inhale.units * ticks_per_minute
+      played = (second.start - first.start) * 60_000 - inhale
+      if (second.end - first.start) * 60_000 > longest.units * ticks_per_minute
+          and (second.start - first.end) * 60_000 < inhale {
+        played * fastest.units >= 1000 * 1000 * ticks_per_minute
+      }
+    }
+  }
+
   var breath_start = passage.from
   for at in passage.from..passage.to {
     invariant is_breath_start(player, phrase, passage.from, breath_start, max(at - 1, passage.from))

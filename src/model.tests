@@ -98,7 +98,9 @@ fn Sketch.plays(self, events: [Event], shift: Int) -> Bool {
     if touches_awkward and @awkward_speed > 0 and apart << @awkward_speed < 8 { return false }
     distance = (next.sounding(shift) - sounding).abs()
     if @leap > 0 and distance > 4 * @leap and not (0 < @reset <= event.rest) { return false }
-    breathes = event.rest >= max(@inhale, 1) or (event.is_marked and apart > @inhale)
+    shortest_note = if @speed > 0 { 8 >> @speed } else { 1 }
+    breathes =
+      event.rest >= max(@inhale, 1) or (event.is_marked and apart - @inhale >= shortest_note)
     on_breath = if breathes { 0 } else { on_breath + event.rest }
   }
 

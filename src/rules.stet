@@ -254,7 +254,16 @@ pub spec fn can_leap(player: Instrument, tempo: Int, first: Note, second: Note) 
 // A breath mark lets the player take the time from the note before it.
 pub spec fn can_breathe_between(player: Instrument, tempo: Int, first: Note, second: Note) -> Bool {
   is_long_enough_rest(second.start - first.end, tempo, player.inhale)
-    or (first.has_breath_mark and is_longer(second.start - first.start, tempo, player.inhale))
+    or (first.has_breath_mark and fits_note_and_breath(player, second.start - first.start, tempo))
+}
+
+// Whether the ticks, less `inhale`, last for at least the shortest note that `speed` allows.
+pub spec fn fits_note_and_breath(player: Instrument, ticks: Int, tempo: Int) -> Bool {
+  per_second = player.speed else return is_longer(ticks, tempo, player.inhale)
+
+  // This is ticks * 60 / (192 * tempo) >= inhale + 1 / speed, multiplied out.
+  ticks * 60 * 1000 * per_second.units
+    >= (player.inhale.units * per_second.units + 1000 * 1000) * 192 * tempo
 }
 
 // Any stretch that ends with the note at `last`, and is too long for one breath, has a place to
