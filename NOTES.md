@@ -1,7 +1,6 @@
 # Notes
 
 ## Open questions about the spec
-- **How much of a note may a breath mark take?** Nearly all of it: with `inhale: 0.249 seconds`, a marked note of 0.25 seconds gives a full breath. The note could be made to last as long as `speed` asks, too, which would list fewer wind players.
 - **Should a long name wrap in the list?** It's cut off, at about 30 columns of 80, so two flutes whose names differ only at the end look alike until they're opened. Wrapping would show fewer rows.
 - **May the full-width `（` and `）` enclose a reason?** Only `(` and `)` do, so `missing: F5 （no hole）` gets the file refused. Accepting it would save switching out of Chinese input.
 
@@ -16,6 +15,7 @@
 8. Every note that I list as missing or awkward either takes effect or gets my file refused.
 9. No instrument is listed for a note that I said it can't play.
 10. A flat step that I write in a `missing` or `awkward` line is never taken for the note B.
+11. Nobody is listed on the strength of a breath that leaves a marked note shorter than their speed allows.
 
 ## Other rules
 - The list puts the least shifted first, then those with the fewest awkward notes, and then follows the file's order, by a pair's first player and then its second. A player who could go equally far up or down is shifted up.

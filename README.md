@@ -70,8 +70,10 @@ Give each flute its own entry. A name has a line to itself, and any square brack
 | `leap` | The widest step from one note to the next, even across a rest |
 | `reset` | A rest of this length excuses any leap |
 | `breath` | The longest that the player can go without breathing |
-| `inhale` | The shortest rest that gives a breath. Without it, any rest does. A breath mark gives one if its note, with any rest after it, lasts longer than this |
+| `inhale` | The shortest rest that gives a breath. Without it, any rest does. A breath mark takes this long from its note |
 | `players` | With two or more, the instrument can share a phrase with itself |
+
+For a breath mark, take the time from the start of the marked note to the start of the next, and subtract `inhale`. The mark gives a breath if what's left is at least the shortest note that `speed` allows, which is 0.1 seconds at 10 per second. Nothing is rounded, and `awkward speed` plays no part. With no `speed` line, any time left over is enough. A mark that gives no breath isn't a mistake: the player carries on without one. A rest that's long enough gives a breath however short the note before it, marked or not.
 
 `missing` and `awkward` take pitches, and not steps. A small `b` followed directly by a digit from 1 to 7 looks like a flat step, so it's a mistake there, alone or at either end of a run: write the note as `B5`. Any other pitch may have a small letter, such as `bb4`, `eb6` or a lone `b`, and so may `range` and the key.
 
@@ -86,7 +88,7 @@ These hold for any instruments and any phrase. src/notation.stet says what the s
 - The signs are refused exactly when a `-`, `~` or `v` is out of place, or a note is outside C0 to B9.
 
 **The search.** This starts from instruments that have already been read.
-- Whoever is suggested is within all of their limits on range, missing notes, speed, leaps and breath, with one octave shift for their whole passage.
+- Whoever is suggested is within all of their limits on range, missing notes, speed, leaps and breath, with one octave shift for their whole passage. A breath mark counts only if it leaves its note as long as their speed asks, for a soloist, a pair and their alternatives alike.
 - Every instrument that can play the phrase alone is suggested. "Any shift" allows every shift that could work.
 - Pairs are suggested only when there's no such instrument, and then every pair that can hand over once at a rest is.
 - A pair gives each note to exactly one of its two players, and changes player at a rest.

@@ -184,7 +184,14 @@ fn can_breathe_before(player: Instrument, phrase: Phrase, at: Size) -> Bool {
   (previous, note) = (phrase.notes[at - 1], phrase.notes[at])
   rests_for(previous, note, phrase.tempo, player.inhale)
     or (previous.has_breath_mark
-      and time_over(note.start - previous.start, phrase.tempo, player.inhale) > 0)
+      and has_time_to_play_and_inhale(player, note.start - previous.start, phrase.tempo))
+}
+
+// What's left after breathing in has to last for the shortest note that the player's speed allows.
+fn has_time_to_play_and_inhale(player: Instrument, ticks: Int, tempo: Tempo) -> Bool {
+  left = time_over(ticks, tempo, player.inhale)
+  per_second = player.speed else return left > 0
+  i128(left) * per_second.units >= 1000 * 1000 * ticks_per_beat * tempo
 }
 
 fn rests_for(previous: Note, note: Note, tempo: Tempo, seconds: Amount) -> Bool {
@@ -194,7 +201,7 @@ fn rests_for(previous: Note, note: Note, tempo: Tempo, seconds: Amount) -> Bool 
 // Times are compared by multiplying out, so that no rounding can let a note past a limit.
 const ms_per_minute = 60_000
 
-// The result is positive if the ticks last longer than the seconds, and 0 if they're equal.
+// Returns how much longer the ticks last than the seconds, in milliseconds times ticks a minute.
 fn time_over(ticks: Int, tempo: Tempo, seconds: Amount) -> Int {
   ticks * ms_per_minute - seconds.units * ticks_per_beat * tempo
 }

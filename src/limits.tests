@@ -63,6 +63,20 @@ test "a rest or a marked note that's too short gives no breath" {
   expect not plays(settings, each("1 - 0__ 1", "1 - 2_ v 1 -"))
 }
 
+test "a marked note isn't too short for lack of rounding, or too long to work out" {
+  // A third of a second is left, which no number of milliseconds is.
+  settings = "breath: 2 seconds; inhale: 1 second; speed:"
+  expect plays("{settings} 3 per second", "1~1_t v 1 -")
+  expect not plays("{settings} 2.999 per second", "1~1_t v 1 -")
+
+  notes = [
+    Note { pitch: 48, start: 0, end: 1_000_000 * ticks_per_beat, has_breath_mark: true },
+    Note { pitch: 48, start: 1_000_000 * ticks_per_beat, end: 1_000_001 * ticks_per_beat },
+  ]
+  passage = Passage { from: 0, to: 2, shift: 0 }
+  expect can_play(player_with("speed: 1000 per second"), Phrase { notes, tempo: 60 }, passage)
+}
+
 test "a passage starts afresh, whatever came before it" {
   player = player_with("breath: 2 seconds; leap: 2 semitones; speed: 1 per second")
   expect can_play(player, phrase_of("1, - - 1__ 5 6 1"), Passage { from: 2, to: 4, shift: 0 })

@@ -182,3 +182,13 @@ test "a rest after a marked note adds to its time, or gives the breath by itself
     expect screen_after(program, at_tempo(120, phrase)).contains(shown)
   })
 }
+
+test "both players of a pair need a breath that leaves their marked note long enough"
+    with scenarios {
+  (tempo, shown) = each((85, "1 pair can hand over"), (86, nobody))
+  phrase = each("{marked_half_beat} 0 1,", "1, 0 {marked_half_beat}")
+  scenarios.run(main.main, autostart: false, () => {
+    program = start_with("speed: 10 per second\n{lungs}\n[Gehu]\nrange: C2-D3")
+    expect screen_after(program, at_tempo(tempo, phrase)).contains(shown)
+  })
+}
