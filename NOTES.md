@@ -2,7 +2,6 @@
 
 ## Open questions about the spec
 - **Should a long name wrap in the list?** It's cut off, at about 30 columns of 80, so two flutes whose names differ only at the end look alike until they're opened. Wrapping would show fewer rows.
-- **May the full-width `（` and `）` enclose a reason?** Only `(` and `)` do, so `missing: F5 （no hole）` gets the file refused. Accepting it would save switching out of Chinese input.
 
 ## Rules that must always hold
 1. If an instrument is listed as playable, every note and leap of its passage is within the limits that I wrote for it.
@@ -12,7 +11,7 @@
 5. I'm offered pairs only when nobody can manage alone, and then no pair that could do it is left out.
 6. When I open an instrument, every note that's awkward at the pitch it will really play is marked, and no other is.
 7. Nothing that I wrote is skipped. A mistake in my file or my phrase is pointed out, and nobody is listed on a guess.
-8. Every note that I list as missing or awkward either takes effect or gets my file refused.
+8. Every note that I list as missing or awkward either takes effect or gets my file refused, whichever parentheses I use.
 9. No instrument is listed for a note that I said it can't play.
 10. A flat step that I write in a `missing` or `awkward` line is never taken for the note B.
 11. Nobody is listed on the strength of a breath that leaves a marked note shorter than their speed allows.

@@ -77,7 +77,7 @@ For a breath mark, take the time from the start of the marked note to the start 
 
 `missing` and `awkward` take pitches, and not steps. A small `b` followed directly by a digit from 1 to 7 looks like a flat step, so it's a mistake there, alone or at either end of a run: write the note as `B5`. Any other pitch may have a small letter, such as `bb4`, `eb6` or a lone `b`, and so may `range` and the key.
 
-A `missing` or `awkward` line may have one reason, after its notes. The reason ends at the `)` that matches its opening `(`, and may hold parentheses that pair up, as in `awkward: F (half hole (left hand), like C)`. Parentheses that don't pair up are a mistake, and so is anything but spaces after the reason: other notes and reasons need a line of their own. The full-width `（` and `）` can't enclose a reason. Inside one, they have to pair up with each other.
+A `missing` or `awkward` line may have one reason, after its notes. The reason opens at the line's first `(` or full-width `（`, and ends at the matching parenthesis of the same width. Inside it, parentheses of each width have to pair up among themselves, as in `awkward: F C （半孔 (left hand)）`. Any that don't are a mistake, and so is anything but spaces after the reason: other notes and reasons need a line of their own.
 
 ## What's proved
 
@@ -104,7 +104,7 @@ These hold for any instruments and any phrase. src/notation.stet says what the s
 ## What's only tested
 
 - **Cutting the text into signs,** and reading the key and the names of pitches. Drawn music is typed and read back, and every text of up to five characters from a small alphabet is compared with a lookup.
-- **Reading the file,** which includes that each note listed as missing or awkward takes effect or gets the file refused, and that a flat step is never taken for the note B. Drawn instruments are written out and read back, every letter, accidental and digit is tried as a note, every short run of brackets is tried in a name and a reason, and every kind of line break is tried at each place in a file.
+- **Reading the file,** which includes that each note listed as missing or awkward takes effect or gets the file refused, and that a flat step is never taken for the note B. Drawn instruments are written out and read back, every letter, accidental and digit is tried as a note, every short run of brackets of either width is tried in a name and a reason, and every kind of line break is tried at each place in a file.
 - **The keys, and all that's drawn,** which includes choosing a player's signs, stating the shift and placing the marks. On small random orchestras, at each Ctrl-O setting, a test opens every row, steps through its alternatives and compares the screen with a plain model. The search is compared with that model too. Ctrl-R, Ctrl-O, Ctrl-X and ? are tried on every screen.
 - **On fixed examples alone:** the beams and octave dots, the wording of mistakes and of the reasons at Ctrl-X, and reading the file again at Ctrl-R.
 - **Size.** A script pastes 10,000 notes into the built program with 100 instruments, which takes it about a second.

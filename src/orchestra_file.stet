@@ -76,10 +76,9 @@ fn has_line_break(line: Str) -> Bool {
 
 // The ] that matches the first [ has to end the line, so that the name can't swallow a limit.
 fn heading(line: Str) -> Str? {
-  rest = try line.strip_prefix("[")
-  if find_closing(rest, '[', ']') != rest.size - 1 { return none }
-  name = unicode.trim(rest[..rest.size - 1])
-  if name.is_empty() { none } else { name }
+  (inside, after) = try cut_at_closing(try line.strip_prefix("["), '[', ']')
+  name = unicode.trim(inside)
+  if name.is_empty() or not after.is_empty() { none } else { name }
 }
 
 fn parse_line(line: Str, number: Int) -> Line {
@@ -163,19 +162,23 @@ fn parse_span(text: Str) -> (Pitch, Pitch)? {
 
 // Returns the names of a line's notes, and the reason in parentheses that may follow them.
 fn split_off_reason(line: Line) -> (Str, Str) {
-  (names, some(rest)) = line.value.cut('(') else return (line.value, "")
-  end = find_closing(rest, '(', ')')
-    else fail Mistake { line_number: line.number, message: "a ( has no ) to match it" }
-  if not rest[end + 1..].is_empty() {
-    message = "the reason ends at its ), so other notes and reasons need a line of their own"
+  (start, open) = unicode.char_indices(line.value).first_where(((_, char)) => char is '(' | '（')
+    else return (line.value, "")
+  close: Char = if open == '(' { ')' } else { '）' }
+  (reason, after) = cut_at_closing(line.value[start + open.utf8_size()..], open, close)
+    else fail Mistake { line_number: line.number, message: "a {open} has no {close} to match it" }
+  if not after.is_empty() {
+    message = "the reason ends at its {close}, so other notes and reasons need a line of their own"
     fail Mistake { line_number: line.number, message }
   }
 
-  refuse_unpaired(rest[..end], '（', '）', line.number)
-  (names, rest[..end].trim())
+  refuse_unpaired(reason, '(', ')', line.number)
+  refuse_unpaired(reason, '（', '）', line.number)
+  (line.value[..start], reason.trim())
 }
 
-// Full-width brackets don't end a name or a reason, but one that isn't paired would seem to.
+// A bracket of the other width doesn't end a name or a reason, but one that isn't paired would seem
+// to.
 fn refuse_unpaired(text: Str, open: Char, close: Char, line_number: Int) {
   var depth = 0
   for char in text.chars {
@@ -189,13 +192,14 @@ fn refuse_unpaired(text: Str, open: Char, close: Char, line_number: Int) {
   }
 }
 
-// Finds the `close` that matches an `open` which came just before the text.
-fn find_closing(text: Str, open: u8, close: u8) -> Int? {
+// Returns what's on each side of the `close` that matches an `open` which came just before the
+// text.
+fn cut_at_closing(text: Str, open: Char, close: Char) -> (Str, Str)? {
   var depth = 1
-  for at, byte in text.bytes {
-    if byte == open { depth += 1 }
-    if byte == close { depth -= 1 }
-    if depth == 0 { return at }
+  for (at, char) in unicode.char_indices(text) {
+    if char == open { depth += 1 }
+    if char == close { depth -= 1 }
+    if depth == 0 { return (text[..at], text[at + close.utf8_size()..]) }
   }
 
   none

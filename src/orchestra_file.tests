@@ -75,11 +75,12 @@ test "a value that can't be read is refused with an example" {
 }
 
 test "a reason has to be closed, and only spaces may follow it" {
-  start = "[Xiao]\nrange: D4-E6\n{each("missing", "awkward")}: F (why"
-  expect mistake_in(start) == "line 3: a ( has no ) to match it"
-  expect mistake_in("{start}){each(" G", ",", " # why", "。")}")
-    == "line 3: the reason ends at its ), so other notes and reasons need a line of their own"
-  expect parse("{start}) \t\u{3000}\r\n") == parse("{start})")
+  (open, close) = each(("(", ")"), ("（", "）"))
+  start = "[Xiao]\nrange: D4-E6\n{each("missing", "awkward")}: F {open}why"
+  expect mistake_in(start) == "line 3: a {open} has no {close} to match it"
+  expect mistake_in("{start}{close}{each(" G", ",", " # why", "。")}")
+    == "line 3: the reason ends at its {close}, so other notes and reasons need a line of their own"
+  expect parse("{start}{close} \t\u{3000}\r\n") == parse("{start}{close}")
 }
 
 test "an instrument has one range, from low to high" {
@@ -100,23 +101,44 @@ test "no value causes a panic" (setting: Setting, value: Text) {
 }
 
 // Returns how many brackets are open after each piece.
-fn depths_in(pieces: [Text], open: Str = "(", close: Str = ")") -> List<Int> {
+fn depths_in(pieces: [Text], open: Str, close: Str) -> List<Int> {
   List.filled_by(pieces.size, at => {
     pieces[..=at].count(piece => piece == open) - pieces[..=at].count(piece => piece == close)
   })
 }
 
+const parentheses: List<Text> = ["(", ")", "（", "）"]
+
+// Whether these begin with an opening parenthesis and end with the one of the same width that
+// matches it, while those of the other width pair up.
+fn is_one_reason(pieces: [Text]) -> Bool {
+  [("(", ")"), ("（", "）")].all(((open, close)) => {
+    (depths, least) = (depths_in(pieces, open, close), if pieces[0] == open { 1 } else { 0 })
+    depths.last() == 0 and depths[..depths.size - 1].all(depth => depth >= least)
+  })
+}
+
 test "every short line of notes and parentheses is read in full, or else refused" {
-  (label, size) = (each("missing", "awkward"), each(1..=8))
-  for choices in 0..3.pow(size) {
+  // Lines that mix the two widths are shorter, since there are so many more of them.
+  (label, (kinds, size)) = (
+    each("missing", "awkward"),
+    each(
+      (parentheses[..2], each(1..=8)),
+      (parentheses[2..], each(1..=8)),
+      (parentheses[..], each(1..=6)),
+    ),
+  )
+  base = kinds.size + 1
+  for choices in 0..base.pow(size) {
     // The note at each position is a different one, so none can stand in for another.
-    pieces = List.filled_by(size, at => ["(", ")", pitch.name(60 + at)][choices / 3.pow(at) % 3])
-    (value, depths) = (pieces.join(" "), depths_in(pieces))
+    pieces = List.filled_by(
+      size,
+      at => Text(kinds.get(choices / base.pow(at) % base) else pitch.name(60 + at)),
+    )
+    value = pieces.join(" ")
     text = "[Qudi]\nrange: A4-B6\n{label}: {value}"
-    note_count = pieces.find_where(piece => piece == "(" or piece == ")") else size
-    is_one_reason =
-      depths[size - 1] == 0 and depths[min(note_count, size - 1)..size - 1].all(depth => depth > 0)
-    if note_count == 0 or not is_one_reason {
+    note_count = pieces.find_where(piece => parentheses.has(piece)) else size
+    if note_count == 0 or (note_count < size and not is_one_reason(pieces[note_count..])) {
       expect (value, mistake_in(text).starts_with("line 3: ")) == (value, true)
       continue
     }
@@ -134,9 +156,11 @@ test "every short line of notes and parentheses is read in full, or else refused
   }
 }
 
-// Chinese input gives the last two of each, which can be hard to tell from the first two.
+// The first two of each enclose it. The last two are of the other width, and can be hard to tell
+// from them.
 table Enclosure | brackets: Str | before: Str                          | after: Str {
   reason        | "( ) （ ）"   | "[Qudi]\nrange: A4-B6\nmissing: F5 " | ""
+  reason_wide   | "（ ） ( )"   | "[Qudi]\nrange: A4-B6\nmissing: F5 " | ""
   name          | "[ ] 【 】"   | ""                                   | "\nrange: A4-B6"
   name_wide     | "[ ] ［ ］"   | ""                                   | "\nrange: A4-B6"
 }
@@ -175,6 +199,9 @@ table Remark | text: Str {
   empty      | " ()"
   with_comma | " (no hole),"
   unclosed   | " (no hole"
+  wide       | "（半孔 (left hand)）"
+  wide_start | " （no hole)"
+  wide_end   | " (no hole）"
 }
 
 type Mentions = List<(Listed, Remark)> where 1 <= it.size <= 3

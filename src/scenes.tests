@@ -192,3 +192,26 @@ test "both players of a pair need a breath that leaves their marked note long en
     expect screen_after(program, at_tempo(tempo, phrase)).contains(shown)
   })
 }
+
+test "full-width parentheses may enclose a reason" with scenarios {
+  scenarios.run(main.main, autostart: false, () => {
+    program = start_with("awkward: F C （半孔 (left hand)）")
+    expect screen_after(program, "{no_shift}5 b7").contains("Qudi as written ! 1 awkward")
+    opened = screen_after(program, "\r")
+    expect opened.contains("C5 at !2: 半孔 (left hand) ") and not opened.contains("!1")
+  })
+}
+
+test "parentheses of mixed widths can't hide a missing note" with scenarios {
+  line = each(
+    "missing: F5 （no hole) C6 (no hole）",
+    "missing: F5 (no hole） C6 （no hole)",
+    "missing: F5 （no hole)",
+    "missing: F5 （no hole） C6",
+  )
+  scenarios.run(main.main, autostart: false, () => {
+    program = start_with(line)
+    expect program.wait_for_exit(1s) == 1
+    expect program.terminal_output().contains("line 3: ")
+  })
+}
