@@ -215,3 +215,11 @@ test "parentheses of mixed widths can't hide a missing note" with scenarios {
     expect program.terminal_output().contains("line 3: ")
   })
 }
+
+test "an invisible character in a pasted phrase is named by its code" with scenarios {
+  scenarios.run(main.main, autostart: false, () => {
+    screen = screen_after(start_with(""), "\x1b[200~5 \u{200b}6\x1b[201~")
+    expect screen.contains("At character 3,") and not screen.contains("Qudi")
+    expect screen.contains("U+200B")
+  })
+}
