@@ -115,3 +115,14 @@ test "a character that isn't part of the notation is pointed out, and never skip
     expect (code, mistake_in("1{char}2").starts_with("2: ")) == (code, true)
   }
 }
+
+test "any character outside ASCII that gets a phrase refused is named by its code" {
+  // It may stand where a sign begins, or come between an accidental and its digit.
+  (before, after) = each(("1 ", " 2"), ("1", "_"), ("#", "4"), ("♭", "7"))
+  for code in List.filled_by(0x10000 - 0x80, at => 0x80 + at) + [0x1d11e, 0xe0001, 0x10ffff] {
+    char = Char.of(u32(code)) else continue
+    if char.is_space() and before.starts_with("1") { continue }
+    name = "U+{code.hex(4).upper_ascii()}"
+    expect (name, mistake_in("{before}{char}{after}").contains(name)) == (name, true)
+  }
+}
