@@ -30,6 +30,7 @@
 - The program starts in D at 80 beats a minute, with any shift allowed. It saves nothing.
 - Pitches go from C0 to B9, and the tempo from 1 to 999. Speeds and seconds go from 0 to 1000, with up to three decimal places, and need their units.
 - While the phrase, the key or the tempo has a mistake, even a sharp or a tie that's only half typed, the mistake takes the place of the list.
+- A `♯` or `♭` that has no digit after it is named by its code, like any other character outside ASCII that gets a phrase refused. So is such a character that comes between an accidental and its digit, though the position given is the accidental's.
 - A mistake in the file stops the program from starting, with exit code 1 and the line's number. If Ctrl-R finds one, nobody is listed until the file has been mended and read again. A pipe can be read at the start, but not at Ctrl-R.
 - Lines of the file end with LF or CR LF. A line that goes on after a lone CR, a vertical tab, a form feed or another Unicode line break is a mistake, since it could hide a limit.
 - `missing` and `awkward` may be repeated, and may name notes outside the range. Any other line that's repeated is a mistake, and so is a repeated name. A note that's both missing and awkward is missing.

@@ -30,7 +30,7 @@ The last five work on every screen. Ctrl-O and Ctrl-R go back to the list, since
 
 ## The notation
 
-The key is the pitch of step 1, such as `D`, `Bb` or `G3`. With no number, it's in the octave that starts at middle C. The tempo is in beats a minute. Spaces between notes are optional.
+The key is the pitch of step 1, such as `D`, `Bb` or `G3`. With no number, it's in the octave that starts at middle C. The tempo is in beats a minute. Spaces between notes are optional. If the phrase is refused for a character outside ASCII, which may be invisible, the message gives its code too, such as U+200B.
 
 | Type | For |
 |-|-|
@@ -103,7 +103,7 @@ These hold for any instruments and any phrase. src/notation.stet says what the s
 
 ## What's only tested
 
-- **Cutting the text into signs,** and reading the key and the names of pitches. Drawn music is typed and read back, and every text of up to five characters from a small alphabet is compared with a lookup.
+- **Cutting the text into signs,** and reading the key and the names of pitches. Drawn music is typed and read back, and every text of up to five characters from a small alphabet is compared with a lookup. Each character up to U+FFFF is tried, to see that one which is refused is pointed out, with its code if it's outside ASCII.
 - **Reading the file,** which includes that each note listed as missing or awkward takes effect or gets the file refused, and that a flat step is never taken for the note B. Drawn instruments are written out and read back, every letter, accidental and digit is tried as a note, every short run of brackets of either width is tried in a name and a reason, and every kind of line break is tried at each place in a file.
 - **The keys, and all that's drawn,** which includes choosing a player's signs, stating the shift and placing the marks. On small random orchestras, at each Ctrl-O setting, a test opens every row, steps through its alternatives and compares the screen with a plain model. The search is compared with that model too. Ctrl-R, Ctrl-O, Ctrl-X and ? are tried on every screen.
 - **On fixed examples alone:** the beams and octave dots, the wording of mistakes and of the reasons at Ctrl-X, and reading the file again at Ctrl-R.

@@ -73,8 +73,9 @@ fn eat_sign(edit scanner: scan.Scanner, column: Int) -> Sign {
 const marks_after_digit = ascii_set("',_.t")
 
 fn eat_figure(edit scanner: scan.Scanner, column: Int) -> Figure {
+  first = scanner.peek() else panic("a sign has at least one character")
   accidental = eat_accidental(edit scanner)
-  step = eat_step(edit scanner, accidental, column)
+  step = eat_step(edit scanner, first, accidental, column)
   marks = scanner.eat_while(marks_after_digit)
   (ups, downs) = (marks.count("'"), marks.count(","))
   if step == 0 and (accidental is not :natural or ups + downs > 0) {
@@ -102,19 +103,29 @@ fn eat_accidental(edit scanner: scan.Scanner) -> Accidental {
   :natural
 }
 
-fn eat_step(edit scanner: scan.Scanner, accidental: Accidental, column: Int) -> Step {
+// `first` is the figure's first character, which is its accidental if it has one.
+fn eat_step(edit scanner: scan.Scanner, first: Char, accidental: Accidental, column: Int) -> Step {
   char = scanner.next() else ' '
   if char.to_digit(10) is some(digit) {
     return Step.of(Int(digit)) else fail Mistake { column, message: "scale steps go from 1 to 7" }
   }
 
   message = match char {
-    _ if accidental is not :natural =>
-      "{accidental.symbol} goes just before a digit, as in {accidental.symbol}4"
+    _ if accidental is not :natural => {
+      in_between = if is_ascii(char) { "" } else { ", and not before {named(char)}" }
+      "{named(first)} goes just before a digit, as in {accidental.symbol}4{in_between}"
+    }
     '\'' | ',' | '_' | '.' | 't' => "{char} goes just after a digit, as in 5{char}"
     '=' => "the key has a field of its own, which Tab reaches"
-    else => "{char} isn't part of the notation"
+    else => "{named(char)} isn't part of the notation"
   }
 
   fail Mistake { column, message }
 }
+
+// A character outside ASCII gets its code too, since it may be invisible or look like another.
+fn named(char: Char) -> Text {
+  if is_ascii(char) { "{char}" } else { "{char} (U+{Int(char).hex(4).upper_ascii()})" }
+}
+
+fn is_ascii(char: Char) -> Bool { char.utf8_size() == 1 }

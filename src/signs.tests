@@ -38,7 +38,10 @@ test "a mistake is explained, at a column that counts characters" {
   expect mistake_in(each("1 7b", "1 7b 1")) == "4: b goes just before a digit, as in b4"
   expect mistake_in("1 _") == "3: _ goes just after a digit, as in 5_"
   expect mistake_in("1=D") == "2: the key has a field of its own, which Tab reaches"
-  expect mistake_in("1 笛") == "3: 笛 isn't part of the notation"
+  expect mistake_in("1 笛") == "3: 笛 (U+7B1B) isn't part of the notation"
+  expect mistake_in("1 x") == "3: x isn't part of the notation"
+  expect mistake_in("#\u{a0}4")
+    == "1: # goes just before a digit, as in #4, and not before \u{a0} (U+00A0)"
   expect mistake_in(each("#0", "0'")) == "1: a rest has no pitch to raise or lower"
   expect mistake_in("1',") == "1: a note can't have both ' and ,"
   expect mistake_in("1_____") == "1: a note takes four _ at most"
