@@ -1,7 +1,7 @@
 # Notes
 
 ## Open questions about the spec
-- **Should a long name wrap in the list?** It's cut off, at about 30 columns of 80, so two flutes whose names differ only at the end look alike until they're opened. Wrapping would show fewer rows.
+None.
 
 ## Rules that must always hold
 1. If an instrument is listed as playable, every note and leap of its passage is within the limits that I wrote for it.
@@ -26,6 +26,7 @@
 - A breath mark, a bar line, or a rest before the first note or after the last isn't a place to hand over.
 - A player starts a passage with a full breath, and owes nothing to the other player's last note. A rest that's too short to breathe in counts toward the breath.
 - Notes are numbered from 1 through the whole phrase. Rests have no number, and tied notes share one.
+- A long name is cut off in the list, at about 30 columns of 80. Opening the entry shows all of it.
 - Pitches are shown as C#, Eb, F#, Ab and Bb in every key.
 - The program starts in D at 80 beats a minute, with any shift allowed. It saves nothing.
 - Pitches go from C0 to B9, and the tempo from 1 to 999. Speeds and seconds go from 0 to 1000, with up to three decimal places, and need their units.

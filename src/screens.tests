@@ -190,3 +190,11 @@ test "scrolling through a long phrase shows every mark, and keeps the shift in s
 
   expect marked == Set.of(List.filled_by(100, bar => "!{4 * bar + 2}"))
 }
+
+test "a long name is cut off in the list, and shown in full once it's open" {
+  name = "Qudi in D, the one with the new membrane and the red tassel"
+  var screen = screen_for("[{name}]; range: A4-B6")
+  [row] = read_list(screen.after("5")) else panic("the name has wrapped")
+  expect row.starts_with("Qudi in D") and not row.contains("tassel")
+  expect squeezed(screen.after("\r")).contains(name)
+}
