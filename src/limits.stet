@@ -45,7 +45,7 @@ pub fn can_play(player: Instrument, phrase: Phrase, passage: Passage) -> Bool {
       (first, second) = (phrase.notes[at - 1], phrase.notes[at])
       ticks_per_minute = ticks_per_beat * phrase.tempo
 
-      // These two are in thousandths of a tick, times 60.
+      // These two are in 60,000ths of a tick.
       inhale = player.inhale.units * ticks_per_minute
       played = (second.start - first.start) * 60_000 - inhale
       if (second.end - first.start) * 60_000 > longest.units * ticks_per_minute
@@ -201,7 +201,7 @@ fn rests_for(previous: Note, note: Note, tempo: Tempo, seconds: Amount) -> Bool 
 // Times are compared by multiplying out, so that no rounding can let a note past a limit.
 const ms_per_minute = 60_000
 
-// Returns how much longer the ticks last than the seconds, in milliseconds times ticks a minute.
+// Returns how much longer the ticks last than the seconds, in 60,000ths of a tick.
 fn time_over(ticks: Int, tempo: Tempo, seconds: Amount) -> Int {
   ticks * ms_per_minute - seconds.units * ticks_per_beat * tempo
 }
