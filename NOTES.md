@@ -15,9 +15,12 @@ None.
 9. No instrument is listed for a note that I said it can't play.
 10. A flat step that I write in a `missing` or `awkward` line is never taken for the note B.
 11. Nobody is listed on the strength of a breath that leaves a marked note shorter than their speed allows.
+12. A player who's shown with added breaths is within all of their limits on just those breaths and my own.
+13. No added breath breaks a slur.
+14. With added breaths on, no soloist is left off who could manage with some allowed choice of them, nor any pair when there's no soloist.
 
 ## Other rules
-- The list puts the least shifted first, then those with the fewest awkward notes, and then follows the file's order, by a pair's first player and then its second. A player who could go equally far up or down is shifted up.
+- The list puts the least shifted first, then those with the fewest awkward notes, then those with the fewest added breaths (a pair's together), and then follows the file's order, by a pair's first player and then its second. A player who could go equally far up or down is shifted up.
 - A pair hands over once: the first player stops at a rest, and the second plays to the end. A phrase that needs the first player back again gets no pair.
 - Each entry in the file has a player of its own, so any two entries may be offered as a pair.
 - A leap across a rest counts, unless the instrument's `reset` line excuses it.
@@ -25,12 +28,15 @@ None.
 - A pair is listed once for each order of its players, with the handover that needs the least shifting and then divides the notes most evenly. If two handovers tie, it's the earlier. Each of the two has their own shift.
 - A breath mark, a bar line, or a rest before the first note or after the last isn't a place to hand over.
 - A player starts a passage with a full breath, and owes nothing to the other player's last note. A rest that's too short to breathe in counts toward the breath.
+- Added breaths play no part in choosing a shift or a handover, beyond making more of them work.
+- Only digits decide what's in a slur. So `5 (- 6)` doesn't slur its two notes, `0 (- 5 6)` doesn't hold a rest, and `(5 6)~(6 5)` has a note that's in two slurs. A slur may hold a single note.
+- Only `(` and `)` make a slur. Full-width parentheses in the phrase are a mistake.
 - Notes are numbered from 1 through the whole phrase. Rests have no number, and tied notes share one.
-- A long name is cut off in the list, at about 30 columns of 80. Opening the entry shows all of it.
+- A long name is cut off in the list, at about 30 columns of 80, or sooner if the rest of its row needs the room. Opening the entry shows all of it.
 - Pitches are shown as C#, Eb, F#, Ab and Bb in every key.
-- The program starts in D at 80 beats a minute, with any shift allowed. It saves nothing.
+- The program starts in D at 80 beats a minute, with any shift allowed and added breaths off. It saves nothing.
 - Pitches go from C0 to B9, and the tempo from 1 to 999. Speeds and seconds go from 0 to 1000, with up to three decimal places, and need their units.
-- While the phrase, the key or the tempo has a mistake, even a sharp or a tie that's only half typed, the mistake takes the place of the list.
+- While the phrase, the key or the tempo has a mistake, even a sharp, a tie or a slur that's only half typed, the mistake takes the place of the list.
 - A `♯` or `♭` that has no digit after it is named by its code, like any other character outside ASCII that gets a phrase refused. So is such a character that comes between an accidental and its digit, though the position given is the accidental's.
 - A mistake in the file stops the program from starting, with exit code 1 and the line's number. If Ctrl-R finds one, nobody is listed until the file has been mended and read again. A pipe can be read at the start, but not at Ctrl-R.
 - Lines of the file end with LF or CR LF. A line that goes on after a lone CR, a vertical tab, a form feed or another Unicode line break is a mistake, since it could hide a limit.
