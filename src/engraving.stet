@@ -19,7 +19,7 @@ type Cell { sign: Sign, sounding: Text = "", mark: Text = "" }
 
 // Draws one player's part, wrapped to `width` columns.
 pub fn draw(query: Query, written: [Written], part: Part, width: Size) -> List<Line> {
-  cells = cells_for(query, signs_for(written, part), part)
+  cells = part_cells(query, written, part)
   var lines = List<Line>(), start = 0
   while start < cells.size {
     end = start + count_that_fit(cells[start..], width)
@@ -64,11 +64,22 @@ fn cells_for(query: Query, shown: [Written], part: Part) -> List<Cell> {
   })
 }
 
-// The rest at a handover goes with the player who stops.
-fn signs_for(written: [Written], part: Part) -> [Written] {
+// The rest at a handover goes with the player who stops, and a slur that opens before the next note
+// goes with the player who starts.
+fn part_cells(query: Query, written: [Written], part: Part) -> List<Cell> {
   (from, to) = (part.passage.from, part.passage.to)
   start = if from == 0 { 0 } else { position_of_note(written, from) }
-  written[start..position_of_note(written, to)]
+  shown = written[start..position_of_note(written, to)]
+  var cells = cells_for(query, shown, part)
+  if open_slur(shown) is some(at) { _ = cells.remove(at) }
+  if open_slur(written[..start]) is not none { cells.insert(0, Cell { sign: :slur_start }) }
+  cells
+}
+
+// Returns the position of a ( that has no ) among these signs.
+fn open_slur(written: [Written]) -> Size? {
+  at = try written.find_last_where(each_sign => each_sign.sign is :slur_start | :slur_end)
+  if written[at].sign is :slur_start { at } else { none }
 }
 
 // The note after the last one is at the end.
@@ -114,6 +125,8 @@ fn Cell.text(self, layer: Layer) -> Text {
     (:digits, :tie) => "⁀"
     (:digits, :breath) => "v"
     (:digits, :bar) => "│"
+    (:digits, :slur_start) => "("
+    (:digits, :slur_end) => ")"
     else => ""
   }
 }

@@ -39,3 +39,9 @@ test "no width loses a note or a mark" {
   expect text.words().filter(word => word.size > 1 and word != "b3" and word != "│").sorted()
     == ["!2", "!3", "A5", "D5", "F5", "F5"]
 }
+
+test "a slur's ends are shown, to the player whose notes it holds" {
+  text = each("(1 2) 0 - (3 4)", "(1 2) 0 (- 3 4)")
+  expect drawn(text, Passage { from: 0, to: 2, shift: 0 }) == ["", "( 1  2  ) 0 –", "  D4 E4"]
+  expect drawn(text, Passage { from: 2, to: 4, shift: 0 }) == ["", "( 3   4  )", "  F#4 G4"]
+}

@@ -4,7 +4,7 @@ import ./phrase { Note }
 import ./signs { Figure, Sign, Typed }
 
 // A note, as the signs call for it.
-pub spec data Tone { pitch: Int, start: Int, end: Int, has_breath_mark: Bool }
+pub spec data Tone { pitch: Int, start: Int, end: Int, has_breath_mark: Bool, continues_slur: Bool }
 
 // Returns none for a rest.
 pub spec fn pitch_of(figure: Figure, key: Int) -> Int? {
@@ -42,16 +42,20 @@ pub spec fn length_of(sign: Sign) -> Int {
   match sign {
     :figure(figure) => figure_length(figure)
     :dash => 192
-    :tie | :breath | :bar => 0
+    :tie | :breath | :bar | :slur_start | :slur_end => 0
   }
 }
 
 pub spec fn total_length(row: [Typed]) -> Int { row.sum(typed => length_of(typed.sign)) }
 
-// Bar lines are only for the eye, so this looks past them.
+// Bar lines and slurs change no pitch or length, so this looks past them.
 pub spec fn last_sign(row: [Typed]) -> Sign? {
   last = row.last() else return none
-  if last.sign is :bar { last_sign(row[..row.size - 1]) } else { last.sign }
+  if last.sign is :bar | :slur_start | :slur_end {
+    last_sign(row[..row.size - 1])
+  } else {
+    last.sign
+  }
 }
 
 // The pitch of the last digit, or none if that's a rest or there isn't one.
@@ -64,23 +68,47 @@ pub spec fn last_pitch(row: [Typed], key: Int) -> Int? {
   }
 }
 
+// Whether the row ends between a slur's parentheses.
+pub spec fn is_in_slur(row: [Typed]) -> Bool {
+  last = row.last() else return false
+  match last.sign {
+    :slur_start => true
+    :slur_end => false
+    else => is_in_slur(row[..row.size - 1])
+  }
+}
+
+// Whether the row ends inside a slur that already holds a digit.
+pub spec fn is_in_slur_after_digit(row: [Typed]) -> Bool {
+  last = row.last() else return false
+  match last.sign {
+    :slur_start | :slur_end => false
+    :figure(_) => is_in_slur(row)
+    else => is_in_slur_after_digit(row[..row.size - 1])
+  }
+}
+
 pub spec fn can_follow(before: [Typed], sign: Sign, key: Int) -> Bool {
   is_after_time = last_sign(before) is some(:figure(_) | :dash)
   is_tied = last_sign(before) is some(:tie)
   match sign {
     :figure(figure) => match pitch_of(figure, key) {
       some(pitch) => 0 <= pitch <= 119 and (not is_tied or last_pitch(before, key) == pitch)
-      none => not is_tied
+      none => not is_tied and not is_in_slur(before)
     }
     :dash => is_after_time
-    :tie | :breath => is_after_time and last_pitch(before, key) is not none
+    :tie => is_after_time and last_pitch(before, key) is not none
+    :breath => is_after_time and last_pitch(before, key) is not none and not is_in_slur(before)
     :bar => true
+    :slur_start => not is_in_slur(before)
+    :slur_end => is_in_slur_after_digit(before)
   }
 }
 
 pub spec fn has_no_mistake(row: [Typed], key: Int) -> Bool {
   (every at in 0..row.size { can_follow(row[..at], row[at].sign, key) })
     and last_sign(row) is not some(:tie)
+    and not is_in_slur(row)
 }
 
 // Every digit but a rest begins a note, unless it's tied to the one before.
@@ -96,7 +124,15 @@ pub spec fn tones(row: [Typed], key: Int) -> [Tone] {
   pitch = last_pitch(row, key) else return earlier
   end = total_length(row)
   if begins_note(before, last.sign) {
-    return earlier + [Tone { pitch, start: total_length(before), end, has_breath_mark: false }]
+    return earlier + [
+      Tone {
+        pitch,
+        start: total_length(before),
+        end,
+        has_breath_mark: false,
+        continues_slur: is_in_slur_after_digit(before),
+      },
+    ]
   }
 
   // Until the next digit, each sign belongs to the note that has begun.
@@ -114,5 +150,6 @@ pub spec fn are_same(notes: [Note], called_for: [Tone]) -> Bool {
       and note.start == called_for[at].start
       and note.end == called_for[at].end
       and note.has_breath_mark == called_for[at].has_breath_mark
+      and note.continues_slur == called_for[at].continues_slur
   }
 }

@@ -8,8 +8,14 @@ pub const ticks_per_beat = 192
 pub type Tempo = Int where 1 <= it <= 999
 
 // `start` and `end` are ticks from the start of the phrase. A rest is a gap between two notes.
-pub data Note { pitch: Pitch, start: Size, end: Size, has_breath_mark: Bool = false }
-  where start < end
+pub data Note {
+  pitch: Pitch,
+  start: Size,
+  end: Size,
+  has_breath_mark: Bool = false,
+  // Whether one slur holds both this note and the one before it.
+  continues_slur: Bool = false,
+} where start < end
 
 pub data Phrase { notes: List<Note>, tempo: Tempo }
   where every at in 1..notes.size { notes[at - 1].end <= notes[at].start }

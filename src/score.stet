@@ -4,14 +4,23 @@ import ./phrase { Note, Phrase, Tempo, ticks_per_beat }
 import ./pitch { Pitch }
 import ./signs { Figure, Mistake, Sign, Typed }
 
-// What a sign does to the note at an index of the phrase. Rests and bar lines have no note.
+// What a sign does to the note at an index of the phrase. Rests, bar lines and the ends of a
+// slur have no note.
 pub type Role = begins(Size) | continues(Size) | no_note
 
 pub data Written { sign: Sign, role: Role }
 pub data Score { written: List<Written>, phrase: Phrase }
 
 // `now` is the tick that the signs so far have reached.
-type Reader { key: Pitch, notes: List<Note> = [], now: Size = 0, open_tie_column: Int? = none }
+type Reader {
+  key: Pitch,
+  notes: List<Note> = [],
+  now: Size = 0,
+  open_tie_column: Int? = none,
+  open_slur: Slur? = none,
+}
+
+type Slur { column: Int, has_digit: Bool = false }
 
 const tie_rule = "~ ties two notes of the same pitch, as in 5~5_"
 
@@ -26,8 +35,8 @@ pub fn parse(text: Str, key: Pitch, tempo: Tempo) -> Score {
   from_signs(signs.parse(text), key, tempo)
 }
 
-// The notes have the pitches, times and breath marks that the signs call for, and each is numbered
-// at the digit that begins it.
+// The notes have the pitches, times, breath marks and slurs that the signs call for, and each is
+// numbered at the digit that begins it.
 spec fn is_score_of(score: Score, row: [Typed], key: Int) -> Bool {
   notation.are_same(score.phrase.notes, notation.tones(row, key))
     and score.written.size == row.size
@@ -51,8 +60,10 @@ spec fn Reader.has_read(self, row: [Typed]) -> Bool {
   notation.are_same(@notes, notation.tones(row, @key))
     and @now == notation.total_length(row)
     and (@now == 0) == (last_sign is none)
-    and last_sign is not some(:bar)
+    and last_sign is not some(:bar | :slur_start | :slur_end)
     and (@open_tie_column is not none) == (last_sign is some(:tie))
+    and (@open_slur is not none) == notation.is_in_slur(row)
+    and @is_slurring() == notation.is_in_slur_after_digit(row)
     and match notation.last_pitch(row, @key) {
       some(pitch) => @notes.last() is some(last)
         and last.pitch == pitch
@@ -80,6 +91,10 @@ fn from_signs(row: [Typed], key: Pitch, tempo: Tempo) -> Score {
   }
 
   reader.refuse_open_tie()
+  if reader.open_slur is some(slur) {
+    fail Mistake { column: slur.column, message: "this ( has no ) to end its slur" }
+  }
+
   Score { written, phrase: Phrase { notes: reader.notes, tempo } }
 }
 
@@ -95,8 +110,26 @@ fn Reader.add(edit self, typed: Typed, before: ProofOnly<List<Typed>>) -> Role {
   prove (before + [typed])[..before.size] == before
   column = typed.column
   match typed.sign {
-    :figure(figure) => @add_figure(figure, column)
+    :figure(figure) => {
+      role = @add_figure(figure, column)
+      if edit @open_slur is some(slur) { slur.has_digit = true }
+      role
+    }
     :bar => :no_note
+    :slur_start => {
+      @refuse_in_slur("another slur", column)
+      @open_slur = Slur { column }
+      :no_note
+    }
+    :slur_end => {
+      slur = @open_slur else fail Mistake { column, message: "this ) has no ( to begin its slur" }
+      if not slur.has_digit {
+        fail Mistake { column: slur.column, message: "a slur goes around notes, as in (5 6)" }
+      }
+
+      @open_slur = none
+      :no_note
+    }
     :dash => {
       @refuse_open_tie()
       if @now == 0 or @has_just_breathed() {
@@ -113,6 +146,7 @@ fn Reader.add(edit self, typed: Typed, before: ProofOnly<List<Typed>>) -> Role {
     }
     :breath => {
       @refuse_open_tie()
+      @refuse_in_slur("a breath mark", column)
       at = @held_note() else fail Mistake { column, message: "v goes just after a note" }
       @notes[at].has_breath_mark = true
       :continues(at)
@@ -123,6 +157,7 @@ fn Reader.add(edit self, typed: Typed, before: ProofOnly<List<Typed>>) -> Role {
 fn Reader.add_figure(edit self, figure: Figure, column: Int) -> Role {
   semitones = figure.semitones_above_key() else {
     @refuse_open_tie()
+    @refuse_in_slur("a rest", column)
     @now += figure.ticks()
     return :no_note
   }
@@ -135,7 +170,13 @@ fn Reader.add_figure(edit self, figure: Figure, column: Int) -> Role {
   }
 
   @refuse_open_tie()
-  @notes.push(Note { pitch: sounding, start: @now, end: @now + figure.ticks() })
+  @notes.push(Note {
+    pitch: sounding,
+    start: @now,
+    end: @now + figure.ticks(),
+    continues_slur: @is_slurring(),
+  })
+
   @now += figure.ticks()
   :begins(@notes.size - 1)
 }
@@ -161,4 +202,11 @@ fn Reader.has_just_breathed(self) -> Bool {
 
 fn Reader.refuse_open_tie(self) {
   if @open_tie_column is some(column) { fail Mistake { column, message: tie_rule } }
+}
+
+// Whether a slur holds the last digit, and will hold the next.
+fn Reader.is_slurring(self) -> Bool { @open_slur is some(slur) and slur.has_digit }
+
+fn Reader.refuse_in_slur(self, what: Str, column: Int) {
+  if @open_slur is not none { fail Mistake { column, message: "a slur can't hold {what}" } }
 }

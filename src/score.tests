@@ -43,6 +43,52 @@ test "signs that have nothing to act on are mistakes" {
   expect notes_in(each("1,,,,,", "1''''''")) == "1: that note is outside C0 to B9"
 }
 
+// The numbers of the notes that are slurred to the note before.
+fn slurred_in(text: Str) -> List<Int> {
+  notes = parse(text, 50, 60).phrase.notes
+  List.filled_by(notes.size, at => at + 1).filter(number => notes[number - 1].continues_slur)
+}
+
+test "a slur joins the notes that have a digit in it, even across a bar line" {
+  expect slurred_in(each("5 (6 5 | 6) 5", "5 6~(6 5 6) 5", "5 (6 5 6) - 5", "5 (6 5 6~)6 5"))
+    == [3, 4]
+  expect slurred_in("(5 6)(5 6)") == [2, 4]
+  expect slurred_in("(5 6)~(6 5)") == [2, 3]
+  expect slurred_in(each("5 (6) 5", "5 (- 6)", "(5~5) 6", "0 (- 5)v 6")) == []
+}
+
+test "a slur's mistakes are pointed out" {
+  expect notes_in("5 (6 5") == "3: this ( has no ) to end its slur"
+  expect notes_in(each("5 6)", "(5))")) == "4: this ) has no ( to begin its slur"
+  expect notes_in(each("5 () 6", "5 (- |) 6")) == "3: a slur goes around notes, as in (5 6)"
+  expect notes_in("(5 (6 5) 6)") == "4: a slur can't hold another slur"
+  expect notes_in(each("(5 0 6)", "5 (0)")) == "4: a slur can't hold a rest"
+  expect notes_in(each("(5v 6)", "5(v 6)", "(5v)")) == "3: a slur can't hold a breath mark"
+}
+
+const slur_pieces: List<Text> = ["5", "0", "-", "~", "v", "(", ")"]
+
+// Whether the parentheses take turns, and each two enclose a digit, but no rest or breath mark.
+fn has_proper_slurs(text: Str) -> Bool {
+  parts = text.split('(').list()
+  not parts[0].contains(")") and parts[1..].all(part => {
+    inside = part.cut(')').0
+    part.count(")") == 1 and inside.has('5') and not inside.has('0') and not inside.has('v')
+  })
+}
+
+test "in every short phrase, slurs are either refused or change no pitch, length or number" {
+  size = each(1..=6)
+  for choices in 0..slur_pieces.size.pow(size) {
+    text = List
+      .filled_by(size, at => slur_pieces[choices / slur_pieces.size.pow(at) % slur_pieces.size])
+      .join("")
+    (read, bare) = (notes_in(text), notes_in(text.replace("(", "").replace(")", "")))
+    is_mistake = bare.contains(":") or not has_proper_slurs(text)
+    expect (text, if is_mistake { read.contains(":") } else { read == bare }) == (text, true)
+  }
+}
+
 test "each sign knows its note" {
   expect parse("1 - | 0 - 2~2 v", 50, 60).written.map(written => written.role) == [
     :begins(0),
@@ -57,7 +103,9 @@ test "each sign knows its note" {
   ]
 }
 
-const pieces: List<Text> = ["1", "5,", "#4", "0", "_", ".", "t", "'", "-", "~", "v", "|", " "]
+const pieces: List<Text> = [
+  "1", "5,", "#4", "0", "_", ".", "t", "'", "-", "~", "v", "|", "(", ")", " ",
+]
 
 test "every note of any phrase begins at one sign, in order" (choices: List<u8>, key: Pitch) {
   text = choices.map(choice => pieces[choice % pieces.size]).join("")

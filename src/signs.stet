@@ -23,7 +23,7 @@ pub data Figure {
   is_triplet: Bool = false,
 }
 
-pub type Sign = figure(Figure) | dash | tie | breath | bar
+pub type Sign = figure(Figure) | dash | tie | breath | bar | slur_start | slur_end
 
 // `column` counts characters from 1.
 pub data Typed { sign: Sign, column: Int }
@@ -67,6 +67,8 @@ fn eat_sign(edit scanner: scan.Scanner, column: Int) -> Sign {
   if scanner.eat("~") { return :tie }
   if scanner.eat("v") or scanner.eat("V") { return :breath }
   if scanner.eat("|") { return :bar }
+  if scanner.eat("(") { return :slur_start }
+  if scanner.eat(")") { return :slur_end }
   :figure(eat_figure(edit scanner, column))
 }
 

@@ -30,7 +30,7 @@ test "marks shorten and lengthen a note" {
 
 test "spaces are optional" {
   expect signs_in("5_6_|1'-~1'v0") == signs_in(" 5_ 6_ | 1' - ~ 1' v 0 ")
-  expect signs_in("- ~ v V |") == [:dash, :tie, :breath, :breath, :bar]
+  expect signs_in("- ~ v V | ( )") == [:dash, :tie, :breath, :breath, :bar, :slur_start, :slur_end]
 }
 
 test "a mistake is explained, at a column that counts characters" {
@@ -54,8 +54,14 @@ test "no text causes a panic" (text: Text) { _ = mistake_in(text) }
 // Every way to type a sign with the digit 0 or 5 and its marks sorted, and the sign that it stands
 // for.
 fn spellings() -> Map<Text, Sign> {
-  var found: Map<Text, Sign> =
-    Map.of_pairs([("-", Sign.dash), ("~", Sign.tie), ("v", Sign.breath), ("|", Sign.bar)])
+  var found: Map<Text, Sign> = Map.of_pairs([
+    ("-", Sign.dash),
+    ("~", Sign.tie),
+    ("v", Sign.breath),
+    ("|", Sign.bar),
+    ("(", Sign.slur_start),
+    (")", Sign.slur_end),
+  ])
   for (start, step, accidental) in [
     ("0", 0, Accidental.natural),
     ("5", 5, Accidental.natural),
@@ -81,7 +87,7 @@ fn spellings() -> Map<Text, Sign> {
 
 const known = spellings()
 const marks: List<Text> = ["'", ",", ".", "_", "t"]
-const alphabet: List<Text> = marks + ["0", "5", "8", "#", "♭", "-", "~", "v", "|", " "]
+const alphabet: List<Text> = marks + ["0", "5", "8", "#", "♭", "-", "~", "v", "|", "(", ")", " "]
 
 // Cuts the characters into words, and looks each one up. Returns none if one isn't a sign.
 fn looked_up(chars: [Text]) -> List<Typed>? {
@@ -101,7 +107,7 @@ fn looked_up(chars: [Text]) -> List<Typed>? {
 }
 
 test "every short text is read in full, or else refused" {
-  (size, first) = (each(0..=4), alphabet[each(0..15)])
+  (size, first) = (each(0..=4), alphabet[each(0..17)])
   for choices in 0..alphabet.size.pow(size) {
     chars = [first]
       + List.filled_by(size, at => alphabet[choices / alphabet.size.pow(at) % alphabet.size])
@@ -114,7 +120,7 @@ test "every short text is read in full, or else refused" {
 test "a character that isn't part of the notation is pointed out, and never skipped" {
   for code in 0..0x10000 {
     char = Char.of(u32(code)) else continue
-    if char.is_space() or "01234567#♯b♭',_.t-~vV|".contains("{char}") { continue }
+    if char.is_space() or "01234567#♯b♭',_.t-~vV|()".contains("{char}") { continue }
     expect (code, mistake_in("1{char}2").starts_with("2: ")) == (code, true)
   }
 }
