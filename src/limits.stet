@@ -19,9 +19,12 @@ pub type Fault =
 
 pub fn sounding_pitch(note: Note, shift: Shift) -> Int { note.pitch + octave * shift }
 
-pub fn can_play(player: Instrument, phrase: Phrase, passage: Passage) -> Bool {
+// With `adds_breaths`, the player breathes at every place where they may. A breath never costs them
+// another limit, so if that doesn't work, no choice of added breaths does.
+pub fn can_play(player: Instrument, phrase: Phrase, passage: Passage, adds_breaths: Bool) -> Bool {
   require passage.to <= phrase.notes.size
-  claim result == rules.is_within_limits(player, phrase, passage.from, passage.to, passage.shift)
+  claim result
+    == rules.is_within_limits(player, phrase, passage.from, passage.to, passage.shift, adds_breaths)
 
   // Whatever is allowed at rests and breath marks, nobody holds one note for longer than a breath,
   claim if result and player.breath is some(longest) {
@@ -57,9 +60,19 @@ pub fn can_play(player: Instrument, phrase: Phrase, passage: Passage) -> Bool {
 
   var breath_start = passage.from
   for at in passage.from..passage.to {
-    invariant is_breath_start(player, phrase, passage.from, breath_start, max(at - 1, passage.from))
+    invariant is_breath_start(
+      player,
+      phrase,
+      passage.from,
+      breath_start,
+      max(at - 1, passage.from),
+      adds_breaths,
+    )
 
-    if at > passage.from and can_breathe_before(player, phrase, at) { breath_start = at }
+    if at > passage.from and can_breathe_before(player, phrase, at, adds_breaths) {
+      breath_start = at
+    }
+
     if fault_at(player, phrase, passage, at, breath_start) is not none { return false }
   }
 
@@ -67,12 +80,20 @@ pub fn can_play(player: Instrument, phrase: Phrase, passage: Passage) -> Bool {
 }
 
 // Returns the index of each note that can't be played, and why. `can_play` stops at the first.
-pub fn faults(player: Instrument, phrase: Phrase, passage: Passage) -> List<(Size, Fault)> {
+pub fn faults(
+  player: Instrument,
+  phrase: Phrase,
+  passage: Passage,
+  adds_breaths: Bool,
+) -> List<(Size, Fault)> {
   require passage.to <= phrase.notes.size
 
   var found = List<(Size, Fault)>(), breath_start = passage.from
   for at in passage.from..passage.to {
-    if at > passage.from and can_breathe_before(player, phrase, at) { breath_start = at }
+    if at > passage.from and can_breathe_before(player, phrase, at, adds_breaths) {
+      breath_start = at
+    }
+
     if fault_at(player, phrase, passage, at, breath_start) is some(fault) {
       found.push((at, fault))
     }
@@ -106,6 +127,7 @@ spec fn is_breath_start(
   from: Int,
   start: Int,
   last: Int,
+  adds_breaths: Bool,
 ) -> Bool {
   0 <= from <= start <= last
     and if last < phrase.notes.size {
@@ -115,6 +137,7 @@ spec fn is_breath_start(
             phrase.tempo,
             phrase.notes[start - 1],
             phrase.notes[start],
+            adds_breaths,
           ))
         and every at in start + 1..=last {
           phrase.notes[start].start <= phrase.notes[at].start
@@ -123,6 +146,7 @@ spec fn is_breath_start(
               phrase.tempo,
               phrase.notes[at - 1],
               phrase.notes[at],
+              adds_breaths,
             )
         }
     }
@@ -180,10 +204,11 @@ fn is_awkward(player: Instrument, note: Note, shift: Shift) -> Bool {
   player.awkward.has(sounding_pitch(note, shift))
 }
 
-fn can_breathe_before(player: Instrument, phrase: Phrase, at: Size) -> Bool {
+fn can_breathe_before(player: Instrument, phrase: Phrase, at: Size, adds_breaths: Bool) -> Bool {
   (previous, note) = (phrase.notes[at - 1], phrase.notes[at])
+  is_marked = previous.has_breath_mark or (adds_breaths and not note.continues_slur)
   rests_for(previous, note, phrase.tempo, player.inhale)
-    or (previous.has_breath_mark
+    or (is_marked
       and has_time_to_play_and_inhale(player, note.start - previous.start, phrase.tempo))
 }
 

@@ -3,9 +3,20 @@ import ./fixtures { orchestra_of, phrase_of }
 // The instrument's range is C4 to C6, which is from 1 to 1''.
 fn player_with(settings: Str) -> Instrument { orchestra_of("[Flute]; range: C4-C6; {settings}")[0] }
 
-fn plays(settings: Str, text: Str, shift: Shift = 0, tempo: Tempo = 60) -> Bool {
+fn plays(
+  settings: Str,
+  text: Str,
+  shift: Shift = 0,
+  tempo: Tempo = 60,
+  adds_breaths: Bool = false,
+) -> Bool {
   phrase = phrase_of(text, tempo)
-  can_play(player_with(settings), phrase, Passage { from: 0, to: phrase.notes.size, shift })
+  can_play(
+    player_with(settings),
+    phrase,
+    Passage { from: 0, to: phrase.notes.size, shift },
+    adds_breaths,
+  )
 }
 
 test "the range includes both of its ends" {
@@ -74,12 +85,33 @@ test "a marked note isn't too short for lack of rounding, or too long to work ou
     Note { pitch: 48, start: 1_000_000 * ticks_per_beat, end: 1_000_001 * ticks_per_beat },
   ]
   passage = Passage { from: 0, to: 2, shift: 0 }
-  expect can_play(player_with("speed: 1000 per second"), Phrase { notes, tempo: 60 }, passage)
+  expect can_play(
+    player_with("speed: 1000 per second"),
+    Phrase { notes, tempo: 60 },
+    passage,
+    false,
+  )
+}
+
+test "a breath may be added after any note that has time for it, but not inside a slur" {
+  settings = "breath: 2 seconds; inhale: 0.5 seconds"
+  expect not plays(settings, "1 2 3") and plays(settings, "1 2 3", adds_breaths: true)
+  expect plays(settings, each("(1 2)(3 4)", "1_ 2_ 3_ 0____ 4_ 5_"), adds_breaths: true)
+  expect not plays(
+    settings,
+    each("(1 2 3)", "(1 2_)~(2_ 3)", "1 - -", "1~1~1", "1_ 2_ 3_ 4_ 5_"),
+    adds_breaths: true,
+  )
 }
 
 test "a passage starts afresh, whatever came before it" {
   player = player_with("breath: 2 seconds; leap: 2 semitones; speed: 1 per second")
-  expect can_play(player, phrase_of("1, - - 1__ 5 6 1"), Passage { from: 2, to: 4, shift: 0 })
+  expect can_play(
+    player,
+    phrase_of("1, - - 1__ 5 6 1"),
+    Passage { from: 2, to: 4, shift: 0 },
+    false,
+  )
 }
 
 test "awkward notes are found in the passage, at their shifted pitch" {

@@ -8,7 +8,13 @@ import ./rules
 // How many octaves a passage may be moved, up or down.
 pub type MaxShift = Shift where it >= 0
 
-pub data Query { orchestra: List<Instrument>, phrase: Phrase, max_shift: MaxShift }
+pub data Query {
+  orchestra: List<Instrument>,
+  phrase: Phrase,
+  max_shift: MaxShift,
+  // Whether a player may be given breaths that the composer didn't write.
+  adds_breaths: Bool = false,
+}
 
 // `player` is an index in the orchestra.
 pub data Part { player: Size, passage: Passage }
@@ -47,7 +53,7 @@ pub fn Query.whole_phrase(self, player: Size, shift: Shift) -> Part {
 }
 
 pub fn Query.can_play(self, part: Part) -> Bool {
-  limits.can_play(@orchestra[part.player], @phrase, part.passage)
+  limits.can_play(@orchestra[part.player], @phrase, part.passage, @adds_breaths)
 }
 
 pub fn Query.awkward_notes(self, part: Part) -> List<Size> {

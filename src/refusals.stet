@@ -21,7 +21,8 @@ pub fn find(query: Query) -> List<Refusal> {
 fn reason_against(query: Query, index: Size) -> Text? {
   player = query.orchestra[index]
   attempts = query.shifts().map(shift => {
-    (shift, limits.faults(player, query.phrase, query.whole_phrase(index, shift).passage))
+    passage = query.whole_phrase(index, shift).passage
+    (shift, limits.faults(player, query.phrase, passage, query.adds_breaths))
   })
 
   (shift, faults) =

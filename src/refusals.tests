@@ -32,3 +32,11 @@ test "a fault that no shift can mend is given at an octave that's in range" {
   expect reasons("missing: F", "4'")
     == ["1 octave down: note 1, F4, is missing from the instrument"]
 }
+
+test "with added breaths, an instrument is judged as though it breathed wherever it may" {
+  orchestra = orchestra_of("[Flute]; range: C4-B4; breath: 4 seconds")
+  query = Query { orchestra, phrase: phrase_of("(5 6 5 6 5) 6"), max_shift: 0 }
+  reason = "as written: note 5, G4, runs past a breath of 4 s"
+  expect find(query)[0].reason == "{reason} (and 1 more note)"
+  expect find(Query { ..query, adds_breaths: true })[0].reason == reason
+}

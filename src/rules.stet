@@ -24,7 +24,7 @@ pub spec fn is_playable(query: Query, part: Part) -> Bool {
 pub spec fn can_take(query: Query, player: Int, from: Int, to: Int, shift: Int) -> Bool {
   0 <= player < query.orchestra.size
     and -query.max_shift <= shift <= query.max_shift
-    and is_within_limits(query.orchestra[player], query.phrase, from, to, shift)
+    and is_within_limits(query.orchestra[player], query.phrase, from, to, shift, query.adds_breaths)
 }
 
 pub spec fn is_solo(query: Query, part: Part) -> Bool {
@@ -194,8 +194,22 @@ pub spec fn are_two_people(query: Query, first: Int, second: Int) -> Bool {
 
 pub spec fn has_note(part: Part, at: Int) -> Bool { part.passage.from <= at < part.passage.to }
 
-// This covers the notes in `from..to`, all moved by the same number of octaves.
+// This covers the notes in `from..to`, all moved by the same number of octaves. With
+// `adds_breaths`, a breath is added wherever a slur doesn't forbid it.
 pub spec fn is_within_limits(
+  player: Instrument,
+  phrase: Phrase,
+  from: Int,
+  to: Int,
+  shift: Int,
+  adds_breaths: Bool,
+) -> Bool {
+  has_notes_and_moves(player, phrase, from, to, shift)
+    and (every last in from..to { has_breath_for(player, phrase, from, last, adds_breaths) })
+}
+
+// This covers every limit but breath.
+pub spec fn has_notes_and_moves(
   player: Instrument,
   phrase: Phrase,
   from: Int,
@@ -207,7 +221,6 @@ pub spec fn is_within_limits(
     and (every at in from + 1..to {
       can_move(player, phrase.tempo, phrase.notes[at - 1], phrase.notes[at], shift)
     })
-    and (every last in from..to { has_breath_for(player, phrase, from, last) })
 }
 
 pub spec fn has_pitch(player: Instrument, pitch: Int) -> Bool {
@@ -251,10 +264,17 @@ pub spec fn can_leap(player: Instrument, tempo: Int, first: Note, second: Note) 
     or (player.reset is some(reset) and is_long_enough_rest(second.start - first.end, tempo, reset))
 }
 
-// A breath mark lets the player take the time from the note before it.
-pub spec fn can_breathe_between(player: Instrument, tempo: Int, first: Note, second: Note) -> Bool {
+// A breath mark lets the player take the time from the note before it, and so does an added breath.
+pub spec fn can_breathe_between(
+  player: Instrument,
+  tempo: Int,
+  first: Note,
+  second: Note,
+  adds_breaths: Bool,
+) -> Bool {
+  is_marked = first.has_breath_mark or (adds_breaths and not second.continues_slur)
   is_long_enough_rest(second.start - first.end, tempo, player.inhale)
-    or (first.has_breath_mark and fits_note_and_breath(player, second.start - first.start, tempo))
+    or (is_marked and fits_note_and_breath(player, second.start - first.start, tempo))
 }
 
 // Whether the ticks, less `inhale`, last for at least the shortest note that `speed` allows.
@@ -268,12 +288,24 @@ pub spec fn fits_note_and_breath(player: Instrument, ticks: Int, tempo: Int) -> 
 
 // Any stretch that ends with the note at `last`, and is too long for one breath, has a place to
 // breathe inside it.
-pub spec fn has_breath_for(player: Instrument, phrase: Phrase, from: Int, last: Int) -> Bool {
+pub spec fn has_breath_for(
+  player: Instrument,
+  phrase: Phrase,
+  from: Int,
+  last: Int,
+  adds_breaths: Bool,
+) -> Bool {
   longest = player.breath else return true
   0 <= from <= last < phrase.notes.size and every first in from..=last {
     if is_longer(phrase.notes[last].end - phrase.notes[first].start, phrase.tempo, longest) {
       any at in first + 1..=last {
-        can_breathe_between(player, phrase.tempo, phrase.notes[at - 1], phrase.notes[at])
+        can_breathe_between(
+          player,
+          phrase.tempo,
+          phrase.notes[at - 1],
+          phrase.notes[at],
+          adds_breaths,
+        )
       }
     }
   }
