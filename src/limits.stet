@@ -167,12 +167,13 @@ fn fault_at(
     return fault
   }
 
-  ticks_on_breath = note.end - phrase.notes[breath_start].start
-  if player.breath is some(longest) and time_over(ticks_on_breath, phrase.tempo, longest) > 0 {
-    return :out_of_breath
-  }
+  if outlasts_breath(player, phrase, breath_start, at) { :out_of_breath } else { none }
+}
 
-  none
+// Whether the notes in `first..=last` are too long for one breath.
+pub fn outlasts_breath(player: Instrument, phrase: Phrase, first: Size, last: Size) -> Bool {
+  ticks = phrase.notes[last].end - phrase.notes[first].start
+  player.breath is some(longest) and time_over(ticks, phrase.tempo, longest) > 0
 }
 
 fn pitch_fault(player: Instrument, sounding: Int) -> Fault? {
@@ -204,7 +205,12 @@ fn is_awkward(player: Instrument, note: Note, shift: Shift) -> Bool {
   player.awkward.has(sounding_pitch(note, shift))
 }
 
-fn can_breathe_before(player: Instrument, phrase: Phrase, at: Size, adds_breaths: Bool) -> Bool {
+pub fn can_breathe_before(
+  player: Instrument,
+  phrase: Phrase,
+  at: Size,
+  adds_breaths: Bool,
+) -> Bool {
   (previous, note) = (phrase.notes[at - 1], phrase.notes[at])
   is_marked = previous.has_breath_mark or (adds_breaths and not note.continues_slur)
   rests_for(previous, note, phrase.tempo, player.inhale)

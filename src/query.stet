@@ -1,4 +1,5 @@
 // What the composer asks, and the form of an answer.
+import ./breaths
 import ./instrument { Instrument }
 import ./limits { Passage }
 import ./phrase { Phrase }
@@ -58,4 +59,10 @@ pub fn Query.can_play(self, part: Part) -> Bool {
 
 pub fn Query.awkward_notes(self, part: Part) -> List<Size> {
   limits.awkward_notes(@orchestra[part.player], @phrase, part.passage)
+}
+
+// Returns the indexes of the notes that get a breath after them, in a part that can be played.
+pub fn Query.added_breaths(self, part: Part) -> List<Size> {
+  if not @adds_breaths { return [] }
+  breaths.choose(@orchestra[part.player], @phrase, part.passage) else panic("it can be played")
 }

@@ -1,0 +1,118 @@
+import ./fixtures { orchestra_of, phrase_of }
+import ./phrase { Note }
+
+fn player_with(settings: Str) -> Instrument { orchestra_of("[Qudi]; range: C0-B9; {settings}")[0] }
+
+const qudi = "speed: 10 per second; breath: 4 seconds; inhale: 0.25 seconds"
+
+// The numbers of the notes that get a breath after them.
+fn breaths_in(text: Str, settings: Str = qudi) -> List<Int>? {
+  phrase = phrase_of(text)
+  passage = Passage { from: 0, to: phrase.notes.size, shift: 0 }
+  (try choose(player_with(settings), phrase, passage)).map(at => at + 1)
+}
+
+test "a player who needs no breath gets none" {
+  expect breaths_in(each("", "5 6 5 6", "5 6 5 6v 5 6", "5 6 5 0 6 5 6", "(5 6 5 6)v 5 6")) == []
+  expect breaths_in("5 6 5 6 5 6", "") == []
+}
+
+test "breaths come as late as they can" {
+  expect breaths_in(each("5 6 5 6 5 6", "5 6 | 5 6 5 | 6")) == [4]
+  expect breaths_in("5 6 5 6 5 6 5", "breath: 3 seconds") == [3, 6]
+}
+
+test "breaths after longer notes are better, even if there are more of them" {
+  expect breaths_in("5 6_ 5_ 6_ 5_ 6_ 5_ 6_ 5_") == [1]
+  expect breaths_in("5 - 6 6 5 - 6 6") == [1, 4]
+}
+
+test "a note's room includes a rest that's too short to breathe in" {
+  expect breaths_in("5_.. 0___ 6_ 5_ 6_ 5_ 6_ 5_ 6_ 5_") == [1]
+}
+
+test "an added breath has to leave its note as long as speed asks" {
+  (ten, settings) = ("5_ 6_ ".repeat(5), "speed: 10 per second; breath: 4 seconds; inhale:")
+  expect breaths_in(ten, "{settings} 0.4 seconds") == [8]
+  expect breaths_in(ten, "{settings} 0.401 seconds") is none
+  expect breaths_in("5_ 6_ 5_ 0___ 6_ 5_ 6_ 5_ 6_ 5_ 6_", "{settings} 0.401 seconds") == [3]
+}
+
+test "no breath goes inside a note or a slur" {
+  expect breaths_in(each("5 - - - -", "5 - ~ 5 - -", "(5 6 5 6 5) 6")) is none
+  expect breaths_in("5 6 (5 6 | 5) 6") == [2]
+  expect breaths_in(each("5 (6 5 6) - 5", "5 6~(6 5 6) 5")) == [1, 4]
+}
+
+// The rest of this file tries every choice of breaths, by writing each into the phrase as a v.
+type Choice = Int where 0 <= it <= 7
+
+// Most notes have no mark, no rest and no slur, so that there's a choice to make.
+data Drawn { length: Choice, ending: Choice }
+type Line = List<Drawn> where it.size <= 10
+
+fn phrase_from(line: Line) -> Phrase {
+  var notes = List<Note>(), now = 0
+  for at, drawn in line {
+    end = now + [48, 96, 96, 168, 192, 192, 360, 384][drawn.length]
+    continues_slur = at > 0 and line[at - 1].ending == 4
+    notes.push(Note {
+      pitch: 48,
+      start: now,
+      end,
+      has_breath_mark: drawn.ending == 5,
+      continues_slur,
+    })
+
+    now = end + [0, 0, 0, 0, 0, 0, 24, 96][drawn.ending]
+  }
+
+  Phrase { notes, tempo: 60 }
+}
+
+fn best_by_trial(player: Instrument, phrase: Phrase, passage: Passage) -> List<Size>? {
+  var choices: List<List<Size>> = [[]]
+  for at in passage.from..passage.to - 1 {
+    if not phrase.notes[at + 1].continues_slur { choices += choices.map(added => added + [at]) }
+  }
+
+  choices.retain(added => {
+    var notes = phrase.notes
+    for at in added { notes[at].has_breath_mark = true }
+    limits.can_play(player, Phrase { ..phrase, notes }, passage, false)
+  })
+
+  choices.min_by(added => {
+    beats = added.map(at => (phrase.notes[at + 1].start - phrase.notes[at].start) / 192)
+    (
+      beats.count(it => it == 0),
+      beats.count(it => it == 1),
+      beats.count(it => it > 1),
+      added.map(at => -at),
+    )
+  })
+}
+
+test "the breaths are the best of all the choices that work" (line: Line, skipped: Choice) {
+  phrase = phrase_from(line)
+  player = player_with(
+    "breath: {each("2", "2.5", "4")} seconds; {each("", "inhale: 0.4 seconds; speed: 10 per second")}"
+  )
+  for passage in [
+    Passage { from: 0, to: line.size, shift: 0 },
+    Passage { from: min(skipped, line.size), to: line.size, shift: 0 },
+    Passage { from: 0, to: max(line.size - skipped, 0), shift: 0 },
+  ] {
+    expect choose(player, phrase, passage) == best_by_trial(player, phrase, passage)
+  }
+}
+
+test "the breaths are the best for every run of seven short, middling and long notes" {
+  player = player_with("breath: {each(2, 3, 4)} seconds")
+  passage = Passage { from: 0, to: 7, shift: 0 }
+  for choices in 0..3.pow(7) {
+    text = List.filled_by(7, at => ["5_", "5", "5-"][choices / 3.pow(at) % 3]).join(" ")
+    phrase = phrase_of(text)
+    expect (text, choose(player, phrase, passage)) == (text, best_by_trial(player, phrase, passage))
+  }
+}
