@@ -26,11 +26,17 @@ pub type Answer = results(Results) | mistake(Text)
 // A mistake quotes this many characters of the phrase, to make the place easy to find.
 const quoted_chars = 8
 
-pub fn to(fields: Fields, orchestra: [Instrument], max_shift: MaxShift) -> Answer {
+pub fn to(
+  fields: Fields,
+  orchestra: [Instrument],
+  max_shift: MaxShift,
+  adds_breaths: Bool = false,
+) -> Answer {
   // There's a list only if all three fields can be read, and it's for what they were read as.
   claim if result is :results(results) {
     identical(results.query.orchestra, orchestra)
       and results.query.max_shift == max_shift
+      and results.query.adds_breaths == adds_breaths
       and pitch.parse_key(fields.key.trim()) == results.key
       and fields.tempo.trim().to_int() == results.query.phrase.tempo
       and score.parse(fields.phrase, results.key, results.query.phrase.tempo) returns parsed
@@ -57,7 +63,7 @@ pub fn to(fields: Fields, orchestra: [Instrument], max_shift: MaxShift) -> Answe
     return :mistake("At character {mistake.column}, “{chars.join("")}”: {mistake.message}.")
   }
 
-  query = Query { orchestra, phrase: parsed.phrase, max_shift }
+  query = Query { orchestra, phrase: parsed.phrase, max_shift, adds_breaths }
   :results(Results { key, written: parsed.written, query, found: suggestions.find(query) })
 }
 

@@ -1,5 +1,6 @@
 // A model of README.md's words, on small orchestras and phrases. It starts from the text's meaning
 // and counts in eighths of a second, so it shares neither the parsers nor the ticks with the code.
+import arrays
 import ./answer { Fields }
 import ./fixtures { orchestra_of }
 import ./instrument { Instrument }
@@ -29,6 +30,7 @@ pub data Event {
   is_marked: Bool,
   is_tied: Bool,
   ends_bar: Bool,
+  wants_slur: Bool,
 }
 
 // C4, E4, G4 and E5, which are typed differently in each key.
@@ -75,14 +77,29 @@ fn Sketch.text(self, name: Int) -> Text {
   text
 }
 
-// There's a space between each sign and the next.
-pub fn Event.text(self, key: Key) -> Text {
-  (step, (whole, half)) = (key.steps.words().list()[@tone], lengths[@length])
-  note = if @is_tied { "{step}{half} ~ {step}{half}" } else { "{step}{whole}" }
-  "{note}{if @is_marked { " v" } else { "" }}{" 0__".repeat(@rest)}{if @ends_bar { " |" } else { "" }}"
+// Whether a slur joins the note at `at` to the next.
+fn is_slurred(events: [Event], at: Int) -> Bool {
+  0 <= at < events.size - 1
+    and events[at].wants_slur
+    and not events[at].is_marked
+    and events[at].rest == 0
 }
 
-fn Sketch.plays(self, events: [Event], shift: Int) -> Bool {
+// A note and what follows it, with a space between each sign and the next.
+pub fn World.signs(self, at: Int, has_added_breath: Bool = false) -> Text {
+  events = @events()
+  (event, is_joined, joins_next) = (events[at], is_slurred(events, at - 1), is_slurred(events, at))
+  (step, (whole, half)) = (@key.steps.words().list()[event.tone], lengths[event.length])
+  var text = if joins_next and not is_joined { "( " } else { "" }
+  text.add(if event.is_tied { "{step}{half} ~ {step}{half}" } else { "{step}{whole}" })
+  if is_joined and not joins_next { text.add(" )") }
+  if event.is_marked { text.add(" v") }
+  if has_added_breath { text.add(" +v") }
+  "{text}{" 0__".repeat(event.rest)}{if event.ends_bar { " |" } else { "" }}"
+}
+
+// `added` has the indexes of the events that get a breath after them.
+fn Sketch.plays(self, events: [Event], shift: Int, added: [Int]) -> Bool {
   var on_breath = 0
   for at, event in events {
     sounding = event.sounding(shift)
@@ -99,19 +116,34 @@ fn Sketch.plays(self, events: [Event], shift: Int) -> Bool {
     distance = (next.sounding(shift) - sounding).abs()
     if @leap > 0 and distance > 4 * @leap and not (0 < @reset <= event.rest) { return false }
     shortest_note = if @speed > 0 { 8 >> @speed } else { 1 }
-    breathes =
-      event.rest >= max(@inhale, 1) or (event.is_marked and apart - @inhale >= shortest_note)
+    breathes = event.rest >= max(@inhale, 1)
+      or ((event.is_marked or added.has(at)) and apart - @inhale >= shortest_note)
     on_breath = if breathes { 0 } else { on_breath + event.rest }
   }
 
   true
 }
 
-// No greater shift could bring one of these tones into one of these ranges.
-fn Sketch.nearest_shift(self, events: [Event], max_shift: Int) -> Int? {
-  [0, 1, -1, 2, -2, 3, -3, 4, -4].first_where(
-    shift => shift.abs() <= max_shift and @plays(events, shift)
-  )
+// Tries every choice of added breaths, and returns the best that works.
+fn Sketch.best_breaths(self, events: [Event], shift: Int, adds_breaths: Bool) -> List<Int>? {
+  if @plays(events, shift, []) { return [] }
+
+  // To save time, this first asks whether breath is all that's wrong.
+  if not adds_breaths or not (Sketch { ..self, breath: 0 }).plays(events, shift, []) { return none }
+  var choices: List<List<Int>> = [[]]
+  for at in 0..events.size - 1 {
+    if not is_slurred(events, at) { choices += choices.map(added => added + [at]) }
+  }
+
+  choices.filter(added => @plays(events, shift, added)).min_by(added => {
+    rooms = added.map(at => events[at].eighths() + events[at].rest)  // A beat is four eighths.
+    (
+      rooms.count(room => room < 4),
+      rooms.count(room => 4 <= room < 8),
+      rooms.count(room => room >= 8),
+      added.map(at => -at),
+    )
+  })
 }
 
 type MoreEvents = List<Event> where it.size <= 7
@@ -119,10 +151,50 @@ type MoreEvents = List<Event> where it.size <= 7
 // An orchestra, and a phrase of at least one note.
 pub data World { sketches: [Sketch; 3], key: Key, start: Event, more: MoreEvents }
 
-// One player's notes. A way to play the phrase is a list of these.
-pub data Turn { player: Int, from: Int, to: Int, shift: Int }
+// What Ctrl-O and Ctrl-T are set to.
+pub data Settings { max_shift: Int, adds_breaths: Bool }
+
+// One player's notes, and those that get an added breath. A way to play the phrase is a list of
+// these.
+pub data Turn { player: Int, from: Int, to: Int, shift: Int, breaths: List<Int> = [] }
+
+fn World.turn(self, player: Int, from: Int, to: Int, shift: Int, settings: Settings) -> Turn? {
+  if shift.abs() > settings.max_shift { return none }
+  added = try @sketches[player].best_breaths(@events()[from..to], shift, settings.adds_breaths)
+  Turn { player, from, to, shift, breaths: added.map(at => from + at) }
+}
+
+// No greater shift could bring one of these tones into one of these ranges.
+fn World.nearest_turn(self, player: Int, from: Int, to: Int, settings: Settings) -> Turn? {
+  for shift in [0, 1, -1, 2, -2, 3, -3, 4, -4] {
+    if @turn(player, from, to, shift, settings) is some(turn) { return turn }
+  }
+
+  none
+}
 
 pub fn World.events(self) -> List<Event> { [@start] + @more }
+
+// Few random worlds need a breath, so this one has short breaths, long notes and few other limits.
+// If its first note is tied, it has a leap that nobody can make, across a rest, and so needs a
+// pair.
+pub fn World.short_of_breath(self) -> World {
+  sketches = arrays.map(@sketches, sketch => Sketch {
+    ..sketch,
+    width: 2 + sketch.width % 2,
+    breath: 1 + sketch.breath / 3,
+    awkward_speed: 0,
+    leap: 3,
+    reset: 0,
+  })
+
+  notes = @events()
+    .map(event => Event { ..event, tone: 2, length: max(event.length, 2), rest: event.rest / 3 })
+  before_rest = Event { ..@start, tone: 0, rest: 1 }
+  after_rest = Event { ..@start, tone: if @start.is_tied { 3 } else { 0 }, rest: 0 }
+  more = notes[1..].first_items(2) + [before_rest, after_rest] + notes.last_items(3)
+  World { ..self, sketches, start: notes[0], more }
+}
 
 // The players are named P0, P1 and P2.
 pub fn World.orchestra(self) -> List<Instrument> {
@@ -133,13 +205,13 @@ pub fn World.fields(self) -> Fields {
   Fields {
     key: @key.text,
     tempo: "120",
-    phrase: @events().map(event => event.text(@key)).join(" "),
+    phrase: List.filled_by(@events().size, at => @signs(at)).join(" "),
   }
 }
 
 // The players who can't manage alone.
-pub fn World.refused(self, max_shift: Int) -> List<Int> {
-  [0, 1, 2].filter(player => @sketches[player].nearest_shift(@events(), max_shift) is none)
+pub fn World.refused(self, settings: Settings) -> List<Int> {
+  [0, 1, 2].filter(player => @nearest_turn(player, 0, @events().size, settings) is none)
 }
 
 // The indexes of a turn's awkward notes.
@@ -154,16 +226,17 @@ pub fn World.awkward(self, turn: Turn) -> List<Int> {
 pub data Entry { best: List<Turn>, ways: List<List<Turn>> }
 
 // The list, from top to bottom.
-pub fn World.entries(self, max_shift: Int) -> List<Entry> {
-  solos = [0, 1, 2].filter_map(player => @solo_entry(player, max_shift))
+pub fn World.entries(self, settings: Settings) -> List<Entry> {
+  solos = [0, 1, 2].filter_map(player => @solo_entry(player, settings))
   pairs = [0, 1, 2].flat_map(first => {
-    [0, 1, 2].filter_map(second => @pair_entry(first, second, max_shift))
+    [0, 1, 2].filter_map(second => @pair_entry(first, second, settings))
   })
 
   (if solos.is_empty() { pairs } else { solos }).sorted_by(entry => {
     (
       shifting(entry.best),
       entry.best.sum(turn => @awkward(turn).size),
+      entry.best.sum(turn => turn.breaths.size),
       entry.best.map(turn => turn.player),
     )
   })
@@ -171,35 +244,26 @@ pub fn World.entries(self, max_shift: Int) -> List<Entry> {
 
 fn shifting(way: [Turn]) -> Int { way.sum(turn => turn.shift.abs()) }
 
-fn World.solo_entry(self, player: Int, max_shift: Int) -> Entry? {
-  (sketch, events) = (@sketches[player], @events())
-  whole = Turn {
-    player,
-    from: 0,
-    to: events.size,
-    shift: try sketch.nearest_shift(events, max_shift),
-  }
-
+fn World.solo_entry(self, player: Int, settings: Settings) -> Entry? {
+  size = @events().size
+  best = try @nearest_turn(player, 0, size, settings)
   var ways = List<List<Turn>>()
-  for shift in -max_shift..=max_shift {
-    if sketch.plays(events, shift) { ways.push([Turn { ..whole, shift }]) }
+  for shift in -9..=9 {
+    if @turn(player, 0, size, shift, settings) is some(turn) { ways.push([turn]) }
   }
 
-  Entry { best: [whole], ways }
+  Entry { best: [best], ways }
 }
 
-fn World.pair_entry(self, first: Int, second: Int, max_shift: Int) -> Entry? {
+fn World.pair_entry(self, first: Int, second: Int, settings: Settings) -> Entry? {
   if first == second and not @sketches[first].has_two_players { return none }
   events = @events()
   var ways = List<List<Turn>>()
   for at in 1..events.size {
     if events[at - 1].rest == 0 { continue }
-    opening = @sketches[first].nearest_shift(events[..at], max_shift) else continue
-    ending = @sketches[second].nearest_shift(events[at..], max_shift) else continue
-    ways.push([
-      Turn { player: first, from: 0, to: at, shift: opening },
-      Turn { player: second, from: at, to: events.size, shift: ending },
-    ])
+    opening = @nearest_turn(first, 0, at, settings) else continue
+    ending = @nearest_turn(second, at, events.size, settings) else continue
+    ways.push([opening, ending])
   }
 
   // The most even handover is the one whose longer turn is the shortest.

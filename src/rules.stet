@@ -174,13 +174,21 @@ pub spec fn is_earlier_in_file(arrangement: Arrangement, other: Arrangement) -> 
   }
 }
 
-// The list puts the least shifted first, then the least awkward, and then follows the file.
-pub spec fn goes_above(query: Query, upper: Arrangement, lower: Arrangement) -> Bool {
+// The list puts the least shifted first, then the least awkward, then the one with the fewest added
+// breaths, and then follows the file.
+pub spec fn goes_above(
+  query: Query,
+  upper: Arrangement,
+  lower: Arrangement,
+  upper_breaths: Int,
+  lower_breaths: Int,
+) -> Bool {
   if shifting(upper) != shifting(lower) { return shifting(upper) < shifting(lower) }
   if awkwardness(query, upper) != awkwardness(query, lower) {
     return awkwardness(query, upper) < awkwardness(query, lower)
   }
 
+  if upper_breaths != lower_breaths { return upper_breaths < lower_breaths }
   is_earlier_in_file(upper, lower)
 }
 

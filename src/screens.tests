@@ -2,7 +2,7 @@
 import extra/term_ui as ui
 import ./app { App }
 import ./fixtures { orchestra_of }
-import ./model { Turn, World }
+import ./model { Settings, Turn, World }
 import ./view
 
 const down = "\x1b[B"
@@ -75,9 +75,10 @@ fn expected_music(world: World, turn: Turn) -> Text {
   var columns = List<Text>()
   for at in turn.from..turn.to {
     event = world.events()[at]
-    typed = event.text(world.key).replace("_", "").replace("'", "").replace(",", "")
+    typed = world.signs(at).replace("_", "").replace("'", "").replace(",", "")
     printed = typed.replace("-", "–").replace("~", "⁀").replace("|", "│")
-    (digit, others) = printed.cut(' ')
+    if printed.starts_with("(") { columns.push("(") }
+    (digit, others) = printed.trim_prefix("( ").cut(' ')
     mark = if world.awkward(turn).has(at) { "/!{at + 1}" } else { "" }
     columns.push("{digit}/{name_of(event.sounding(turn.shift))}{mark} {others else ""}")
   }
@@ -134,7 +135,7 @@ type Width = Int where 24 <= it <= 100
 
 test "the screen shows the model's rows, shifts, pitches and marks" (world: World, width: Width) {
   (presses, max_shift) = each((0, 9), (1, 1), (2, 0))
-  (fields, entries) = (world.fields(), world.entries(max_shift))
+  (fields, entries) = (world.fields(), world.entries(Settings { max_shift, adds_breaths: false }))
   var screen = Screen { app: App.new(world.orchestra()), session: ui.Session.new((80, height)) }
   listed = screen.after(
     "\x1b[200~{fields.phrase}\x1b[201~\t{ctrl_u}{fields.key}\t{ctrl_u}{fields.tempo}{ctrl_o.repeat(presses)}"

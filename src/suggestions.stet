@@ -6,7 +6,8 @@ import ./rules
 import ./solos
 
 // The arrangements that need the least shifting come first, and among those, the ones with the
-// fewest awkward notes. Ties keep the order of the composer's file.
+// fewest awkward notes, and then the fewest added breaths. Ties keep the order of the composer's
+// file.
 pub fn find(query: Query) -> List<Arrangement> {
   // Everything that's offered is within the composer's limits.
   claim every offered in result { rules.is_sound(query, offered) }
@@ -65,7 +66,9 @@ pub fn find(query: Query) -> List<Arrangement> {
 
   // The rows are in order.
   claim every row, lower in result {
-    every upper in result[..row] { rules.goes_above(query, upper, lower) }
+    every upper in result[..row] {
+      rules.goes_above(query, upper, lower, breath_count(query, upper), breath_count(query, lower))
+    }
   }
 
   alone = solos.find(query)
@@ -84,24 +87,35 @@ fn ranked(query: Query, found: [Arrangement]) -> List<Arrangement> {
   }
 
   claim every row, lower in result {
-    every upper in result[..row] { rules.goes_above(query, upper, lower) }
+    every upper in result[..row] {
+      rules.goes_above(query, upper, lower, breath_count(query, upper), breath_count(query, lower))
+    }
   }
 
   claim every arrangement in result { found.has(arrangement) }
   claim every arrangement in found { result.has(arrangement) }
 
-  // Counting awkward notes takes a pass over the phrase, so it's done once for each arrangement.
+  // A cost takes a pass over the phrase, so it's worked out once for each arrangement.
   var costed = found.map(arrangement => (cost(query, arrangement), arrangement))
   costed.sort_by(entry => entry.0)
   costed.map(entry => entry.1)
 }
 
-fn cost(query: Query, arrangement: Arrangement) -> (Int, Int) {
+fn cost(query: Query, arrangement: Arrangement) -> (Int, Int, Int) {
   claim result.0 == rules.shifting(arrangement)
     and result.1 == rules.awkwardness(query, arrangement)
+    and result.2 == breath_count(query, arrangement)
 
   parts = arrangement.parts()
-  (parts.sum(part => part.passage.shift.abs()), parts.sum(part => query.awkward_notes(part).size))
+  (
+    parts.sum(part => part.passage.shift.abs()),
+    parts.sum(part => query.awkward_notes(part).size),
+    breath_count(query, arrangement),
+  )
+}
+
+fn breath_count(query: Query, arrangement: Arrangement) -> Int {
+  arrangement.parts().sum(part => query.added_breaths(part).size)
 }
 
 // Returns all the ways for the same players to play the phrase: a soloist at each octave from low
