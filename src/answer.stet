@@ -5,6 +5,7 @@ import ./pitch { Pitch }
 import ./query { Arrangement, MaxShift, Query }
 import ./rules
 import ./score { Written }
+import ./solos
 import ./suggestions
 
 pub data Fields { key: Text = "D", tempo: Text = "80", phrase: Text = "" }
@@ -14,6 +15,8 @@ pub type Results {
   pub readonly written: List<Written>,
   pub readonly query: Query,
   pub readonly found: List<Arrangement>,
+  // How many more soloists would be listed if added breaths were turned on.
+  pub readonly more_soloists: Size,
 }
   // The list is the search's whole answer to this query, in its order.
   claim @found == suggestions.find(@query)
@@ -30,7 +33,7 @@ pub fn to(
   fields: Fields,
   orchestra: [Instrument],
   max_shift: MaxShift,
-  adds_breaths: Bool = false,
+  adds_breaths: Bool,
 ) -> Answer {
   // There's a list only if all three fields can be read, and it's for what they were read as.
   claim if result is :results(results) {
@@ -64,7 +67,13 @@ pub fn to(
   }
 
   query = Query { orchestra, phrase: parsed.phrase, max_shift, adds_breaths }
-  :results(Results { key, written: parsed.written, query, found: suggestions.find(query) })
+  :results(Results {
+    key,
+    written: parsed.written,
+    query,
+    found: suggestions.find(query),
+    more_soloists: solos.count_lost_for_breath(query),
+  })
 }
 
 fn parse_tempo(text: Str) -> Tempo? { Tempo.of(try text.trim().to_int()) }

@@ -1,7 +1,7 @@
 import ./fixtures { orchestra_of }
 
 fn answer_to(fields: Fields) -> Answer {
-  to(fields, orchestra_of("[Xiao]; range: D4-E6; speed: 2 per second"), 0)
+  to(fields, orchestra_of("[Xiao]; range: D4-E6; speed: 2 per second"), 0, false)
 }
 
 fn is_playable(fields: Fields) -> Bool {

@@ -13,6 +13,7 @@ pub type App {
   orchestra: Orchestra,
   pub readonly fields: Fields,
   pub readonly octaves: Octaves,
+  pub readonly adds_breaths: Bool,
   pub readonly current: Answer,
   // A row of the list.
   pub selected: Size = 0,
@@ -20,7 +21,8 @@ pub type App {
 }
   // The list answers what's in the fields now, for the file as it was last read.
   claim match @orchestra {
-    :loaded(instruments) => identical(@current, answer.to(@fields, instruments, @octaves.max_shift))
+    :loaded(instruments) =>
+      identical(@current, answer.to(@fields, instruments, @octaves.max_shift, @adds_breaths))
     :unreadable(_) => @current is :mistake(_)
   }
 
@@ -57,23 +59,38 @@ claim every player: Instrument {
 }
 
 pub fn App.new(take orchestra: List<Instrument>) -> App {
-  answered(:loaded(orchestra), Fields {}, :any_octave)
+  answered(:loaded(orchestra), Fields {}, :any_octave, false)
 }
 
 pub fn App.set_fields(edit self, take fields: Fields) {
-  claim @fields == fields and identical(@orchestra, old @orchestra) and @octaves == old @octaves
+  claim @fields == fields
+    and identical(@orchestra, old @orchestra)
+    and @octaves == old @octaves
+    and @adds_breaths == old @adds_breaths
 
-  if fields != @fields { self = answered(@orchestra, fields, @octaves) }
+  if fields != @fields { self = answered(@orchestra, fields, @octaves, @adds_breaths) }
 }
 
 pub fn App.set_orchestra(edit self, take orchestra: Orchestra) {
-  claim identical(@orchestra, orchestra) and @fields == old @fields and @octaves == old @octaves
+  claim identical(@orchestra, orchestra)
+    and @fields == old @fields
+    and @octaves == old @octaves
+    and @adds_breaths == old @adds_breaths
 
-  self = answered(orchestra, @fields, @octaves)
+  self = answered(orchestra, @fields, @octaves, @adds_breaths)
 }
 
 pub fn App.cycle_octaves(edit self) {
-  self = answered(@orchestra, @fields, Octaves.all[(Int(@octaves) + 1) % Octaves.all.size])
+  self = answered(
+    @orchestra,
+    @fields,
+    Octaves.all[(Int(@octaves) + 1) % Octaves.all.size],
+    @adds_breaths,
+  )
+}
+
+pub fn App.toggle_breaths(edit self) {
+  self = answered(@orchestra, @fields, @octaves, not @adds_breaths)
 }
 
 // Does nothing until there's a phrase, and a row to open.
@@ -120,11 +137,16 @@ pub fn App.show_help(edit self) { @overlay = :help }
 pub fn App.close(edit self) { @overlay = none }
 
 // Starts at the top of a new list, with nothing open.
-fn answered(take orchestra: Orchestra, take fields: Fields, octaves: Octaves) -> App {
+fn answered(
+  take orchestra: Orchestra,
+  take fields: Fields,
+  octaves: Octaves,
+  adds_breaths: Bool,
+) -> App {
   current: Answer = match orchestra {
-    :loaded(instruments) => answer.to(fields, instruments, octaves.max_shift)
+    :loaded(instruments) => answer.to(fields, instruments, octaves.max_shift, adds_breaths)
     :unreadable(problem) => :mistake("{problem}\nMend the file, and press Ctrl-R again.")
   }
 
-  App { orchestra, fields, octaves, current }
+  App { orchestra, fields, octaves, adds_breaths, current }
 }

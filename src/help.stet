@@ -13,13 +13,14 @@ const entries: List<(Text, Text)> = [
   ("5 -", "a beat longer"),
   ("5~5_", "tied into one note"),
   ("v  |", "a breath mark, a bar line"),
-  ("(5 6 1')", "a slur"),
+  ("(5 6 1')", "a slur, inside which no breath is added"),
   ("", ""),
   ("Tab", "go to the key (D, Bb, G3) or the tempo (beats a minute)"),
   ("Up  Down", "choose from the list"),
   ("Enter", "open it, with awkward notes marked by ! and their number"),
   ("Ctrl-X", "see why the others can't play the phrase"),
   ("Ctrl-O", "allow any octave shift, one at most, or none"),
+  ("Ctrl-T", "turn added breaths on or off (+v marks one in a part)"),
   ("Ctrl-R", "read the orchestra's file again"),
   ("Ctrl-U", "clear the field up to the cursor"),
   ("Ctrl-Q", "quit"),

@@ -92,7 +92,7 @@ test "Ctrl-R reads the file again while an instrument is open" with scenarios {
 }
 
 // Every key in README.md's table that isn't for typing, choosing or quitting.
-const commands: List<Text> = ["\x18", "\x0f", "\x12", "?"]
+const commands: List<Text> = ["\x18", "\x0f", "\x14", "\x12", "?"]
 
 // The list, an open entry, the reasons at Ctrl-X and the help.
 const keys_to_each_screen: List<Text> = ["", "\r", "\x18", "?"]

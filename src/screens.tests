@@ -52,7 +52,7 @@ fn expected_row(world: World, turn: Turn, is_shared: Bool) -> Text {
 
 // The list's rows, which lie between its title and the key help.
 fn read_list(rows: [Text]) -> List<Text> {
-  rows[5..rows.size - 1].map(row => squeezed([row])).filter(row => not row.is_empty())
+  rows[6..rows.size - 1].map(row => squeezed([row])).filter(row => not row.is_empty())
 }
 
 // An open entry is compared as one line of words, so that it doesn't matter where its lines wrap. A
@@ -166,7 +166,7 @@ test "every shift is stated in the list and once it's open, however long the nam
   (written, sounding) = if shift > 0 { (0, shift) } else { (9, 9 + shift) }
   stated = shift_in_words(Turn { player: 0, from: 0, to: 1, shift })
   var screen = screen_for("[{name}]; range: C{sounding}-C{sounding}", (each(30, 80), 24))
-  expect squeezed(screen.after("1\t{ctrl_u}C{written}")[5..6]).ends_with(" {stated}")
+  expect squeezed(screen.after("1\t{ctrl_u}C{written}")[6..7]).ends_with(" {stated}")
   expect squeezed(screen.after("\r").map(row => row.replace("│", " ")))
     .contains("plays note 1, {stated} (1=C{sounding}).")
 }

@@ -5,5 +5,6 @@ pub const plain = Style {}
 pub const muted = Style { dim: true }
 pub const heading = Style { bold: true }
 pub const shifted = Style { color: :cyan }
+pub const added_breath = Style { color: :green }
 pub const awkward = Style { color: :yellow, bold: true }
 pub const mistake = Style { color: :red, bold: true }

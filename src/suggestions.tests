@@ -65,6 +65,9 @@ fn expect_to_match_model(world: World) {
       expect entries == world.entries(settings)
       expect refusals.find(query).map(refusal => refusal.name)
         == world.refused(settings).map(player => "P{player}")
+      expect results.more_soloists
+        == world.refused(settings).size
+          - world.refused(Settings { max_shift, adds_breaths: true }).size
     }
   }
 }

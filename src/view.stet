@@ -29,6 +29,7 @@ pub fn show(edit app: App) {
       :key(:char('?'), _) => app.show_help()
       :key(:char('x'), :ctrl) => app.show_why_not()
       :key(:char('o'), :ctrl) => app.cycle_octaves()
+      :key(:char('t'), :ctrl) => app.toggle_breaths()
       :key(:char('q'), :ctrl) => ui.quit()
       else => return false
     }
@@ -106,10 +107,23 @@ fn input_fields(edit app: App) -> Bool {
       ui.spacer()
       if app.current is :results(results) { ui.label(phrase_summary(results), style: styles.muted) }
     })
+
+    breath_setting(app)
   })
 
   app.set_fields(fields)
   is_entered
+}
+
+fn breath_setting(app: App) {
+  ui.row(gap: 1, () => {
+    ui.label("Added breaths", style: styles.muted)
+    ui.label(if app.adds_breaths { "on" } else { "off" })
+    if app.current is :results(results) and results.more_soloists > 0 {
+      more = results.more_soloists.with_noun("more soloist", "more soloists")
+      ui.label("  Ctrl-T would list {more}", style: styles.added_breath, width: :fill)
+    }
+  })
 }
 
 fn phrase_summary(results: Results) -> Text {

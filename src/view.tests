@@ -8,6 +8,7 @@ const right = "\x1b[C"
 const escape = "\x1b"
 const backspace = "\x7f"
 const ctrl_o = "\x0f"
+const ctrl_t = "\x14"
 const ctrl_u = "\x15"
 const ctrl_x = "\x18"
 
@@ -31,7 +32,7 @@ fn squeezed(line: Str) -> Text { line.replace("│", " ").words().list().join(" 
 
 // Returns the rows between the fields and the key help, with their spacing removed.
 fn list_after(keys: Str) -> List<Text> {
-  frame_after(keys).text().lines()[4..23].map(squeezed).filter(line => not line.is_empty())
+  frame_after(keys).text().lines()[5..23].map(squeezed).filter(line => not line.is_empty())
 }
 
 test "the list starts with the whole orchestra" {
@@ -69,6 +70,19 @@ test "Ctrl-O limits the shift" {
 test "the screen says which Ctrl-O setting is in force" {
   (presses, label) = each((0, "any shift"), (1, "one at most"), (2, "as written"))
   expect frame_after(ctrl_o.repeat(presses)).text().contains("Octaves {label}")
+}
+
+fn breath_setting_after(keys: Str) -> Text { squeezed(frame_after(keys).text().lines()[3]) }
+
+test "Ctrl-T turns added breaths on and off, and the screen says what it would gain" {
+  long = "5 6 5 6 5 6 5 6 5"
+  expect breath_setting_after(each("", "5 6", "8", "5 - - - - - - - -")) == "Added breaths off"
+  expect breath_setting_after(long) == "Added breaths off Ctrl-T would list 1 more soloist"
+  expect list_after(long)[0] == "2 of 3 can play it"
+  expect breath_setting_after("{long}{ctrl_t}") == "Added breaths on"
+  expect list_after(each("{long}{ctrl_t}", "{ctrl_t}{long}{ctrl_o.repeat(3)}"))[0]
+    == "3 of 3 can play it"
+  expect frame_after("{long}{ctrl_t}{ctrl_t}").text() == frame_after(long).text()
 }
 
 test "pairs are listed with each player's notes and shift" {
@@ -165,6 +179,10 @@ test "? shows the notation, and isn't typed into the phrase" {
   expect frame_after("1?{escape}").text() == frame_after("1").text()
 }
 
+test "the help has slurs and Ctrl-T, and all of it fits on the screen" {
+  expect frame_after("?").text().contains(each("a slur", "Ctrl-T", "Ctrl-Q", "escape back"))
+}
+
 test "Ctrl-Q quits from every screen" {
   var app = App.new(orchestra_of(instruments)), session = ui.Session.new((80, 24))
   session.send_keys("1{each("", "\r", "?", ctrl_x)}\x11")
@@ -183,6 +201,8 @@ const some_keys: List<Text> = [
   "~",
   "v",
   "|",
+  "(",
+  ")",
   "?",
   "\r",
   "\t",
@@ -192,6 +212,7 @@ const some_keys: List<Text> = [
   escape,
   backspace,
   ctrl_o,
+  ctrl_t,
   ctrl_u,
   ctrl_x,
 ]
@@ -206,6 +227,6 @@ test "after any keys on a screen of any size, the list answers what's in the fie
   for choice in choices.first_items(30) {
     session.send_keys(some_keys[choice % some_keys.size])
     _ = render(edit session, edit app)
-    expect app.current == answer.to(app.fields, orchestra, app.octaves.max_shift)
+    expect app.current == answer.to(app.fields, orchestra, app.octaves.max_shift, app.adds_breaths)
   }
 }
