@@ -9,6 +9,7 @@ const down = "\x1b[B"
 const right = "\x1b[C"
 const escape = "\x1b"
 const ctrl_o = "\x0f"
+const ctrl_t = "\x14"
 const ctrl_u = "\x15"
 
 type Screen { app: App, session: ui.Session }
@@ -47,6 +48,11 @@ fn expected_row(world: World, turn: Turn, is_shared: Bool) -> Text {
     "P{turn.player} {shift_in_words(turn)}",
     if is_shared { notes_in_words(turn) } else { "" },
     if awkward_count > 0 { "! {awkward_count} awkward" } else { "" },
+    match turn.breaths.size {
+      0 => ""
+      1 => "+1 breath"
+      else => "+{turn.breaths.size} breaths"
+    },
   ])
 }
 
@@ -198,4 +204,16 @@ test "a long name is cut off in the list, and shown in full once it's open" {
   [row] = read_list(screen.after("5")) else panic("the name has wrapped")
   expect row.starts_with("Qudi in D") and not row.contains("tassel")
   expect squeezed(screen.after("\r")).contains(name)
+}
+
+test "at 80 columns, nothing in a row but the name is cut off" {
+  (half, count) = (each(3, 30, 10_000), each(1, 5))  // Five instruments need the scroll bar.
+  settings = "range: C2-C3; awkward: D E; breath: 1 second; leap: 1 semitone; players: 2"
+  names = List.filled_by(count, at => "[Great bass sheng {at}, the one with the red tassel]")
+  var screen = screen_for(names.map(name => "{name}; {settings}").join(";"))
+  rows = read_list(screen.after("{ctrl_t}\x1b[200~{"1".repeat(half)}0{"2".repeat(half)}\x1b[201~"))
+  expect rows[0].contains("… 2 octaves down notes 1–{half} ! {half} awkward +{half - 1} breaths")
+  expect rows[1].contains(
+    "… 2 octaves down notes {half + 1}–{2 * half} ! {half} awkward +{half - 1} breaths"
+  )
 }

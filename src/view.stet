@@ -154,25 +154,52 @@ fn list_title(results: Results) -> Text {
   }
 }
 
+// On a screen of 80 columns, a row's name and its details share this many. The rest are for the
+// shift, the spacing and the scroll bar.
+const name_and_details_width = 60
+
 // The shift has a fixed width, so that a long name or a narrow screen can't push it out of sight.
 fn part_row(query: Query, part: Part) {
   (player, passage) = (query.orchestra[part.player], part.passage)
+  is_shared = passage.to - passage.from < query.phrase.notes.size
+  details = part_details(query, part, is_shared)
+
+  // Rows line up at the usual width, but the name gives way to details that need more.
+  usual_width = if is_shared and query.adds_breaths { 36 } else { 30 }
+  details_width = max(usual_width, details.sum(run => run.text.char_count()))
+  name_share: ui.Length = :weighted(u16(max(name_and_details_width - details_width, 1)))
+  details_share: ui.Length = :weighted(u16(details_width))
   ui.row(gap: 1, padding: (1, 0), () => {
-    ui.label(
-      if passage.from > 0 { "└ then {player.name}" } else { player.name },
-      width: :weighted(4),
-    )
-    if query.phrase.notes.is_empty() { return ui.label(wording.range(player), width: :weighted(4)) }
+    ui.label(if passage.from > 0 { "└ then {player.name}" } else { player.name }, width: name_share)
+    if query.phrase.notes.is_empty() {
+      return ui.label(wording.range(player), width: details_share)
+    }
 
     shift_style = if passage.shift == 0 { styles.plain } else { styles.shifted }
     colored_label(wording.shift(passage.shift), shift_style, width: :fixed(15))
-    is_shared = passage.to - passage.from < query.phrase.notes.size
-    if is_shared { ui.label(wording.notes(passage), width: :weighted(2)) }
-
-    awkward_count = query.awkward_notes(part).size
-    awkward = if awkward_count == 0 { "" } else { "! {awkward_count} awkward" }
-    colored_label(awkward, styles.awkward, width: :weighted(if is_shared { 2 } else { 4 }))
+    ui.styled_text(details, wraps: false, width: details_share)
   })
+}
+
+// A player's notes, if they share the phrase, and their counts of awkward notes and added breaths.
+fn part_details(query: Query, part: Part, is_shared: Bool) -> List<Run> {
+  var details = List<Run>()
+  if is_shared {
+    widest = "notes {query.phrase.notes.size}–{query.phrase.notes.size}".char_count()
+    details.push(Run { text: wording.notes(part.passage).pad_end(widest + 2) })
+  }
+
+  (awkward_count, breath_count) = (query.awkward_notes(part).size, query.added_breaths(part).size)
+  if awkward_count > 0 {
+    details.push(Run { text: "! {awkward_count} awkward", style: styles.awkward })
+  }
+
+  if awkward_count > 0 and breath_count > 0 { details.push(Run { text: "  " }) }
+  if breath_count > 0 {
+    details.push(Run { text: wording.breath_count(breath_count), style: styles.added_breath })
+  }
+
+  details
 }
 
 // A styled ui.label colors its padding too, which shows as a block in the selected row.

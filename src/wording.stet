@@ -50,3 +50,7 @@ pub fn notes(passage: Passage) -> Text {
   (first, last) = (passage.from + 1, passage.to)
   if first == last { "note {first}" } else { "notes {first}–{last}" }
 }
+
+pub fn breath_count(count: Size) -> Text {
+  "+{count} {if count == 1 { "breath" } else { "breaths" }}"
+}
