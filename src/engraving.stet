@@ -15,7 +15,7 @@ pub type Line = List<Run>
 type Layer = dots_above | digits | beams | dots_below | sounding | marks
 
 // One sign, drawn as a column.
-type Cell { sign: Sign, sounding: Text = "", mark: Text = "" }
+type Cell { sign: Sign, sounding: Text = "", mark: Text = "", is_added: Bool = false }
 
 // Draws one player's part, wrapped to `width` columns.
 pub fn draw(query: Query, written: [Written], part: Part, width: Size) -> List<Line> {
@@ -70,10 +70,32 @@ fn part_cells(query: Query, written: [Written], part: Part) -> List<Cell> {
   (from, to) = (part.passage.from, part.passage.to)
   start = if from == 0 { 0 } else { position_of_note(written, from) }
   shown = written[start..position_of_note(written, to)]
-  var cells = cells_for(query, shown, part)
-  if open_slur(shown) is some(at) { _ = cells.remove(at) }
-  if open_slur(written[..start]) is not none { cells.insert(0, Cell { sign: :slur_start }) }
+  next_players_slur = open_slur(shown)
+  before_breath = last_signs(shown, query.added_breaths(part))
+
+  var cells = List<Cell>()
+  if open_slur(written[..start]) is not none { cells.push(Cell { sign: :slur_start }) }
+  for position, cell in take cells_for(query, shown, part) {
+    if position != next_players_slur { cells.push(cell) }
+    if before_breath.has(position) { cells.push(Cell { sign: :breath, is_added: true }) }
+  }
+
   cells
+}
+
+// Returns the position of the last sign of each of these notes, or of the ) that follows it.
+fn last_signs(written: [Written], notes: [Size]) -> Set<Size> {
+  var positions = Map<Size, Size>(), note = 0
+  for position, each_sign in written {
+    match each_sign.role {
+      :begins(at) | :continues(at) => note = at
+      :no_note => if each_sign.sign is not :slur_end { continue }
+    }
+
+    positions[note] = position
+  }
+
+  Set.of(notes.map(at => positions.get(at) else panic("the note is among these signs")))
 }
 
 // Returns the position of a ( that has no ) among these signs.
@@ -109,6 +131,7 @@ fn Cell.width(self) -> Size {
 fn Cell.run(self, layer: Layer) -> Run {
   style: Style = match layer {
     _ if not @mark.is_empty() => styles.awkward
+    _ if @is_added => styles.added_breath
     :sounding => styles.muted
     else => styles.plain
   }
@@ -123,7 +146,7 @@ fn Cell.text(self, layer: Layer) -> Text {
     (_, :figure(figure)) => figure_text(figure, layer)
     (:digits, :dash) => "–"
     (:digits, :tie) => "⁀"
-    (:digits, :breath) => "v"
+    (:digits, :breath) => if @is_added { "+v" } else { "v" }
     (:digits, :bar) => "│"
     (:digits, :slur_start) => "("
     (:digits, :slur_end) => ")"

@@ -2,10 +2,10 @@ import ./fixtures { orchestra_of }
 import ./limits { Passage }
 import ./score
 
-fn drawn(text: Str, passage: Passage, width: Size = 80) -> List<Text> {
+fn drawn(text: Str, passage: Passage, width: Size = 80, adds_breaths: Bool = false) -> List<Text> {
   parsed = score.parse(text, 50, 60) catch mistake { panic("{mistake.message}") }
-  orchestra = orchestra_of("[Qudi]; range: C0-B9; awkward: F5")
-  query = Query { orchestra, phrase: parsed.phrase, max_shift: 9 }
+  orchestra = orchestra_of("[Qudi]; range: C0-B9; awkward: F5; breath: 4 seconds")
+  query = Query { orchestra, phrase: parsed.phrase, max_shift: 9, adds_breaths }
   draw(query, parsed.written, Part { player: 0, passage }, width)
     .map(line => { Text(line.map(run => run.text).join("").trim_end()) })
 }
@@ -44,4 +44,14 @@ test "a slur's ends are shown, to the player whose notes it holds" {
   text = each("(1 2) 0 - (3 4)", "(1 2) 0 (- 3 4)")
   expect drawn(text, Passage { from: 0, to: 2, shift: 0 }) == ["", "( 1  2  ) 0 –", "  D4 E4"]
   expect drawn(text, Passage { from: 2, to: 4, shift: 0 }) == ["", "( 3   4  )", "  F#4 G4"]
+}
+
+test "an added breath is drawn after all of its note, and outside a slur" {
+  (text, digits) = each(
+    ("5 (6 5 6) - 5", "5 +v ( 6 5 6 ) – +v 5"),
+    ("5 6~(6 5 6 |) 5", "5 +v 6 ⁀ ( 6 5 6 │ ) +v 5"),
+    ("5 6 | (5 6 5)v", "5 6 +v │ ( 5 6 5 ) v"),
+  )
+  lines = drawn(text, Passage { from: 0, to: 5, shift: 0 }, adds_breaths: true)
+  expect lines[1].words().list().join(" ") == digits
 }

@@ -53,6 +53,11 @@ fn part_lines(results: Results, part: Part, width: Size) -> List<Line> {
   lines.append(engraving.draw(results.query, results.written, part, width))
   lines.push([])
 
+  added = results.query.added_breaths(part)
+  if not added.is_empty() {
+    lines.append(paragraph(wording.added_breaths(added), styles.added_breath, width))
+  }
+
   remarks = awkward_remarks(results.query, part)
   if remarks.is_empty() {
     lines.append(paragraph("No awkward notes.", styles.plain, width))

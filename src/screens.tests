@@ -72,7 +72,7 @@ fn expected_opened(world: World, way: [Turn]) -> Text {
 
   squeezed(
     summaries + way.map(
-      turn => "P{turn.player} {expected_music(world, turn)} {expected_remarks(world, turn)}"
+      turn => "P{turn.player} {expected_music(world, turn)} {expected_breaths(turn)} {expected_remarks(world, turn)}"
     )
   )
 }
@@ -81,7 +81,7 @@ fn expected_music(world: World, turn: Turn) -> Text {
   var columns = List<Text>()
   for at in turn.from..turn.to {
     event = world.events()[at]
-    typed = world.signs(at).replace("_", "").replace("'", "").replace(",", "")
+    typed = world.signs(at, turn.breaths.has(at)).replace("_", "").replace("'", "").replace(",", "")
     printed = typed.replace("-", "–").replace("~", "⁀").replace("|", "│")
     if printed.starts_with("(") { columns.push("(") }
     (digit, others) = printed.trim_prefix("( ").cut(' ')
@@ -90,6 +90,14 @@ fn expected_music(world: World, turn: Turn) -> Text {
   }
 
   columns.join(" ")
+}
+
+fn expected_breaths(turn: Turn) -> Text {
+  match turn.breaths {
+    [] => ""
+    [only] => "Added breath after note {only + 1}."
+    else => "Added breaths after notes {turn.breaths.map(at => "{at + 1}").join(", ")}."
+  }
 }
 
 fn expected_remarks(world: World, turn: Turn) -> Text {
@@ -139,12 +147,16 @@ const height = 120
 
 type Width = Int where 24 <= it <= 100
 
-test "the screen shows the model's rows, shifts, pitches and marks" (world: World, width: Width) {
+test "the screen shows the model's rows, shifts, pitches, marks and breaths" (
+  drawn: World,
+  width: Width,
+) {
   (presses, max_shift) = each((0, 9), (1, 1), (2, 0))
-  (fields, entries) = (world.fields(), world.entries(Settings { max_shift, adds_breaths: false }))
+  (world, adds_breaths) = each((drawn, false), (drawn, true), (drawn.short_of_breath(), true))
+  (fields, entries) = (world.fields(), world.entries(Settings { max_shift, adds_breaths }))
   var screen = Screen { app: App.new(world.orchestra()), session: ui.Session.new((80, height)) }
   listed = screen.after(
-    "\x1b[200~{fields.phrase}\x1b[201~\t{ctrl_u}{fields.key}\t{ctrl_u}{fields.tempo}{ctrl_o.repeat(presses)}"
+    "\x1b[200~{fields.phrase}\x1b[201~\t{ctrl_u}{fields.key}\t{ctrl_u}{fields.tempo}{ctrl_o.repeat(presses)}{if adds_breaths { ctrl_t } else { "" }}"
   )
   expect read_list(listed) == entries.flat_map(
     entry => entry.best.map(turn => expected_row(world, turn, entry.best.size == 2))

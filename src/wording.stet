@@ -54,3 +54,9 @@ pub fn notes(passage: Passage) -> Text {
 pub fn breath_count(count: Size) -> Text {
   "+{count} {if count == 1 { "breath" } else { "breaths" }}"
 }
+
+// `notes` has the indexes of those that get a breath after them.
+pub fn added_breaths(notes: [Size]) -> Text {
+  lead = if notes.size == 1 { "Added breath after note" } else { "Added breaths after notes" }
+  "{lead} {notes.map(at => "{at + 1}").join(", ")}."
+}
