@@ -223,3 +223,166 @@ test "an invisible character in a pasted phrase is named by its code" with scena
     expect screen.contains("U+200B")
   })
 }
+
+// Ctrl-T.
+const add_breaths = "\x14"
+const xiao = "[Xiao]\nrange: D4-E6\nbreath: 3 seconds\n"
+
+// Starts with added breaths on, as written, at 60. `before` is the start of the file.
+fn start_breathing(phrase: Str, inhale: Str = "0.25", before: Str = "") -> HostProcess {
+  limits = "speed: 10 per second\nbreath: 4 seconds\ninhale: {inhale} seconds"
+  write_file("qudi.txt", "{before}[Qudi]\nrange: A4-B6\n{limits}\n")
+  program = start_command("qudi.txt", has_terminal: true)
+  _ = screen_after(program, at_tempo(60, phrase) + add_breaths)
+  program
+}
+
+const sample_orchestra: [u8] = embed "../orchestra.txt"
+const jasmine_bars = "3 3_5_ 6_1'_ 1'_6_ | 5 5_6_ 5 - | "
+const jasmine_end = "5 5 5 3_5_ | 6 6 5 - | 3 2_3_ 5 3_2_ | 1 1_2_ 1 -"
+
+// The list's order with added breaths on, and whether each is a wind.
+const jasmine_players: List<(Text, Bool)> = [
+  ("Pipa", false),
+  ("Guzheng", false),
+  ("Erhu", false),
+  ("Zhonghu", false),
+  ("Xiao in G", true),
+  ("Soprano sheng", true),
+  ("Zhongruan", false),
+  ("Gaohu", false),
+  ("Gehu", false),
+  ("Bangdi in G", true),
+  ("Qudi in D", true),
+  ("Qudi in C", true),
+  ("Suona in D", true),
+  ("Bangdi in A", true),
+]
+
+test "the winds can play eight bars of Mo Li Hua on three added breaths" with scenarios {
+  scenarios.run(main.main, autostart: false, () => {
+    write_file("orchestra.txt", sample_orchestra)
+    program = start_command("orchestra.txt", has_terminal: true)
+    off = screen_after(program, "{jasmine_bars.repeat(2)}{jasmine_end}\t\t\x1566")
+    expect off.contains("7 of 14 can play it") and off.contains("Ctrl-T would list 7 more soloists")
+
+    on = screen_after(program, add_breaths)
+    expect on.contains("14 of 14 can play it") and on.count("+3 breaths") == 7
+    for (name, is_wind) in jasmine_players {
+      opened = screen_after(program, "\r")
+      expect off.contains(name) != is_wind and opened.contains("Limits:") and opened.contains(name)
+
+      // The breaths' numbers are below the music.
+      at_end = screen_after(program, "\x1b[F")
+      expect at_end.contains("Added breaths after notes 11, 22, 30.") == is_wind
+      _ = screen_after(program, "\x1b")
+      _ = screen_after(program, "\x1b[B")
+    }
+  })
+}
+
+test "a soloist is opened with the breaths that are heard least" with scenarios {
+  (inhale, phrase, row, line) = each(
+    ("0.25", "5 6 5 6 5 6", "+1 breath", "note 4."),
+    ("0.25", "5 6_ 5_ 6_ 5_ 6_ 5_ 6_ 5_", "+1 breath", "note 1."),
+    ("0.25", "5 - 6 6 5 - 6 6", "+2 breaths", "notes 1, 4."),
+    ("0.4", "5_ 6_ 5_ 6_ 5_ 6_ 5_ 6_ 5_ 6_", "+1 breath", "note 8."),
+    ("0.401", "5_ 6_ 5_ 0___ 6_ 5_ 6_ 5_ 6_ 5_ 6_", "+1 breath", "note 3."),
+    ("0.25", "5 6 (5 6 | 5) 6", "+1 breath", "note 2."),
+    ("0.25", "5 (6 5 6) - 5", "+2 breaths", "notes 1, 4."),
+    ("0.25", "5 6~(6 5 6) 5", "+2 breaths", "notes 1, 4."),
+  )
+  scenarios.run(main.main, autostart: false, () => {
+    program = start_breathing(phrase, inhale)
+    listed = screen_after(program, "")
+    expect listed.contains("Qudi as written {row} ") and listed.contains("Phrase {phrase} Key")
+    opened = screen_after(program, "\r")
+    expect opened.contains("after {line}") and opened.count("+v") == line.count(",") + 1
+  })
+}
+
+test "a soloist who needs no added breath gets none, and is listed with them off" with scenarios {
+  phrase = each("5 6 5 6", "5 6 5 6v 5 6", "(5 6 5 6)v 5 6")
+  scenarios.run(main.main, autostart: false, () => {
+    program = start_breathing(phrase)
+    for keys in ["", add_breaths] {
+      expect screen_after(program, keys).contains("Qudi as written ? help")
+      expect not screen_after(program, "\r").contains("+v")
+    }
+  })
+}
+
+test "nobody is listed if no choice of breaths is enough" with scenarios {
+  (inhale, phrase) = each(
+    ("0.25", "5 - - - -"),
+    ("0.401", "5_ 6_ 5_ 6_ 5_ 6_ 5_ 6_ 5_ 6_"),
+    ("0.25", "(5 6 5 6 5) 6"),
+  )
+  scenarios.run(main.main, autostart: false, () => {
+    expect screen_after(start_breathing(phrase, inhale), "").contains(nobody)
+  })
+}
+
+test "Ctrl-X counts only the notes that an added breath can't help" with scenarios {
+  scenarios.run(main.main, autostart: false, () => {
+    (program, reason) = (start_breathing("(5 6 5 6 5) 6"), "note 5, A4, runs past a breath of 4 s")
+    on = screen_after(program, "\x18")
+    expect on.contains(reason) and not on.contains("more note")
+    expect screen_after(program, "{add_breaths}\x18").contains("{reason} (and 1 more note)")
+  })
+}
+
+test "a mistake in a slur takes the place of the list, with added breaths on or off"
+    with scenarios {
+  phrase = each("(5 6", "5 6)", "5 () 6", "(5 (6 5) 6)", "(5 0 6)", "(5v 6)")
+  scenarios.run(main.main, autostart: false, () => {
+    program = start_breathing(phrase)
+    for keys in ["", add_breaths] {
+      screen = screen_after(program, keys)
+      expect screen.contains("At character") and not screen.contains("Qudi")
+    }
+  })
+}
+
+test "the soloist with fewer added breaths comes first" with scenarios {
+  scenarios.run(main.main, autostart: false, () => {
+    program = start_breathing("5 6 5 6 5 6 5", before: xiao)
+    expect screen_after(program, "")
+      .contains("Qudi as written +1 breath Xiao as written +2 breaths")
+    expect screen_after(program, "\r").contains("after note 4.")
+    _ = screen_after(program, "\x1b")
+    expect screen_after(program, "\x1b[B\r").contains("after notes 3, 6.")
+  })
+}
+
+test "a soloist with an added breath takes the place of the pairs" with scenarios {
+  scenarios.run(main.main, autostart: false, () => {
+    program = start_breathing("1 2 1 0 5 6 5 6", before: xiao)
+    expect screen_after(program, "").contains("1 of 2 can play it Xiao as written +1 breath ? help")
+    expect screen_after(program, "\r").contains("after note 6.")
+
+    off = screen_after(program, add_breaths)
+    expect off.contains("Xiao as written notes 1–3 └ then Qudi as written notes 4–7 ? help")
+    expect off.contains("1 pair can") and off.contains("Ctrl-T would list 1 more soloist ")
+  })
+}
+
+test "each player of a pair gets breaths for their own passage" with scenarios {
+  scenarios.run(main.main, autostart: false, () => {
+    program = start_breathing("1 2 1 2 0 5' 6' 5'' 6' 5'", before: xiao)
+    expect screen_after(program, "").contains(
+      "rest. Xiao as written notes 1–4 +1 breath └ then Qudi as written notes 5–9 +1 breath ? help"
+    )
+    opened = screen_after(program, "\r") + screen_after(program, "\x1b[F")
+    expect opened.contains("after note 3.") and opened.contains("after note 8.")
+
+    off = screen_after(program, add_breaths)
+    expect off.contains(nobody) and not off.contains("Ctrl-T")
+  })
+}
+
+test "Ctrl-R leaves added breaths on" with scenarios {
+  scenarios.run(main.main, autostart: false, () => {
+    expect screen_after(start_breathing("5 6 5 6 5 6"), "\x12").contains("+1 breath")
+  })
+}
