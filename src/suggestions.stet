@@ -1,7 +1,7 @@
 // The answer to a query: the instruments that can play the phrase, or failing that, the pairs.
 import ./limits
 import ./pairs
-import ./query { Arrangement, Query }
+import ./query { Arrangement, Part, Query }
 import ./rules
 import ./solos
 
@@ -95,22 +95,40 @@ fn ranked(query: Query, found: [Arrangement]) -> List<Arrangement> {
   claim every arrangement in result { found.has(arrangement) }
   claim every arrangement in found { result.has(arrangement) }
 
-  // A cost takes a pass over the phrase, so it's worked out once for each arrangement.
-  var costed = found.map(arrangement => (cost(query, arrangement), arrangement))
+  counts = count_each_part(query, found)
+  var costed = found.map(arrangement => (cost(counts, arrangement), arrangement))
   costed.sort_by(entry => entry.0)
   costed.map(entry => entry.1)
 }
 
-fn cost(query: Query, arrangement: Arrangement) -> (Int, Int, Int) {
-  claim result.0 == rules.shifting(arrangement)
-    and result.1 == rules.awkwardness(query, arrangement)
-    and result.2 == breath_count(query, arrangement)
+data Counts { awkward_notes: Size, added_breaths: Size }
 
+// Counting takes a pass over the part, so it's done once, however many pairs have that part.
+fn count_each_part(query: Query, found: [Arrangement]) -> Map<Part, Counts> {
+  claim every part, counted in result {
+    counted.awkward_notes == rules.part_awkwardness(query, part)
+      and counted.added_breaths == query.added_breaths(part).size
+  }
+
+  var counts = Map<Part, Counts>()
+  for part in found.flat_map(arrangement => arrangement.parts()) {
+    if counts.has(part) { continue }
+    counts[part] = Counts {
+      awkward_notes: query.awkward_notes(part).size,
+      added_breaths: query.added_breaths(part).size,
+    }
+  }
+
+  counts
+}
+
+fn cost(counts: Map<Part, Counts>, arrangement: Arrangement) -> (Int, Int, Int) {
   parts = arrangement.parts()
+  counted = parts.map(part => counts.get(part) else panic("every part was counted"))
   (
     parts.sum(part => part.passage.shift.abs()),
-    parts.sum(part => query.awkward_notes(part).size),
-    breath_count(query, arrangement),
+    counted.sum(each_part => each_part.awkward_notes),
+    counted.sum(each_part => each_part.added_breaths),
   )
 }
 

@@ -1,8 +1,8 @@
 #!/usr/bin/env python3
-"""Pastes a whole movement into the built program, with a very large orchestra, and opens a pair.
+"""Pastes whole movements into the built program, with a very large orchestra, and opens an entry.
 
-Every instrument can take the opening or the ending but not both, so the search for pairs has the
-most to do: each of them pairs with all of the other kind, at every rest.
+In the first, every instrument can take the opening or the ending but not both, so each of them pairs
+with all of the other kind, at every rest. In the others, everyone needs breaths throughout.
 """
 import fcntl
 import os
@@ -20,7 +20,7 @@ with open("orchestra.txt", "w") as file:
     for number in range(INSTRUMENTS):
         lacks = "F" if number % 2 else "C"
         file.write(f"[Flute {number}]\nrange: C3-C8\nmissing: {lacks}\nawkward: A (half hole)\n")
-        file.write("speed: 10 per second\nleap: 12 semitones\nbreath: 10 seconds\n")
+        file.write("speed: 10 per second\nleap: 12 semitones\nbreath: 10 seconds\nplayers: 2\n")
 
 phrase = "b3 " + "1_ 2_ 5 6 0 | " * BARS + "b7"
 
@@ -49,6 +49,20 @@ try:
     type_and_wait(f"\x1b[200~{phrase}\x1b[201~", f"{(INSTRUMENTS // 2) ** 2:,} pairs")
     type_and_wait("\r", f"of {BARS}")
     type_and_wait("\x1b[C", f"plays notes 1–{2 * BARS + 5}")
+
+    # Ctrl-R goes back to the list, and Ctrl-U clears the phrase.
+    type_and_wait("\x12\x15", "Type a phrase")
+
+    # Each bar lasts 2.25 s, so a breath lasts for four of them.
+    bars = "1_ 2_ 5 6 | " * (BARS // 2)
+    type_and_wait(f"\x1b[200~{bars}{bars}\x1b[201~", f"would list {INSTRUMENTS} more")
+    type_and_wait("\x14", f"+{BARS // 4 - 1} breaths")
+    type_and_wait("\r", "+v")
+
+    # Nobody can make the leap in the middle, so everyone pairs with everyone.
+    type_and_wait("\x12\x15", "Type a phrase")
+    type_and_wait(f"\x1b[200~{bars} 0 1'' 1' {bars}\x1b[201~", f"{INSTRUMENTS**2:,} pairs")
+    type_and_wait("\r", "+v")
 finally:
     os.kill(pid, 9)
     _, _, usage = os.wait4(pid, 0)
