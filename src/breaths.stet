@@ -2,6 +2,7 @@
 import ./instrument { Instrument }
 import ./limits { Passage }
 import ./phrase { Phrase, ticks_per_beat }
+import ./rules
 
 // How many breaths are added after notes with under a beat of room, with under two, and with more.
 // The smaller of two costs is heard less.
@@ -15,13 +16,45 @@ data Stop { at: Size, cost: Cost = (0, 0, 0) }
 // gives the player enough breath.
 pub fn choose(player: Instrument, phrase: Phrase, passage: Passage) -> List<Size>? {
   require passage.to <= phrase.notes.size
+  claim if result is some(added) {
+    rules.are_allowed_breaths(phrase, passage.from, passage.to, added)
+      and every last in passage.from..passage.to {
+        rules.has_breath_with(player, phrase, passage.from, last, added)
+      }
+  }
+
+  claim if rules.is_within_limits(player, phrase, passage.from, passage.to, passage.shift, true) {
+    result is not none
+  }
 
   next_breath = try best_next_breaths(player, phrase, passage)
   var added = List<Size>(), at = passage.from
   while at < passage.to {
+    invariant passage.from <= at <= passage.to
+    invariant rules.are_allowed_breaths(phrase, passage.from, passage.to, added)
+    invariant at == passage.from
+      or at == passage.to
+      or can_breathe(player, phrase, at, added.has(at - 1))
+    invariant every last in passage.from..at {
+      rules.has_breath_with(player, phrase, passage.from, last, added)
+    }
+
+    spec (start, before) = (at, added)
     at = next_breath[at]
     if at < passage.to and not limits.can_breathe_before(player, phrase, at, false) {
       added.push(at - 1)
+    }
+
+    prove every last in passage.from..start {
+      rules.has_breath_with(player, phrase, passage.from, last, added)
+    } by {
+      more_breaths_do_no_harm(player, phrase, passage.from, last, before, added)
+    }
+
+    prove every last in start..at {
+      rules.has_breath_with(player, phrase, passage.from, last, added)
+    } by {
+      breath_covers_its_notes(player, phrase, passage.from, start, last, at, added)
     }
   }
 
@@ -32,6 +65,15 @@ pub fn choose(player: Instrument, phrase: Phrase, passage: Passage) -> List<Size
 // next one, or else the passage's end. It takes one pass, however many notes fit in a breath.
 fn best_next_breaths(player: Instrument, phrase: Phrase, passage: Passage) -> List<Size>? {
   require passage.to <= phrase.notes.size
+  claim if result is some(next) {
+    next.size == passage.to and every at in passage.from..passage.to {
+      is_stop(player, phrase, at, next[at], passage.to) and fits(player, phrase, at, next[at])
+    }
+  }
+
+  claim if rules.is_within_limits(player, phrase, passage.from, passage.to, passage.shift, true) {
+    result is not none
+  }
 
   var next_breath = List.filled(passage.to, passage.to)
 
@@ -39,8 +81,30 @@ fn best_next_breaths(player: Instrument, phrase: Phrase, passage: Passage) -> Li
   // less than the one before it, so the first that's in reach is the latest of the cheapest.
   var stops = Deque.of([Stop { at: passage.to }])
   for at in reverse passage.from..passage.to {
+    invariant next_breath.size == passage.to
+    invariant every done in at..passage.to {
+      is_stop(player, phrase, done, next_breath[done], passage.to)
+        and fits(player, phrase, done, next_breath[done])
+    }
+
+    invariant every stop in stops { is_stop(player, phrase, at - 1, stop.at, passage.to) }
+    invariant stops.last() is some(earliest)
+      and every between in at..earliest.at { not can_breathe(player, phrase, between, true) }
+
+    spec is_playable =
+      rules.is_within_limits(player, phrase, passage.from, passage.to, passage.shift, true)
+    spec nearest = stops[stops.size - 1]
+    prove if is_playable {
+      rules.has_breath_for(player, phrase, passage.from, nearest.at - 1, true)
+    }
+
+    prove if is_playable { fits(player, phrase, at, nearest.at) }
     while stops.first() is some(latest)
         and limits.outlasts_breath(player, phrase, at, latest.at - 1) {
+      invariant every stop in stops { is_stop(player, phrase, at, stop.at, passage.to) }
+      invariant if is_playable { not stops.is_empty() }
+      invariant stops.is_empty() or stops.last() == nearest
+
       stops.pop_front()
     }
 
@@ -54,7 +118,12 @@ fn best_next_breaths(player: Instrument, phrase: Phrase, passage: Passage) -> Li
       stops.push_back(Stop { at })
     } else if limits.can_breathe_before(player, phrase, at, true) {
       cost = with_breath(best.cost, phrase.notes[at].start - phrase.notes[at - 1].start)
-      while stops.last() is some(later) and later.cost > cost { stops.pop_back() }
+      while stops.last() is some(later) and later.cost > cost {
+        invariant every stop in stops { is_stop(player, phrase, at, stop.at, passage.to) }
+
+        stops.pop_back()
+      }
+
       stops.push_back(Stop { at, cost })
     }
   }
@@ -67,4 +136,72 @@ fn with_breath(cost: Cost, room: Int) -> Cost {
   (short, middling, long) = cost
   if room < ticks_per_beat { return (short + 1, middling, long) }
   if room < 2 * ticks_per_beat { (short, middling + 1, long) } else { (short, middling, long + 1) }
+}
+
+spec fn can_breathe(player: Instrument, phrase: Phrase, at: Int, is_added: Bool) -> Bool {
+  0 < at < phrase.notes.size
+    and rules.can_breathe_between(
+      player,
+      phrase.tempo,
+      phrase.notes[at - 1],
+      phrase.notes[at],
+      is_added,
+    )
+}
+
+// Whether a breath that begins with the note at `start` may stop before the one at `stop`.
+spec fn is_stop(player: Instrument, phrase: Phrase, start: Int, stop: Int, end: Int) -> Bool {
+  start < stop <= end and (stop == end or can_breathe(player, phrase, stop, true))
+}
+
+// Whether one breath is enough for the notes in `from..to`.
+spec fn fits(player: Instrument, phrase: Phrase, from: Int, to: Int) -> Bool {
+  longest = player.breath else return true
+  0 <= from < to <= phrase.notes.size
+    and not rules.is_longer(
+      phrase.notes[to - 1].end - phrase.notes[from].start,
+      phrase.tempo,
+      longest,
+    )
+}
+
+proof fn more_breaths_do_no_harm(
+  player: Instrument,
+  phrase: Phrase,
+  from: Int,
+  last: Int,
+  fewer: [Size],
+  more: [Size],
+) {
+  require rules.has_breath_with(player, phrase, from, last, fewer),
+    every at in fewer { more.has(at) }
+  claim rules.has_breath_with(player, phrase, from, last, more)
+}
+
+proof fn breath_covers_its_notes(
+  player: Instrument,
+  phrase: Phrase,
+  from: Int,
+  start: Int,
+  last: Int,
+  stop: Int,
+  added: [Size],
+) {
+  require 0 <= from <= start <= last < stop <= phrase.notes.size, fits(player, phrase, start, stop)
+  require start == from or can_breathe(player, phrase, start, added.has(start - 1))
+  claim rules.has_breath_with(player, phrase, from, last, added)
+
+  prove every first in start..=last { phrase.notes[start].start <= phrase.notes[first].start } by {
+    notes_are_in_order(phrase, start, first)
+  }
+
+  notes_are_in_order(phrase, last, stop - 1)
+}
+
+proof fn notes_are_in_order(phrase: Phrase, first: Int, last: Int) {
+  require 0 <= first <= last < phrase.notes.size
+  claim phrase.notes[first].start <= phrase.notes[last].start
+    and phrase.notes[first].end <= phrase.notes[last].end
+
+  if first < last { notes_are_in_order(phrase, first, last - 1) }
 }

@@ -63,6 +63,18 @@ pub fn Query.awkward_notes(self, part: Part) -> List<Size> {
 
 // Returns the indexes of the notes that get a breath after them, in a part that can be played.
 pub fn Query.added_breaths(self, part: Part) -> List<Size> {
+  // The player is within all of their limits on just these breaths and the composer's.
+  claim if rules.is_playable(self, part) {
+    rules.can_take_with(
+      self, part.player, part.passage.from, part.passage.to, part.passage.shift, result,
+    )
+  }
+
+  // No added breath breaks a slur.
+  claim every at in result {
+    at + 1 < @phrase.notes.size and not @phrase.notes[at + 1].continues_slur
+  }
+
   if not @adds_breaths { return [] }
   breaths.choose(@orchestra[part.player], @phrase, part.passage) else panic("it can be played")
 }

@@ -318,3 +318,69 @@ pub spec fn has_breath_for(
     }
   }
 }
+
+// Whether the player can take these notes on the composer's breaths, and those that are added after
+// the notes in `added`.
+pub spec fn can_take_with(
+  query: Query,
+  player: Int,
+  from: Int,
+  to: Int,
+  shift: Int,
+  added: [Size],
+) -> Bool {
+  0 <= player < query.orchestra.size
+    and -query.max_shift <= shift <= query.max_shift
+    and (query.adds_breaths or added.is_empty())
+    and has_notes_and_moves(query.orchestra[player], query.phrase, from, to, shift)
+    and are_allowed_breaths(query.phrase, from, to, added)
+    and every last in from..to {
+      has_breath_with(query.orchestra[player], query.phrase, from, last, added)
+    }
+}
+
+// Each goes between two notes of the passage, which no slur joins.
+pub spec fn are_allowed_breaths(phrase: Phrase, from: Int, to: Int, added: [Size]) -> Bool {
+  to <= phrase.notes.size and every at in added {
+    from <= at < to - 1 and not phrase.notes[at + 1].continues_slur
+  }
+}
+
+// This is `has_breath_for`, with breaths added after just the notes in `added`.
+pub spec fn has_breath_with(
+  player: Instrument,
+  phrase: Phrase,
+  from: Int,
+  last: Int,
+  added: [Size],
+) -> Bool {
+  longest = player.breath else return true
+  0 <= from <= last < phrase.notes.size and every first in from..=last {
+    if is_longer(phrase.notes[last].end - phrase.notes[first].start, phrase.tempo, longest) {
+      any at in first + 1..=last {
+        can_breathe_between(
+          player,
+          phrase.tempo,
+          phrase.notes[at - 1],
+          phrase.notes[at],
+          added.has(at - 1),
+        )
+      }
+    }
+  }
+}
+
+// The search claims to leave out nobody who `can_take` their notes. That covers anyone who could
+// manage them with some choice of added breaths.
+pub proof fn no_choice_is_overlooked(
+  query: Query,
+  player: Int,
+  from: Int,
+  to: Int,
+  shift: Int,
+  added: [Size],
+) {
+  claim if can_take_with(query, player, from, to, shift, added) {
+    can_take(query, player, from, to, shift)
+  }
+}

@@ -67,7 +67,9 @@ pub fn find(query: Query) -> List<Arrangement> {
   // The rows are in order.
   claim every row, lower in result {
     every upper in result[..row] {
-      rules.goes_above(query, upper, lower, breath_count(query, upper), breath_count(query, lower))
+      if breath_count(query, upper) returns above and breath_count(query, lower) returns below {
+        rules.goes_above(query, upper, lower, above, below)
+      }
     }
   }
 
@@ -88,7 +90,9 @@ fn ranked(query: Query, found: [Arrangement]) -> List<Arrangement> {
 
   claim every row, lower in result {
     every upper in result[..row] {
-      rules.goes_above(query, upper, lower, breath_count(query, upper), breath_count(query, lower))
+      if breath_count(query, upper) returns above and breath_count(query, lower) returns below {
+        rules.goes_above(query, upper, lower, above, below)
+      }
     }
   }
 
@@ -96,7 +100,7 @@ fn ranked(query: Query, found: [Arrangement]) -> List<Arrangement> {
   claim every arrangement in found { result.has(arrangement) }
 
   counts = count_each_part(query, found)
-  var costed = found.map(arrangement => (cost(counts, arrangement), arrangement))
+  var costed = found.map(arrangement => (cost(query, counts, arrangement), arrangement))
   costed.sort_by(entry => entry.0)
   costed.map(entry => entry.1)
 }
@@ -122,7 +126,16 @@ fn count_each_part(query: Query, found: [Arrangement]) -> Map<Part, Counts> {
   counts
 }
 
-fn cost(counts: Map<Part, Counts>, arrangement: Arrangement) -> (Int, Int, Int) {
+fn cost(query: Query, counts: Map<Part, Counts>, arrangement: Arrangement) -> (Int, Int, Int) {
+  proved require every part, counted in counts {
+    counted.awkward_notes == rules.part_awkwardness(query, part)
+      and counted.added_breaths == query.added_breaths(part).size
+  }
+
+  claim result.0 == rules.shifting(arrangement)
+    and result.1 == rules.awkwardness(query, arrangement)
+  claim if breath_count(query, arrangement) returns count { result.2 == count }
+
   parts = arrangement.parts()
   counted = parts.map(part => counts.get(part) else panic("every part was counted"))
   (
@@ -132,8 +145,12 @@ fn cost(counts: Map<Part, Counts>, arrangement: Arrangement) -> (Int, Int, Int) 
   )
 }
 
+// This is for the claims: the count that the row shows, without the saved counts.
 fn breath_count(query: Query, arrangement: Arrangement) -> Int {
-  arrangement.parts().sum(part => query.added_breaths(part).size)
+  match arrangement {
+    :solo(part) => query.added_breaths(part).size
+    :shared(pair) => query.added_breaths(pair.first).size + query.added_breaths(pair.second).size
+  }
 }
 
 // Returns all the ways for the same players to play the phrase: a soloist at each octave from low
