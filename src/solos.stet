@@ -25,6 +25,9 @@ pub fn find(query: Query) -> List<Part> {
 
   var found = List<Part>()
   for player in 0..query.orchestra.size {
+    // Players are added in the file's order.
+    invariant every part in found { part.player < player }
+
     if at_each_octave(query, player).first() is some(nearest) { found.push(nearest) }
   }
 
