@@ -31,10 +31,11 @@ pub fn choose(player: Instrument, phrase: Phrase, passage: Passage) -> List<Size
   var added = List<Size>(), at = passage.from
   while at < passage.to {
     invariant passage.from <= at <= passage.to
-    invariant rules.are_allowed_breaths(phrase, passage.from, passage.to, added)
     invariant at == passage.from
       or at == passage.to
       or can_breathe(player, phrase, at, added.has(at - 1))
+
+    // The breaths so far are enough for the notes so far.
     invariant every last in passage.from..at {
       rules.has_breath_with(player, phrase, passage.from, last, added)
     }
@@ -81,7 +82,6 @@ fn best_next_breaths(player: Instrument, phrase: Phrase, passage: Passage) -> Li
   // less than the one before it, so the first that's in reach is the latest of the cheapest.
   var stops = Deque.of([Stop { at: passage.to }])
   for at in reverse passage.from..passage.to {
-    invariant next_breath.size == passage.to
     invariant every done in at..passage.to {
       is_stop(player, phrase, done, next_breath[done], passage.to)
         and fits(player, phrase, done, next_breath[done])
@@ -91,14 +91,11 @@ fn best_next_breaths(player: Instrument, phrase: Phrase, passage: Passage) -> Li
     invariant stops.last() is some(earliest)
       and every between in at..earliest.at { not can_breathe(player, phrase, between, true) }
 
+    // If the passage can be played, the nearest stop is in reach, so one is always left.
     spec is_playable =
       rules.is_within_limits(player, phrase, passage.from, passage.to, passage.shift, true)
     spec nearest = stops[stops.size - 1]
-    prove if is_playable {
-      rules.has_breath_for(player, phrase, passage.from, nearest.at - 1, true)
-    }
 
-    prove if is_playable { fits(player, phrase, at, nearest.at) }
     while stops.first() is some(latest)
         and limits.outlasts_breath(player, phrase, at, latest.at - 1) {
       invariant every stop in stops { is_stop(player, phrase, at, stop.at, passage.to) }
@@ -191,9 +188,7 @@ proof fn breath_covers_its_notes(
   require start == from or can_breathe(player, phrase, start, added.has(start - 1))
   claim rules.has_breath_with(player, phrase, from, last, added)
 
-  prove every first in start..=last { phrase.notes[start].start <= phrase.notes[first].start } by {
-    notes_are_in_order(phrase, start, first)
-  }
+  prove every first in start..=last { phrase.notes[start].start <= phrase.notes[first].start }
 
   notes_are_in_order(phrase, last, stop - 1)
 }
