@@ -1,6 +1,6 @@
 # Who Can Play This Phrase
 
-Type a phrase in numbered notation (jianpu), and the list of your orchestra's instruments narrows to those that can play it. Open one to see its awkward notes marked. If nobody can manage alone, you're offered pairs that hand over at a rest.
+Type a phrase in numbered notation (jianpu), and the list of your orchestra's instruments narrows to those that can play it. Open one to see its awkward notes marked. If nobody can manage alone, you're offered pairs that hand over at a rest. It can also find the breaths that your wind players need.
 
     stet build
     tmp/main orchestra.txt
@@ -11,6 +11,7 @@ orchestra.txt is a sample of fourteen instruments, whose limits are only illustr
 |-|-|
 | `3 3_5_ 6_1'_ 1'_6_ \| 5 b7_6_ 5 0` | Thirteen soloists. The qudi in D goes an octave up, and has a half hole at note 9 |
 | `1,, 5,, 1, 0 \| 5' 6' 1'' 2'' \| 5'' -` | A phrase too wide for anyone, shared between a low player and a high one |
+| `(3 5 6) 5 - (6 1' 6) 5 - (3 2 3) 1 - -`, and then Ctrl-T | Six more winds join the list, each with a breath added outside the slurs |
 
 ## Keys
 
@@ -22,11 +23,12 @@ orchestra.txt is a sample of fourteen instruments, whose limits are only illustr
 | Esc | Goes back to the list |
 | Ctrl-X | Says why each of the other instruments can't play the phrase |
 | Ctrl-O | Allows any octave shift, one at most, or none |
+| Ctrl-T | Turns added breaths on and off |
 | Ctrl-R | Reads the orchestra's file again |
 | ? | Shows the notation and the keys |
 | Ctrl-Q | Quits |
 
-The last five work on every screen. Ctrl-O and Ctrl-R go back to the list, since they can change it.
+The last six work on every screen. Ctrl-O, Ctrl-T and Ctrl-R go back to the list, since they can change it.
 
 ## The notation
 
@@ -41,6 +43,21 @@ The key is the pitch of step 1, such as `D`, `Bb` or `G3`. With no number, it's 
 | `5.`, `5..`, `5_t` | Dotted, twice dotted, and one note of a triplet |
 | `5 -`, `5~5_` | A beat longer, and a tie |
 | `v`, `\|` | A breath mark, and a bar line, which is only for the eye |
+| `(5 6 1')` | A slur, inside which no breath is added |
+
+A note is in a slur if any of its digits is, so `(5 6) -` and `5~(5 6)` are fine. A slur may cross bar lines, and changes no pitch, length, number or limit. It has to hold a digit, and can't hold a rest, a `v` or another slur. That, or a parenthesis with no partner, is a mistake whether added breaths are on or off.
+
+## Added breaths
+
+They start off, and the screen says if Ctrl-T would list more soloists. With them on, each player may be given breaths that you didn't write. An added breath follows a note, and counts exactly as a `v` there would for that player. None goes inside a held or tied note, or between two notes of one slur. An instrument can play a passage if some choice of them brings it within all of its limits.
+
+A note's room is the time from its start to the start of the next. Among the choices that work, a player gets the one with:
+1. the fewest breaths after notes with less than one beat of room;
+2. then the fewest after notes with at least one beat but less than two;
+3. then the fewest after the other notes;
+4. then the latest first breath, then the latest second, and so on.
+
+A player's row gives their count, such as `+3 breaths`. Opened, their part shows each as `+v`, and a line below the music gives those notes' numbers. Your phrase is never changed. Each player of a pair gets breaths for their own passage, at each handover. Ctrl-X judges each instrument as though it breathed at every place where it may.
 
 ## The orchestra's file
 
@@ -84,20 +101,22 @@ A `missing` or `awkward` line may have one reason, after its notes. The reason o
 These hold for any instruments and any phrase. src/notation.stet says what the signs mean, and src/rules.stet says what "within the limits" means.
 
 **The phrase.** This starts once the text has been cut into signs, such as `b7,_` or `~`.
-- The notes have exactly the pitches, lengths, rests and breath marks that the signs call for, and each is numbered at the digit that begins it.
-- The signs are refused exactly when a `-`, `~` or `v` is out of place, or a note is outside C0 to B9.
+- The notes have exactly the pitches, lengths, rests, breath marks and slurs that the signs call for, and each is numbered at the digit that begins it.
+- The signs are refused exactly when a `-`, `~`, `v` or parenthesis is out of place, a slur holds a rest, or a note is outside C0 to B9.
 
 **The search.** This starts from instruments that have already been read.
 - Whoever is suggested is within all of their limits on range, missing notes, speed, leaps and breath, with one octave shift for their whole passage. A breath mark counts only if it leaves its note as long as their speed asks, for a soloist, a pair and their alternatives alike.
 - Every instrument that can play the phrase alone is suggested. "Any shift" allows every shift that could work.
 - Pairs are suggested only when there's no such instrument, and then every pair that can hand over once at a rest is.
+- With added breaths on, those two cover every soloist and pair who could manage with any allowed choice of them.
+- The breaths that are chosen for a listed player or an alternative keep them within all of their limits, on just those and your own. None is inside a slur, and there are none while the setting is off. That they're the best choice is only tested.
 - A pair gives each note to exactly one of its two players, and changes player at a rest.
 - Every player who's listed has the smallest shift that suits their notes, upward if there's a tie. A pair has the handover that needs the least shifting, then the most even, and then the earliest.
-- The list puts the least shifted first, then the least awkward, and then follows the file.
+- The list puts the least shifted first, then the least awkward, then the one that was given the fewest added breaths, and then follows the file.
 - A soloist's alternatives are exactly the octaves that they can manage, and a pair's are exactly the rests at which they can hand over.
 
 **The interface.** This stops short of the keys and the drawing.
-- The list is always the search's answer for the phrase, key, tempo, Ctrl-O setting and instruments that the program now holds. If any of those can't be read, there's no list.
+- The list is always the search's answer for the phrase, key, tempo, Ctrl-O and Ctrl-T settings and instruments that the program now holds. If any of those can't be read, there's no list.
 - Opening an entry starts at the players, notes and shifts that were listed, and whatever is open is within the limits. Working out its alternatives and finding it among them can't panic, short of an overflow in a phrase of some 800 million beats.
 - Each of a player's notes that's handed to the engraver gets the pitch that it really sounds at, and a mark exactly if that pitch is awkward. Spelling the pitch's name and numbering the mark are only tested.
 
@@ -105,8 +124,9 @@ These hold for any instruments and any phrase. src/notation.stet says what the s
 
 - **Cutting the text into signs,** and reading the key and the names of pitches. Drawn music is typed and read back, and every text of up to five characters from a small alphabet is compared with a lookup. Each character up to U+FFFF is tried, to see that one which is refused is pointed out, with its code if it's outside ASCII.
 - **Reading the file,** which includes that each note listed as missing or awkward takes effect or gets the file refused, and that a flat step is never taken for the note B. Drawn instruments are written out and read back, every letter, accidental and digit is tried as a note, every short run of brackets of either width is tried in a name and a reason, and every kind of line break is tried at each place in a file.
-- **The keys, and all that's drawn,** which includes choosing a player's signs, stating the shift and placing the marks. On small random orchestras, at each Ctrl-O setting, a test opens every row, steps through its alternatives and compares the screen with a plain model. The search is compared with that model too. Ctrl-R, Ctrl-O, Ctrl-X and ? are tried on every screen.
-- **On fixed examples alone:** the beams and octave dots, the wording of mistakes and of the reasons at Ctrl-X, and reading the file again at Ctrl-R.
-- **Size.** A script pastes 10,000 notes into the built program with 100 instruments, which takes it about a second.
+- **Which breaths are added.** The choice is compared with trying every one, written in as a `v`, on random phrases of up to ten notes and on every run of seven short, middling and long notes.
+- **The keys, and all that's drawn,** which includes choosing a player's signs, stating the shift, and placing the marks, the slurs and each `+v`. On small random orchestras, at each Ctrl-O and Ctrl-T setting, a test opens every row, steps through its alternatives and compares the screen with a plain model. The search, and the number of soloists that Ctrl-T would add, are compared with that model too. Ctrl-R, Ctrl-O, Ctrl-T, Ctrl-X and ? are tried on every screen.
+- **On fixed examples alone:** the beams and octave dots, the wording of mistakes and of the reasons at Ctrl-X, fitting a row into 80 columns, and reading the file again at Ctrl-R.
+- **Size.** A script pastes 10,000 notes into the built program with 100 instruments, with added breaths off and on, which takes it about a second each time.
 
 Indexes and arithmetic that aren't proved safe are checked at run time, and the claims other than the one about panics only cover calls that return.
