@@ -1,6 +1,5 @@
 // A model of README.md's words, on small orchestras and phrases. It starts from the text's meaning
 // and counts in eighths of a second, so it shares neither the parsers nor the ticks with the code.
-import arrays
 import ./answer { Fields }
 import ./fixtures { orchestra_of }
 import ./instrument { Instrument }
@@ -179,7 +178,7 @@ pub fn World.events(self) -> List<Event> { [@start] + @more }
 // If its first note is tied, it has a leap that nobody can make, across a rest, and so needs a
 // pair.
 pub fn World.short_of_breath(self) -> World {
-  sketches = arrays.map(@sketches, sketch => Sketch {
+  sketches = @sketches.map(sketch => Sketch {
     ..sketch,
     width: 2 + sketch.width % 2,
     breath: 1 + sketch.breath / 3,
@@ -193,7 +192,7 @@ pub fn World.short_of_breath(self) -> World {
   before_rest = Event { ..@start, tone: 0, rest: 1 }
   after_rest = Event { ..@start, tone: if @start.is_tied { 3 } else { 0 }, rest: 0 }
   more = notes[1..].first_items(2) + [before_rest, after_rest] + notes.last_items(3)
-  World { ..self, sketches, start: notes[0], more }
+  World { ..self, sketches: [sketches[0], sketches[1], sketches[2]], start: notes[0], more }
 }
 
 // The players are named P0, P1 and P2.
