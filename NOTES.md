@@ -1,7 +1,9 @@
 # Notes
 
 ## Open questions about the spec
-None.
+The ticket "Put an added breath at the bar line" lists when a breath stays, and leaves out two cases in which moving it would break a rule below. The rules win, so the breath stays where it was chosen. Is that what you want? With a breath of 6 seconds, at 60:
+- The player would run out of breath after the line (rule 12). `5 6 5 6 | 5 6 5 6 5 6 5` keeps its breath after note 6, since seven seconds follow the line.
+- A slur crosses the line (rule 13). `5 6 5 (6 | 5) 6 5 6` keeps its breath after note 6.
 
 ## Rules that must always hold
 1. If an instrument is listed as playable, every note and leap of its passage is within the limits that I wrote for it.
@@ -18,6 +20,9 @@ None.
 12. A player who's shown with added breaths is within all of their limits on just those breaths and my own.
 13. No added breath breaks a slur.
 14. With added breaths on, no soloist is left off who could manage with some allowed choice of them, nor any pair when there's no soloist.
+15. Moving added breaths to bar lines never changes who is listed, in what order, or with how many added breaths.
+16. In a phrase with no bar lines, every added breath stays where it was chosen.
+17. No added breath moves forward, and my own marks and rests never move.
 
 ## Other rules
 - The list puts the least shifted first, then those with the fewest awkward notes, then those with the fewest added breaths (a pair's together), and then follows the file's order, by a pair's first player and then its second. A player who could go equally far up or down is shifted up.
@@ -29,6 +34,7 @@ None.
 - A breath mark, a bar line, or a rest before the first note or after the last isn't a place to hand over.
 - A player starts a passage with a full breath, and owes nothing to the other player's last note. A rest that's too short to breathe in counts toward the breath.
 - Added breaths play no part in choosing a shift or a handover, beyond making more of them work.
+- An added breath moves back to the line that begins its bar, or not at all. Whether the player would last from there is judged by where their next breath ends up, so one breath's move can allow the move of the one before it. A breath that has to stay holds back no others, unless they need it to move.
 - Only digits decide what's in a slur. So `5 (- 6)` doesn't slur its two notes, `0 (- 5 6)` doesn't hold a rest, and `(5 6)~(6 5)` has a note that's in two slurs. A slur may hold a single note.
 - Only `(` and `)` make a slur. Full-width parentheses in the phrase are a mistake.
 - Notes are numbered from 1 through the whole phrase. Rests have no number, and tied notes share one.
