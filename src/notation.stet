@@ -153,3 +153,14 @@ pub spec fn are_same(notes: [Note], called_for: [Tone]) -> Bool {
       and note.continues_slur == called_for[at].continues_slur
   }
 }
+
+// The time of each bar line.
+pub spec fn bar_times(row: [Typed]) -> [Int] {
+  last = row.last() else return []
+  earlier = bar_times(row[..row.size - 1])
+  if last.sign is :bar { earlier + [total_length(row)] } else { earlier }
+}
+
+pub spec fn are_bar_lines_of(lines: [Size], row: [Typed]) -> Bool {
+  lines.size == bar_times(row).size and every at, line in lines { line == bar_times(row)[at] }
+}

@@ -17,5 +17,7 @@ pub data Note {
   continues_slur: Bool = false,
 } where start < end
 
-pub data Phrase { notes: List<Note>, tempo: Tempo }
-  where every at in 1..notes.size { notes[at - 1].end <= notes[at].start }
+// `bar_lines` has the tick of each, which may be inside a note or a rest.
+pub data Phrase { notes: List<Note>, tempo: Tempo, bar_lines: List<Size> = [] }
+  where (every at in 1..notes.size { notes[at - 1].end <= notes[at].start })
+    and bar_lines.is_sorted()

@@ -15,6 +15,7 @@ pub data Score { written: List<Written>, phrase: Phrase }
 type Reader {
   key: Pitch,
   notes: List<Note> = [],
+  bar_lines: List<Size> = [],
   now: Size = 0,
   open_tie_column: Int? = none,
   open_slur: Slur? = none,
@@ -36,9 +37,10 @@ pub fn parse(text: Str, key: Pitch, tempo: Tempo) -> Score {
 }
 
 // The notes have the pitches, times, breath marks and slurs that the signs call for, and each is
-// numbered at the digit that begins it.
+// numbered at the digit that begins it. Each bar line is at the time where it was typed.
 spec fn is_score_of(score: Score, row: [Typed], key: Int) -> Bool {
   notation.are_same(score.phrase.notes, notation.tones(row, key))
+    and notation.are_bar_lines_of(score.phrase.bar_lines, row)
     and score.written.size == row.size
     and every at, written in score.written {
       is_written_after(row[..at], row[at].sign, written, key)
@@ -58,6 +60,7 @@ spec fn is_written_after(before: [Typed], sign: Sign, written: Written, key: Int
 spec fn Reader.has_read(self, row: [Typed]) -> Bool {
   last_sign = notation.last_sign(row)
   notation.are_same(@notes, notation.tones(row, @key))
+    and notation.are_bar_lines_of(@bar_lines, row)
     and @now == notation.total_length(row)
     and (@now == 0) == (last_sign is none)
     and last_sign is not some(:bar | :slur_start | :slur_end)
@@ -95,7 +98,7 @@ fn from_signs(row: [Typed], key: Pitch, tempo: Tempo) -> Score {
     fail Mistake { column: slur.column, message: "this ( has no ) to end its slur" }
   }
 
-  Score { written, phrase: Phrase { notes: reader.notes, tempo } }
+  Score { written, phrase: Phrase { notes: reader.notes, tempo, bar_lines: reader.bar_lines } }
 }
 
 fn Reader.add(edit self, typed: Typed, before: ProofOnly<List<Typed>>) -> Role {
@@ -115,7 +118,10 @@ fn Reader.add(edit self, typed: Typed, before: ProofOnly<List<Typed>>) -> Role {
       if edit @open_slur is some(slur) { slur.has_digit = true }
       role
     }
-    :bar => :no_note
+    :bar => {
+      @bar_lines.push(@now)
+      :no_note
+    }
     :slur_start => {
       @refuse_in_slur("another slur", column)
       @open_slur = Slur { column }

@@ -28,6 +28,16 @@ test "tied notes are one note, and repeated ones aren't" {
   expect notes_in("1 ~ | 1_ ~ 1_ 1") == "D4 0-8, D4 8-12"
 }
 
+test "a bar line is placed in time, even inside a note or a rest" {
+  (text, beats) = each(
+    ("1 2", List<Int>()),
+    ("| 1 2 | 3 ||", [0, 2, 3, 3]),
+    ("1 | - 2~ | 2 | ~2", [1, 3, 4]),
+    ("1 | v 0 | - (2 |) 3", [1, 2, 4]),
+  )
+  expect parse(text, 50, 60).phrase.bar_lines == beats.map(beat => Size(beat * ticks_per_beat))
+}
+
 test "three triplet notes fill the time of two" {
   expect notes_in("1_t 2_t 3_t 5").ends_with("A4 4-8")
 }
@@ -172,6 +182,15 @@ fn Length.text(self, digit: Str, octave_marks: Str) -> Text {
   "{digit}{marks.map(mark => "{mark}").join("")}{@gap.text}{"-{@gap.text}".repeat(@dashes)}"
 }
 
+// The ticks of the bar lines that follow the digit and each dash, if the digit begins at `start`.
+fn Length.bar_lines(self, start: Int) -> List<Size> {
+  if not @gap.text.contains("|") { return [] }
+  List.filled_by(
+    @dashes + 1,
+    dashes => Size(start + @ticks() - (@dashes - dashes) * ticks_per_beat),
+  )
+}
+
 fn Sound.text(self) -> Text {
   octave_marks = (if @octaves > 0 { "'" } else { "," }).repeat(@octaves.abs())
   held = ([@length] + @tied)
@@ -185,7 +204,7 @@ fn Sound.above_key(self) -> Int {
   2 * (@degree - 1) - (if @degree > 3 { 1 } else { 0 }) + @alteration.semitones + 12 * @octaves
 }
 
-test "any phrase is read with the pitches, lengths, rests and breath marks that were typed" (
+test "any phrase is read with the pitches, lengths, rests, marks and bar lines that were typed" (
   sounds: List<Sound>,
   last_rests: Lengths,
   any_key: Pitch,
@@ -194,7 +213,7 @@ test "any phrase is read with the pitches, lengths, rests and breath marks that 
   key = each(any_key, 50)  // Every one of these notes fits in D4.
   text =
     sounds.map(sound => sound.text()).join("") + last_rests.map(rest => rest.text("0", "")).join("")
-  var notes = List<Note>(), now = 0
+  var notes = List<Note>(), bar_lines = List<Size>(), now = 0
   for sound in sounds {
     sounding = Pitch.of(key + sound.above_key()) else {
       expect parse(text, key, tempo) fails Mistake { message: "that note is outside C0 to B9", .. }
@@ -202,9 +221,20 @@ test "any phrase is read with the pitches, lengths, rests and breath marks that 
     }
 
     start = now + sound.rests.sum(rest => rest.ticks())
-    now = start + sound.length.ticks() + sound.tied.sum(length => length.ticks())
+    for at, length in sound.rests + [sound.length] + sound.tied {
+      follows_tie = at > sound.rests.size
+      if follows_tie and sound.length.gap.text.contains("|") { bar_lines.push(now) }
+      bar_lines += length.bar_lines(now)
+      now += length.ticks()
+    }
+
     notes.push(Note { pitch: sounding, start, end: now, has_breath_mark: sound.has_breath_mark })
   }
 
-  expect parse(text, key, tempo).phrase == Phrase { notes, tempo }
+  for rest in last_rests {
+    bar_lines += rest.bar_lines(now)
+    now += rest.ticks()
+  }
+
+  expect parse(text, key, tempo).phrase == Phrase { notes, tempo, bar_lines }
 }
