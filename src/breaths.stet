@@ -1,4 +1,4 @@
-// Chooses the breaths to add to one player's passage.
+// Chooses the breaths to add to one player's passage, and moves them back to bar lines.
 import ./instrument { Instrument }
 import ./limits { Passage }
 import ./phrase { Phrase, ticks_per_beat }
@@ -114,7 +114,7 @@ fn best_next_breaths(player: Instrument, phrase: Phrase, passage: Passage) -> Li
       stops.clear()
       stops.push_back(Stop { at })
     } else if limits.can_breathe_before(player, phrase, at, true) {
-      cost = with_breath(best.cost, phrase.notes[at].start - phrase.notes[at - 1].start)
+      cost = with_breath(best.cost, room_of(phrase, at - 1))
       while stops.last() is some(later) and later.cost > cost {
         invariant every stop in stops { is_stop(player, phrase, at, stop.at, passage.to) }
 
@@ -128,11 +128,67 @@ fn best_next_breaths(player: Instrument, phrase: Phrase, passage: Passage) -> Li
   next_breath
 }
 
-// `room` is the ticks from the start of the note that the breath follows to the start of the next.
+// The ticks from the start of a note to the start of the next.
+fn room_of(phrase: Phrase, at: Size) -> Int { phrase.notes[at + 1].start - phrase.notes[at].start }
+
+// `room` is that of the note that the breath follows.
 fn with_breath(cost: Cost, room: Int) -> Cost {
   (short, middling, long) = cost
   if room < ticks_per_beat { return (short + 1, middling, long) }
   if room < 2 * ticks_per_beat { (short, middling + 1, long) } else { (short, middling, long + 1) }
+}
+
+// Moves each chosen breath back to the line that begins its bar, if it may go there and the player
+// can last from there to their next breath.
+pub fn move_to_bar_lines(
+  player: Instrument,
+  phrase: Phrase,
+  passage: Passage,
+  chosen: [Size],
+) -> List<Size> {
+  var added = copy chosen
+
+  // This goes backward, since a breath that moves can let the one before it move too.
+  for number, at in reverse chosen {
+    target = note_before_bar(phrase, at) else continue
+    earliest = if number == 0 { passage.from } else { chosen[number - 1] + 1 }
+    if target < earliest
+        or room_of(phrase, target) < room_of(phrase, at)
+        or phrase.notes[target + 1].continues_slur {
+      continue
+    }
+
+    limit = added.get(number + 1) else passage.to - 1
+    if not limits.outlasts_breath(
+      player,
+      phrase,
+      target + 1,
+      end_of_breath(player, phrase, at + 1, limit),
+    ) {
+      added[number] = target
+    }
+  }
+
+  added
+}
+
+// For a breath after the note at `at`, returns the last note before the line that begins its bar.
+// There's none if the breath is at a bar line already, or if that line is inside a note.
+fn note_before_bar(phrase: Phrase, at: Size) -> Size? {
+  (notes, lines) = (phrase.notes, phrase.bar_lines)
+  line = try lines[..lines.partition_point(line => line <= notes[at + 1].start)].last()
+  before = try Size.of(notes.partition_point(note => note.start < line) - 1)
+  if before < at and notes[before].end <= line { before } else { none }
+}
+
+// Returns the first note in `from..limit` that one of the composer's own breaths follows, or else
+// `limit`.
+fn end_of_breath(player: Instrument, phrase: Phrase, from: Size, limit: Size) -> Size {
+  for at in from..limit {
+    if limits.can_breathe_before(player, phrase, at + 1, false) { return at }
+  }
+
+  limit
 }
 
 spec fn can_breathe(player: Instrument, phrase: Phrase, at: Int, is_added: Bool) -> Bool {

@@ -44,6 +44,69 @@ test "no breath goes inside a note or a slur" {
   expect breaths_in(each("5 (6 5 6) - 5", "5 6~(6 5 6) 5")) == [1, 4]
 }
 
+// The numbers of the notes that a breath follows as it's chosen, and then once it has been moved.
+// The player leaves out the first `from` notes.
+fn moves_in(text: Str, seconds: Int = 6, from: Size = 0) -> (List<Int>, List<Int>) {
+  (player, phrase) =
+    (player_with("breath: {seconds} seconds; inhale: 0.25 seconds"), phrase_of(text))
+  passage = Passage { from, to: phrase.notes.size, shift: 0 }
+  chosen = choose(player, phrase, passage) else panic("it can be played")
+  (chosen.map(at => at + 1), move_to_bar_lines(player, phrase, passage, chosen).map(at => at + 1))
+}
+
+test "a breath moves back to the line that begins its bar" {
+  text = each(
+    "5 6 5 6 | 5 6 5 6",
+    "| 5 6 | 5 6 || 5 6 5 | 6 |",
+    "5 6 5 (6 |) (5 6) 5 6",
+    "5 6 5 6_~ | 6_ | 5 6 5 6",
+    "5 6 5 6_.. 0___ | 5 6 5 6",
+    "5 6 5 6_.. | 0___ 5 6 5 6",
+  )
+  expect moves_in(text) == ([6], [4])
+}
+
+test "a breath stays if it's at a bar line, on either side of a short rest" {
+  expect moves_in("5 6 5 6 | 5 6_.. {each("0___ |", "| 0___")} 5 6") == ([6], [6])
+}
+
+test "a breath stays if the line is inside a note, be it the breath's own" {
+  expect moves_in("5 6 5 6_~ | 6_ 5 6 5 6") == ([6], [6])
+  expect moves_in("5 6 5 6 | 5 6_~ | 6_ 5 6") == ([6], [6])
+  expect moves_in("5 - | 6 | - 5 - 6 -") == ([3], [3])
+}
+
+test "a breath stays if the player has no note before the line" {
+  expect moves_in("0 | 5 6 5 6 5 6 5 6") == ([6], [6])
+  expect moves_in("5 - {each("0 |", "| 0")} 5 6 5 6 5 6 5 6", from: 1) == ([7], [7])
+}
+
+test "a breath stays if the note before the line has even a little less room" {
+  expect moves_in("5 6 5 6 | 5_ 6~6____ 5 6 5") == ([6], [6])
+}
+
+test "a breath stays if a slur crosses the line" {
+  expect moves_in("5 6 5 (6 | 5) 6 5 6") == ([6], [6])
+}
+
+test "a breath stays if the player couldn't last from the line to their next" {
+  expect moves_in("5 6 5 6 | 5 6 5 6 5 6") == ([6], [4])
+  expect moves_in("5 6 5 6 | 5 6 5 6 5 6 5") == ([6], [6])
+  expect moves_in("5 6 5 6 | 5 6 5 6 5 6 0___ 5") == ([6], [6])
+  expect moves_in("5 6 5 6 | 5 6 5 6 5 6{each("v", " 0")} 5 6") == ([6], [4])
+}
+
+test "a breath isn't moved onto or past one of the composer's own" {
+  expect moves_in("5 6 {each("v |", "0 |", "| 0")} 5 6 5 6 5 6 5") == ([8], [8])
+  expect moves_in("5 6 | 5v 6 5 6 5 6 5 6") == ([9], [9])
+}
+
+test "a breath may need the next one to move, but not the one before" {
+  expect moves_in("5 6 5 6 | 5 6 5 6 | 5 6 5 6", 5) == ([5, 10], [4, 8])
+  expect moves_in("5 6 5 6 | 5 6 5 (6 | 5) 6 5 6", 5) == ([5, 10], [5, 10])
+  expect moves_in("5 6 5 (6 | 5) 6 5 6 | 5 6 5 6", 5) == ([5, 10], [5, 8])
+}
+
 // The rest of this file tries every choice of breaths, by writing each into the phrase as a v.
 type Choice = Int where 0 <= it <= 7
 

@@ -47,6 +47,8 @@ const lengths: List<(Text, Text)> = [("__", "___"), ("_", "__"), ("", "_"), (" -
 
 fn Event.eighths(self) -> Int { 1 << @length }
 
+fn Event.room(self) -> Int { @eighths() + @rest }
+
 pub fn Event.sounding(self, shift: Int) -> Int { tones[@tone] + 12 * shift }
 
 pub fn Sketch.is_awkward(self, sounding: Int) -> Bool {
@@ -135,7 +137,7 @@ fn Sketch.best_breaths(self, events: [Event], shift: Int, adds_breaths: Bool) ->
   }
 
   choices.filter(added => @plays(events, shift, added)).min_by(added => {
-    rooms = added.map(at => events[at].eighths() + events[at].rest)  // A beat is four eighths.
+    rooms = added.map(at => events[at].room())  // A beat is four eighths.
     (
       rooms.count(room => room < 4),
       rooms.count(room => 4 <= room < 8),
@@ -143,6 +145,27 @@ fn Sketch.best_breaths(self, events: [Event], shift: Int, adds_breaths: Bool) ->
       added.map(at => -at),
     )
   })
+}
+
+// Tries every way to move some of the chosen breaths to the lines that begin their bars, and
+// returns the one that works and moves them the furthest.
+fn Sketch.at_bar_lines(self, events: [Event], shift: Int, chosen: [Int]) -> List<Int> {
+  var ways: List<List<Int>> = [[]]
+  for at in chosen {
+    var places: List<Int> = [at]
+    if not events[at].ends_bar
+        and events[..at].find_last_where(event => event.ends_bar) is some(before)
+        and events[before].room() >= events[at].room()
+        and not chosen.any(other => before <= other < at)
+        and not is_slurred(events, before) {
+      places.push(before)
+    }
+
+    ways = ways.flat_map(way => places.map(place => way + [place]))
+  }
+
+  ways.filter(way => @plays(events, shift, way)).min_by(way => way.sum())
+    else panic("the chosen breaths work")
 }
 
 type MoreEvents = List<Event> where it.size <= 7
@@ -159,7 +182,9 @@ pub data Turn { player: Int, from: Int, to: Int, shift: Int, breaths: List<Int> 
 
 fn World.turn(self, player: Int, from: Int, to: Int, shift: Int, settings: Settings) -> Turn? {
   if shift.abs() > settings.max_shift { return none }
-  added = try @sketches[player].best_breaths(@events()[from..to], shift, settings.adds_breaths)
+  (sketch, events) = (@sketches[player], @events())
+  chosen = try sketch.best_breaths(events[from..to], shift, settings.adds_breaths)
+  added = sketch.at_bar_lines(events[from..to], shift, chosen)
   Turn { player, from, to, shift, breaths: added.map(at => from + at) }
 }
 

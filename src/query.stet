@@ -76,5 +76,7 @@ pub fn Query.added_breaths(self, part: Part) -> List<Size> {
   }
 
   if not @adds_breaths { return [] }
-  breaths.choose(@orchestra[part.player], @phrase, part.passage) else panic("it can be played")
+  player = @orchestra[part.player]
+  chosen = breaths.choose(player, @phrase, part.passage) else panic("it can be played")
+  breaths.move_to_bar_lines(player, @phrase, part.passage, chosen)
 }
