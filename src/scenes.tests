@@ -229,8 +229,13 @@ const add_breaths = "\x14"
 const xiao = "[Xiao]\nrange: D4-E6\nbreath: 3 seconds\n"
 
 // Starts with added breaths on, as written, at 60. `before` is the start of the file.
-fn start_breathing(phrase: Str, inhale: Str = "0.25", before: Str = "") -> HostProcess {
-  limits = "speed: 10 per second\nbreath: 4 seconds\ninhale: {inhale} seconds"
+fn start_breathing(
+  phrase: Str,
+  inhale: Str = "0.25",
+  before: Str = "",
+  breath: Int = 4,
+) -> HostProcess {
+  limits = "speed: 10 per second\nbreath: {breath} seconds\ninhale: {inhale} seconds"
   write_file("qudi.txt", "{before}[Qudi]\nrange: A4-B6\n{limits}\n")
   program = start_command("qudi.txt", has_terminal: true)
   _ = screen_after(program, at_tempo(60, phrase) + add_breaths)
@@ -384,5 +389,82 @@ test "each player of a pair gets breaths for their own passage" with scenarios {
 test "Ctrl-R leaves added breaths on" with scenarios {
   scenarios.run(main.main, autostart: false, () => {
     expect screen_after(start_breathing("5 6 5 6 5 6"), "\x12").contains("+1 breath")
+  })
+}
+
+const even_bars =
+  "3_ 5_ 6_ 1'_ 6_ 5_ 3_ 2_ | 1_ 2_ 3_ 5_ 3_ 2_ 1_ 6,_ | 1_ 2_ 3_ 5_ 6_ 5_ 3_ 5_ | 2_ 3_ 2_ 6,_ 1 -"
+
+// The list's order, and the note that each player's added breath follows.
+const even_bars_players: List<(Text, Int?)> = [
+  ("Pipa", none),
+  ("Guzheng", none),
+  ("Zhonghu", none),
+  ("Soprano sheng", 24),
+  ("Zhongruan", none),
+  ("Gaohu", none),
+  ("Erhu", none),
+  ("Gehu", none),
+  ("Qudi in D", 16),
+  ("Qudi in C", 16),
+  ("Bangdi in A", 24),
+  ("Bangdi in G", 24),
+]
+
+test "the winds breathe at a bar line in a run of even notes" with scenarios {
+  scenarios.run(main.main, autostart: false, () => {
+    write_file("orchestra.txt", sample_orchestra)
+    program = start_command("orchestra.txt", has_terminal: true)
+    listed = screen_after(program, "{even_bars}\t\t\x1566{add_breaths}")
+    expect listed.contains("12 of 14 can play it") and listed.count("+1 breath ") == 5
+    for (name, breath) in even_bars_players {
+      opened = screen_after(program, "\r")
+      expect opened.contains(name) and opened.contains("Limits:")
+      if breath is some(note) {
+        expect opened.contains("Added breath after note {note}.") and opened.count("+v") == 1
+      } else {
+        expect not opened.contains("Added breath") and not opened.contains("+v")
+      }
+
+      _ = screen_after(program, "\x1b")
+      _ = screen_after(program, "\x1b[B")
+    }
+  })
+}
+
+test "a soloist is opened with their breaths where they end up" with scenarios {
+  (breath, phrase, music, line) = each(
+    (6, "5 6 5 6 | 5 6 5 6", "5 6 5 6 +v 5 6 5 6", "note 4."),
+    (6, "5 6 5 6 5 6 5 6", "5 6 5 6 5 6 +v 5 6", "note 6."),
+    (6, "| 5 6 5 6 5 6 5 6", "5 6 5 6 5 6 +v 5 6", "note 6."),
+    (6, "5 6 5 6 5 6 5 | 6", "5 6 5 6 5 6 +v 5 6", "note 6."),
+    (6, "5 6 5 | 6 5 6 | 5 6", "5 6 5 6 5 6 +v 5 6", "note 6."),
+    (6, "5 6 5_ 6. | 5 6 5 6", "5 6 5 6· +v 5 6 5 6", "note 4."),
+    (6, "5 6 5 6_ 5_ | 6 5 6 5", "5 6 5 6 5 6 5 +v 6 5", "note 7."),
+    (6, "5 6 5 6 | 5 - 6 5", "5 6 5 6 5 – +v 6 5", "note 5."),
+    (6, "5 6 5 6_ 5_~ | 5_ 6_ 5 6 5", "5 6 5 6 5 ⁀ 5 6 5 +v 6 5", "note 7."),
+    (6, "5 6 5 6 5 6 | 5 6 5 6 5 6 5 6", "5 6 5 6 5 6 +v 5 6 5 6 5 6 +v 5 6", "notes 6, 12."),
+    (5, "5 6 5 6 | 5 6 5 6 | 5 6 5 6", "5 6 5 6 +v 5 6 5 6 +v 5 6 5 6", "notes 4, 8."),
+    (6, "5 6v 5 6 | 5 6 5 6 5 6", "5 6 v 5 6 +v 5 6 5 6 5 6", "note 4."),
+  )
+  scenarios.run(main.main, autostart: false, () => {
+    program = start_breathing(phrase, breath: breath)
+    expect screen_after(program, "").contains("Qudi as written +{music.count("+v")} breath")
+    opened = screen_after(program, "\r")
+    expect opened.contains(music) and opened.contains("after {line}")
+  })
+}
+
+test "each player of a pair has their breath moved within their own passage" with scenarios {
+  (last_bar_line, note) = each(("|", 11), ("", 13))
+  phrase = "1 2 1 2 | 1 2 1 0 | 5' 6' 5'' 6' {last_bar_line} 5' 6' 5' 6'"
+  scenarios.run(main.main, autostart: false, () => {
+    program =
+      start_breathing(phrase, before: "[Xiao]\nrange: D4-E6\nbreath: 6 seconds\n", breath: 6)
+    expect screen_after(program, "").contains(
+      "rest. Xiao as written notes 1–7 +1 breath └ then Qudi as written notes 8–15 +1 breath ? help"
+    )
+    opened = screen_after(program, "\r") + screen_after(program, "\x1b[F")
+    expect opened.contains("after note 4.") and opened.contains("after note {note}.")
   })
 }
