@@ -220,6 +220,38 @@ pub fn World.short_of_breath(self) -> World {
   World { ..self, sketches: [sketches[0], sketches[1], sketches[2]], start: notes[0], more }
 }
 
+// Fewer still have a breath that can move to a bar line. So here most notes last a beat, few have a
+// mark or a slur, and the players can last for two beats or four. If the first note is tied, the
+// halves are too far apart for anyone, and any rest is a place to hand over.
+pub fn World.in_even_notes(self) -> World {
+  var world = @short_of_breath()
+  for at, edit sketch in world.sketches {
+    sketch = Sketch {
+      ..sketch,
+      lacks_e4: false,
+      speed: 0,
+      breath: 1 + at % 2,
+      inhale: sketch.inhale / 2,
+    }
+  }
+
+  drawn = @events()
+  notes = List.filled_by(8, at => {
+    event = drawn[at % drawn.size]
+    Event {
+      ..event,
+      tone: if @start.is_tied and at >= 3 { 3 } else { 0 },
+      length: if event.length == 3 { 1 } else { 2 },
+      rest: if (@start.is_tied and at == 2) or event.rest == 3 { 1 } else { 0 },
+      is_marked: event.is_marked and event.tone == 3,
+      ends_bar: event.ends_bar != (at >= drawn.size),
+      wants_slur: event.wants_slur and event.tone == 2,
+    }
+  })
+
+  World { ..world, start: notes[0], more: notes[1..] }
+}
+
 // The players are named P0, P1 and P2.
 pub fn World.orchestra(self) -> List<Instrument> {
   orchestra_of(List.filled_by(3, at => @sketches[at].text(at)).join(";"))

@@ -152,7 +152,12 @@ test "the screen shows the model's rows, shifts, pitches, marks and breaths" (
   width: Width,
 ) {
   (presses, max_shift) = each((0, 9), (1, 1), (2, 0))
-  (world, adds_breaths) = each((drawn, false), (drawn, true), (drawn.short_of_breath(), true))
+  (world, adds_breaths) = each(
+    (drawn, false),
+    (drawn, true),
+    (drawn.short_of_breath(), true),
+    (drawn.in_even_notes(), true),
+  )
   (fields, entries) = (world.fields(), world.entries(Settings { max_shift, adds_breaths }))
   var screen = Screen { app: App.new(world.orchestra()), session: ui.Session.new((80, height)) }
   listed = screen.after(

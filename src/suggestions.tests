@@ -73,5 +73,5 @@ fn expect_to_match_model(world: World) {
 }
 
 test "the list, its order and each row's alternatives match the model" (world: World) {
-  expect_to_match_model(each(world, world.short_of_breath()))
+  expect_to_match_model(each(world, world.short_of_breath(), world.in_even_notes()))
 }
