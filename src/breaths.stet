@@ -17,10 +17,7 @@ data Stop { at: Size, cost: Cost = (0, 0, 0) }
 pub fn choose(player: Instrument, phrase: Phrase, passage: Passage) -> List<Size>? {
   require passage.to <= phrase.notes.size
   claim if result is some(added) {
-    rules.are_allowed_breaths(phrase, passage.from, passage.to, added)
-      and every last in passage.from..passage.to {
-        rules.has_breath_with(player, phrase, passage.from, last, added)
-      }
+    are_in_order(added) and are_enough(player, phrase, passage, added)
   }
 
   claim if rules.is_within_limits(player, phrase, passage.from, passage.to, passage.shift, true) {
@@ -31,6 +28,8 @@ pub fn choose(player: Instrument, phrase: Phrase, passage: Passage) -> List<Size
   var added = List<Size>(), at = passage.from
   while at < passage.to {
     invariant passage.from <= at <= passage.to
+    invariant have_time(player, phrase, added)
+    invariant are_in_order(added) and every earlier in added { earlier < at }
     invariant at == passage.from
       or at == passage.to
       or can_breathe(player, phrase, at, added.has(at - 1))
@@ -146,10 +145,23 @@ pub fn move_to_bar_lines(
   passage: Passage,
   chosen: [Size],
 ) -> List<Size> {
+  proved require are_in_order(chosen) and are_enough(player, phrase, passage, chosen)
+  claim are_in_order(result) and are_enough(player, phrase, passage, result)
+  claim result.size == chosen.size
+  claim every number, at in chosen {
+    result[number] == at or rules.is_before_bar_of(phrase, at, result[number])
+  }
+
   var added = copy chosen
 
   // This goes backward, since a breath that moves can let the one before it move too.
   for number, at in reverse chosen {
+    invariant added.size == chosen.size and every left in 0..number { added[left] == chosen[left] }
+    invariant are_in_order(added) and are_enough(player, phrase, passage, added)
+    invariant every done in 0..chosen.size {
+      added[done] == chosen[done] or rules.is_before_bar_of(phrase, chosen[done], added[done])
+    }
+
     target = note_before_bar(phrase, at) else continue
     earliest = if number == 0 { passage.from } else { chosen[number - 1] + 1 }
     if target < earliest
@@ -159,13 +171,22 @@ pub fn move_to_bar_lines(
     }
 
     limit = added.get(number + 1) else passage.to - 1
-    if not limits.outlasts_breath(
-      player,
-      phrase,
-      target + 1,
-      end_of_breath(player, phrase, at + 1, limit),
-    ) {
-      added[number] = target
+    end = end_of_breath(player, phrase, at + 1, limit)
+    if limits.outlasts_breath(player, phrase, target + 1, end) { continue }
+
+    spec before = added
+    added[number] = target
+    prove at < end <= limit < passage.to
+    prove every index, other in before { other == at or added[index] == other }
+    prove every other in before { other == at or added.has(other) }
+    prove added.has(target)
+    prove if number + 1 < added.size { added[number + 1] == limit and added.has(limit) }
+    prove fits(player, phrase, target + 1, end + 1)
+    prove end + 1 == passage.to or can_breathe(player, phrase, end + 1, added.has(end))
+    prove every last in passage.from..passage.to {
+      rules.has_breath_with(player, phrase, passage.from, last, added)
+    } by {
+      move_does_no_harm(player, phrase, passage, last, before, added, at, target, end)
     }
   }
 
@@ -175,6 +196,8 @@ pub fn move_to_bar_lines(
 // For a breath after the note at `at`, returns the last note before the line that begins its bar.
 // There's none if the breath is at a bar line already, or if that line is inside a note.
 fn note_before_bar(phrase: Phrase, at: Size) -> Size? {
+  claim if result is some(target) { rules.is_before_bar_of(phrase, at, target) }
+
   (notes, lines) = (phrase.notes, phrase.bar_lines)
   line = try lines[..lines.partition_point(line => line <= notes[at + 1].start)].last()
   before = try Size.of(notes.partition_point(note => note.start < line) - 1)
@@ -189,6 +212,33 @@ fn end_of_breath(player: Instrument, phrase: Phrase, from: Size, limit: Size) ->
   }
 
   limit
+}
+
+spec fn are_in_order(added: [Size]) -> Bool {
+  every later in 0..added.size {
+    every earlier in 0..later { added[earlier] < added[later] }
+  }
+}
+
+// Whether each of these breaths leaves its note long enough.
+spec fn have_time(player: Instrument, phrase: Phrase, added: [Size]) -> Bool {
+  every at in added {
+    at + 1 < phrase.notes.size
+      and rules.fits_note_and_breath(
+        player,
+        phrase.notes[at + 1].start - phrase.notes[at].start,
+        phrase.tempo,
+      )
+  }
+}
+
+// Whether these breaths are allowed, can be taken, and are enough for the whole passage.
+spec fn are_enough(player: Instrument, phrase: Phrase, passage: Passage, added: [Size]) -> Bool {
+  rules.are_allowed_breaths(phrase, passage.from, passage.to, added)
+    and have_time(player, phrase, added)
+    and every last in passage.from..passage.to {
+      rules.has_breath_with(player, phrase, passage.from, last, added)
+    }
 }
 
 spec fn can_breathe(player: Instrument, phrase: Phrase, at: Int, is_added: Bool) -> Bool {
@@ -247,6 +297,35 @@ proof fn breath_covers_its_notes(
   prove every first in start..=last { phrase.notes[start].start <= phrase.notes[first].start }
 
   notes_are_in_order(phrase, last, stop - 1)
+}
+
+// The breath after `at` moves to `target`, and lasts from there until the one after `end`.
+proof fn move_does_no_harm(
+  player: Instrument,
+  phrase: Phrase,
+  passage: Passage,
+  last: Int,
+  before: [Size],
+  after: [Size],
+  at: Size,
+  target: Size,
+  end: Size,
+) {
+  require passage.from <= target < at < end < passage.to <= phrase.notes.size, last < passage.to
+  require rules.has_breath_with(player, phrase, passage.from, last, before)
+  require after.has(target), every other in before { other == at or after.has(other) }
+  require can_breathe(player, phrase, target + 1, true)
+  require fits(player, phrase, target + 1, end + 1)
+  require end + 1 == passage.to or can_breathe(player, phrase, end + 1, after.has(end))
+  claim rules.has_breath_with(player, phrase, passage.from, last, after)
+
+  prove every first in target + 1..=end {
+    phrase.notes[target + 1].start <= phrase.notes[first].start
+  } by {
+    notes_are_in_order(phrase, target + 1, first)
+  }
+
+  if 0 <= last <= end { notes_are_in_order(phrase, last, end) }
 }
 
 proof fn notes_are_in_order(phrase: Phrase, first: Int, last: Int) {

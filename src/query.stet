@@ -75,6 +75,17 @@ pub fn Query.added_breaths(self, part: Part) -> List<Size> {
     at + 1 < @phrase.notes.size and not @phrase.notes[at + 1].continues_slur
   }
 
+  // Bar lines never add a breath, lose one or put two in one place, and with none, nothing moves.
+  claim if @adds_breaths
+      and breaths.choose(@orchestra[part.player], @phrase, part.passage) is some(as_chosen) {
+    result.size == as_chosen.size
+      and (every number in 1..result.size { result[number - 1] < result[number] })
+      and (if @phrase.bar_lines.is_empty() { result == as_chosen })
+      and every number, at in as_chosen {
+        result[number] == at or rules.is_before_bar_of(@phrase, at, result[number])
+      }
+  }
+
   if not @adds_breaths { return [] }
   player = @orchestra[part.player]
   chosen = breaths.choose(player, @phrase, part.passage) else panic("it can be played")

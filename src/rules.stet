@@ -346,6 +346,17 @@ pub spec fn are_allowed_breaths(phrase: Phrase, from: Int, to: Int, added: [Size
   }
 }
 
+// Whether `target` is the last note before the line that begins the bar of a breath after the note
+// at `at`. That line isn't inside a note, and the breath isn't at a bar line already.
+pub spec fn is_before_bar_of(phrase: Phrase, at: Int, target: Int) -> Bool {
+  notes = phrase.notes
+  0 <= target < at < notes.size - 1
+    and (any line in phrase.bar_lines { notes[target].end <= line <= notes[target + 1].start })
+    and (every line in phrase.bar_lines {
+      line <= notes[target + 1].start or line > notes[at + 1].start
+    })
+}
+
 // This is `has_breath_for`, with breaths added after just the notes in `added`.
 pub spec fn has_breath_with(
   player: Instrument,
