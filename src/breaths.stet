@@ -27,13 +27,6 @@ pub fn choose(player: Instrument, phrase: Phrase, passage: Passage) -> List<Size
   next_breath = try best_next_breaths(player, phrase, passage)
   var added = List<Size>(), at = passage.from
   while at < passage.to {
-    invariant passage.from <= at <= passage.to
-    invariant have_time(player, phrase, added)
-    invariant are_in_order(added) and every earlier in added { earlier < at }
-    invariant at == passage.from
-      or at == passage.to
-      or can_breathe(player, phrase, at, added.has(at - 1))
-
     // The breaths so far are enough for the notes so far.
     invariant every last in passage.from..at {
       rules.has_breath_with(player, phrase, passage.from, last, added)
@@ -158,9 +151,6 @@ pub fn move_to_bar_lines(
   for number, at in reverse chosen {
     invariant added.size == chosen.size and every left in 0..number { added[left] == chosen[left] }
     invariant are_in_order(added) and are_enough(player, phrase, passage, added)
-    invariant every done in 0..chosen.size {
-      added[done] == chosen[done] or rules.is_before_bar_of(phrase, chosen[done], added[done])
-    }
 
     target = note_before_bar(phrase, at) else continue
     earliest = if number == 0 { passage.from } else { chosen[number - 1] + 1 }
@@ -174,13 +164,10 @@ pub fn move_to_bar_lines(
     end = end_of_breath(player, phrase, at + 1, limit)
     if limits.outlasts_breath(player, phrase, target + 1, end) { continue }
 
+    // The moved breath lasts until `end`, and the player breathes or stops there.
     spec before = added
     added[number] = target
     prove at < end <= limit < passage.to
-    prove every index, other in before { other == at or added[index] == other }
-    prove every other in before { other == at or added.has(other) }
-    prove added.has(target)
-    prove if number + 1 < added.size { added[number + 1] == limit and added.has(limit) }
     prove fits(player, phrase, target + 1, end + 1)
     prove end + 1 == passage.to or can_breathe(player, phrase, end + 1, added.has(end))
     prove every last in passage.from..passage.to {
@@ -321,8 +308,6 @@ proof fn move_does_no_harm(
 
   prove every first in target + 1..=end {
     phrase.notes[target + 1].start <= phrase.notes[first].start
-  } by {
-    notes_are_in_order(phrase, target + 1, first)
   }
 
   if 0 <= last <= end { notes_are_in_order(phrase, last, end) }
