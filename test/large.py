@@ -59,6 +59,15 @@ try:
     type_and_wait("\x14", f"+{BARS // 4 - 1} breaths")
     type_and_wait("\r", "+v")
 
+    # A breath lasts for 13 beats, so each is chosen a beat after a bar line. It can move back only
+    # because the next one does.
+    type_and_wait("\x12\x15", "Type a phrase")
+    long_bars = 4 * BARS // 13 - 1
+    moving = "6 " * 12 + ("| " + "6 " * 13) * long_bars
+    type_and_wait(f"\x1b[200~{moving}\x1b[201~", f"+{long_bars} breaths")
+    type_and_wait("\r", "+v")
+    type_and_wait("\x1b[F", f"{12 + 13 * (long_bars - 1)}.")
+
     # Nobody can make the leap in the middle, so everyone pairs with everyone.
     type_and_wait("\x12\x15", "Type a phrase")
     type_and_wait(f"\x1b[200~{bars} 0 1'' 1' {bars}\x1b[201~", f"{INSTRUMENTS**2:,} pairs")
