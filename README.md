@@ -42,7 +42,7 @@ The key is the pitch of step 1, such as `D`, `Bb` or `G3`. With no number, it's 
 | `5_`, `5__` | Half a beat and a quarter, down to four `_` |
 | `5.`, `5..`, `5_t` | Dotted, twice dotted, and one note of a triplet |
 | `5 -`, `5~5_` | A beat longer, and a tie |
-| `v`, `\|` | A breath mark, and a bar line, which is only for the eye |
+| `v`, `\|` | A breath mark, and a bar line, which only affects where added breaths go |
 | `(5 6 1')` | A slur, inside which no breath is added |
 
 A note is in a slur if any of its digits is, so `(5 6) -` and `5~(5 6)` are fine. A slur may cross bar lines, and changes no pitch, length, number or limit. It has to hold a digit, and can't hold a rest, a `v` or another slur. That, or a parenthesis with no partner, is a mistake whether added breaths are on or off.
@@ -57,7 +57,17 @@ A note's room is the time from its start to the start of the next. Among the cho
 3. then the fewest after the other notes;
 4. then the latest first breath, then the latest second, and so on.
 
-A player's row gives their count, such as `+3 breaths`. Opened, their part shows each as `+v`, and a line below the music gives those notes' numbers. Your phrase is never changed. Each player of a pair gets breaths for their own passage, at each handover. Ctrl-X judges each instrument as though it breathed at every place where it may.
+Each breath then moves back to the line that begins its bar, which is the last `|` before the end of its note, so that it follows the last note before that line. At 60, with a breath of 6 seconds, `5 6 5 6 | 5 6 5 6` has its breath chosen after note 6, and gets it after note 4. A breath stays where it was chosen if:
+- it's at a bar line already, with a `|` between the end of its note and the start of the next;
+- there's no earlier bar line, or this player has no note before that line;
+- that line is inside a held or tied note, or between two notes of one slur;
+- the last note before that line has less room than the breath's own note;
+- an earlier added breath was chosen in the same bar, or at the line that begins it; or
+- the player couldn't last from that line to their next breath, wherever that one ends up, or to the end of their passage.
+
+No breath moves forward, and your own marks and rests never move. Bar lines make no difference to who's listed, in what order, or with how many breaths.
+
+A player's row gives their count, such as `+3 breaths`. Opened, their part shows each as `+v` where it ends up, and a line below the music gives those notes' numbers. Your phrase is never changed. Each player of a pair gets breaths for their own passage, at each handover. Ctrl-X judges each instrument as though it breathed at every place where it may.
 
 ## The orchestra's file
 
@@ -101,7 +111,7 @@ A `missing` or `awkward` line may have one reason, after its notes. The reason o
 These hold for any instruments and any phrase. src/notation.stet says what the signs mean, and src/rules.stet says what "within the limits" means.
 
 **The phrase.** This starts once the text has been cut into signs, such as `b7,_` or `~`.
-- The notes have exactly the pitches, lengths, rests, breath marks and slurs that the signs call for, and each is numbered at the digit that begins it.
+- The notes have exactly the pitches, lengths, rests, breath marks and slurs that the signs call for, and each is numbered at the digit that begins it. Each bar line falls at the time where it was typed.
 - The signs are refused exactly when a `-`, `~`, `v` or parenthesis is out of place, a slur holds a rest, or a note is outside C0 to B9.
 
 **The search.** This starts from instruments that have already been read.
@@ -109,7 +119,8 @@ These hold for any instruments and any phrase. src/notation.stet says what the s
 - Every instrument that can play the phrase alone is suggested. "Any shift" allows every shift that could work.
 - Pairs are suggested only when there's no such instrument, and then every pair that can hand over once at a rest is.
 - With added breaths on, those two cover every soloist and pair who could manage with any allowed choice of them.
-- The breaths that are chosen for a listed player or an alternative keep them within all of their limits, on just those and your own. None is inside a slur, and there are none while the setting is off. That they're the best choice is only tested.
+- The breaths that a listed player or an alternative ends up with keep them within all of their limits, on just those and your own. None is inside a slur, and there are none while the setting is off. That they're the best choice is only tested.
+- A player ends up with as many added breaths as were chosen, each after a different note. Each is where it was chosen, or else has moved back to the line that begins its bar, so with no bar lines none moves. One that was at a bar line stays, and so does one whose line is inside a note. The rest of which ones move is only tested.
 - A pair gives each note to exactly one of its two players, and changes player at a rest.
 - Every player who's listed has the smallest shift that suits their notes, upward if there's a tie. A pair has the handover that needs the least shifting, then the most even, and then the earliest.
 - The list puts the least shifted first, then the least awkward, then the one that was given the fewest added breaths, and then follows the file.
@@ -125,6 +136,7 @@ These hold for any instruments and any phrase. src/notation.stet says what the s
 - **Cutting the text into signs,** and reading the key and the names of pitches. Drawn music is typed and read back, and every text of up to five characters from a small alphabet is compared with a lookup. Each character up to U+FFFF is tried, to see that one which is refused is pointed out, with its code if it's outside ASCII.
 - **Reading the file,** which includes that each note listed as missing or awkward takes effect or gets the file refused, and that a flat step is never taken for the note B. Drawn instruments are written out and read back, every letter, accidental and digit is tried as a note, every short run of brackets of either width is tried in a name and a reason, and every kind of line break is tried at each place in a file.
 - **Which breaths are added.** The choice is compared with trying every one, written in as a `v`, on random phrases of up to ten notes and on every run of seven short, middling and long notes.
+- **Which breaths move to a bar line.** Each reason to stay has examples. On small random phrases, the result is compared with a model that tries every way of moving them, and so are the list and its counts.
 - **The keys, and all that's drawn,** which includes choosing a player's signs, stating the shift, and placing the marks, the slurs and each `+v`. On small random orchestras, at each Ctrl-O and Ctrl-T setting, a test opens every row, steps through its alternatives and compares the screen with a plain model. The search, and the number of soloists that Ctrl-T would add, are compared with that model too. Ctrl-R, Ctrl-O, Ctrl-T, Ctrl-X and ? are tried on every screen.
 - **On fixed examples alone:** the beams and octave dots, the wording of mistakes and of the reasons at Ctrl-X, fitting a row into 80 columns, and reading the file again at Ctrl-R.
 - **Size.** A script pastes 10,000 notes into the built program with 100 instruments, with added breaths off and on, which takes it about a second each time.
