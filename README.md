@@ -108,7 +108,7 @@ A `missing` or `awkward` line may have one reason, after its notes. The reason o
 
 ## What's proved
 
-These hold for any instruments and any phrase. src/notation.stet says what the signs mean, and src/rules.stet says what "within the limits" means.
+These hold for any instruments and any phrase. They say that an answer is right, and rule out a crash only where they say so. src/notation.stet says what the signs mean, and src/rules.stet says what "within the limits" means.
 
 **The phrase.** This starts once the text has been cut into signs, such as `b7,_` or `~`.
 - The notes have exactly the pitches, lengths, rests, breath marks and slurs that the signs call for, and each is numbered at the digit that begins it. Each bar line falls at the time where it was typed.
@@ -118,18 +118,25 @@ These hold for any instruments and any phrase. src/notation.stet says what the s
 - Whoever is suggested is within all of their limits on range, missing notes, speed, leaps and breath, with one octave shift for their whole passage. A breath mark counts only if it leaves its note as long as their speed asks, for a soloist, a pair and their alternatives alike.
 - Every instrument that can play the phrase alone is suggested. "Any shift" allows every shift that could work.
 - Pairs are suggested only when there's no such instrument, and then every pair that can hand over once at a rest is.
-- With added breaths on, those two cover every soloist and pair who could manage with any allowed choice of them.
-- The breaths that a listed player or an alternative ends up with keep them within all of their limits, on just those and your own. None is inside a slur, and there are none while the setting is off. That they're the best choice is only tested.
-- A player ends up with as many added breaths as were chosen, each after a different note. Each is where it was chosen, or else has moved back to the line that begins its bar, so with no bar lines none moves. One that was at a bar line stays, and so does one whose line is inside a note. The rest of which ones move is only tested.
 - A pair gives each note to exactly one of its two players, and changes player at a rest.
 - Every player who's listed has the smallest shift that suits their notes, upward if there's a tie. A pair has the handover that needs the least shifting, then the most even, and then the earliest.
 - The list puts the least shifted first, then the least awkward, then the one that was given the fewest added breaths, and then follows the file.
 - A soloist's alternatives are exactly the octaves that they can manage, and a pair's are exactly the rests at which they can hand over.
 
+**Added breaths.** These hold for soloists, pairs and their alternatives.
+- With added breaths on, no soloist is left out who could manage with some allowed choice of them, nor any pair when there's no soloist. With them off, none is added.
+- A player is within all of their limits on just your breaths and the added ones, where those end up.
+- No breath is added between two notes of one slur. A note is in a slur only if one of its digits is, so `5 (- 6)` can get a breath before the 6.
+- Moving breaths to bar lines never adds one, loses one or puts two after the same note.
+- A breath either stays where it was chosen, or moves back to the line that begins its bar. It stays if it's at a bar line already, if its bar has no line before it, or if that line is inside a note.
+
+It's only tested that the breaths are the best choice, with none that isn't needed, that bar lines play no part in choosing them, and that they move in just the cases given under "Added breaths" above.
+
 **The interface.** This stops short of the keys and the drawing.
 - The list is always the search's answer for the phrase, key, tempo, Ctrl-O and Ctrl-T settings and instruments that the program now holds. If any of those can't be read, there's no list.
-- Opening an entry starts at the players, notes and shifts that were listed, and whatever is open is within the limits. Working out its alternatives and finding it among them can't panic, short of an overflow in a phrase of some 800 million beats.
-- Each of a player's notes that's handed to the engraver gets the pitch that it really sounds at, and a mark exactly if that pitch is awkward. Spelling the pitch's name and numbering the mark are only tested.
+- Opening an entry starts at the players, notes and shifts that were listed, and whatever is open is within the limits. That Left and Right then reach every alternative is only tested.
+- Working out an entry's alternatives can't crash, unless the phrase lasts some 800 million beats.
+- In an opened part, each note is given the pitch that it really sounds at, and a mark exactly if that pitch is awkward. Picking out the player's notes, spelling the pitches and numbering the marks are only tested.
 
 ## What's only tested
 
@@ -137,8 +144,6 @@ These hold for any instruments and any phrase. src/notation.stet says what the s
 - **Reading the file,** which includes that each note listed as missing or awkward takes effect or gets the file refused, and that a flat step is never taken for the note B. Drawn instruments are written out and read back, every letter, accidental and digit is tried as a note, every short run of brackets of either width is tried in a name and a reason, and every kind of line break is tried at each place in a file.
 - **Which breaths are added.** The choice is compared with trying every one, written in as a `v`, on random phrases of up to ten notes and on every run of seven short, middling and long notes.
 - **Which breaths move to a bar line.** Each reason to stay has examples. On small random phrases, the result is compared with a model that tries every way of moving them, and so are the list and its counts.
-- **The keys, and all that's drawn,** which includes choosing a player's signs, stating the shift, and placing the marks, the slurs and each `+v`. On small random orchestras, at each Ctrl-O and Ctrl-T setting, a test opens every row, steps through its alternatives and compares the screen with a plain model. The search, and the number of soloists that Ctrl-T would add, are compared with that model too. Ctrl-R, Ctrl-O, Ctrl-T, Ctrl-X and ? are tried on every screen.
-- **On fixed examples alone:** the beams and octave dots, the wording of mistakes and of the reasons at Ctrl-X, fitting a row into 80 columns, and reading the file again at Ctrl-R.
+- **The keys, and all that's drawn,** which includes choosing a player's signs, stating the shift, and placing the marks, the slurs and each `+v`. On small random orchestras, at each Ctrl-O and Ctrl-T setting, a test opens every row, steps through its alternatives and compares the screen with a plain model. The search, the instruments that Ctrl-X names, and the number of soloists that Ctrl-T would add are compared with that model too. Ctrl-R, Ctrl-O, Ctrl-T, Ctrl-X and ? are tried on every screen.
+- **On fixed examples alone:** the beams and octave dots, the wording of mistakes, the octave, note and reason that Ctrl-X gives, fitting a row into 80 columns, and reading the file again at Ctrl-R.
 - **Size.** A script pastes 10,000 notes into the built program with 100 instruments, with added breaths off and on, which takes it about a second each time.
-
-Indexes and arithmetic that aren't proved safe are checked at run time, and the claims other than the one about panics only cover calls that return.
