@@ -468,3 +468,33 @@ test "each player of a pair has their breath moved within their own passage" wit
     expect opened.contains("after note 4.") and opened.contains("after note {note}.")
   })
 }
+
+test "a slur that opens on a dash holds that dash's note" with scenarios {
+  phrase = each("(5 6 5 6) 5 (- 6 5 6 5 6)", "(5 6 5 6) (- 5 6)")
+  scenarios.run(main.main, autostart: false, () => {
+    expect screen_after(start_breathing(phrase, breath: 6), "").contains(nobody)
+  })
+}
+
+test "a held note gets its breath outside the slur" with scenarios {
+  (phrase, music) = each(
+    ("5 6 5 6 5 (- 6) 5", "5 6 5 6 +v 5 ( – 6 ) 5"),
+    ("(5 6 5 6) - (5 6)", "( 5 6 5 6 ) – +v ( 5 6 )"),
+  )
+  scenarios.run(main.main, autostart: false, () => {
+    opened = screen_after(start_breathing(phrase, breath: 6), "\r")
+    expect opened.contains(music) and opened.contains("Added breath after note 4.")
+  })
+}
+
+test "a slur can't hold a rest's dash, or nothing but a dash" with scenarios {
+  (phrase, message) =
+    each(("0 (- 5 6)", "a slur can't hold a rest"), ("5 (-) 6", "a slur goes around notes"))
+  scenarios.run(main.main, autostart: false, () => {
+    program = start_breathing(phrase, breath: 6)
+    for keys in ["", add_breaths] {
+      screen = screen_after(program, keys)
+      expect screen.contains(message) and not screen.contains("Qudi")
+    }
+  })
+}
