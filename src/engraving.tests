@@ -1,4 +1,4 @@
-import ./fixtures { orchestra_of }
+import ./fixtures { orchestra_of, slurred_phrases }
 import ./limits { Passage }
 import ./score
 
@@ -54,4 +54,21 @@ test "an added breath is drawn after all of its note, and outside a slur" {
   )
   lines = drawn(text, Passage { from: 0, to: 5, shift: 0 }, adds_breaths: true)
   expect lines[1].words().list().join(" ") == digits
+}
+
+test "in every short phrase, no added breath is drawn between a slur's parentheses" {
+  (size, seconds) = (each(1..=7), each(1..=3))
+  orchestra = orchestra_of("[Qudi]; range: C0-B9; breath: {seconds} seconds")
+  for text in slurred_phrases(size) {
+    parsed = score.parse(text, 50, 60) catch _ { continue }
+    query = Query { orchestra, phrase: parsed.phrase, max_shift: 0, adds_breaths: true }
+    part = query.whole_phrase(0, 0)
+    if not query.can_play(part) { continue }
+
+    music =
+      draw(query, parsed.written, part, 80).flat_map(line => line.map(run => run.text)).join("")
+    slurs = music.split('(').list()[1..].map(after => after.cut(')').0)
+    expect (text, slurs.any(slur => slur.contains("+v"))) == (text, false)
+    expect music.count("+v") == query.added_breaths(part).size
+  }
 }

@@ -13,3 +13,16 @@ pub fn orchestra_of(lines: Str) -> List<Instrument> {
 pub fn phrase_of(text: Str, tempo: Tempo = 60) -> Phrase {
   (score.parse(text, 48, tempo) catch mistake { panic("{mistake.message}") }).phrase
 }
+
+// Every row of this many signs in which the parentheses take turns. Many have some other mistake.
+pub fn slurred_phrases(size: Size) -> List<Text> {
+  var texts: List<Text> = [""]
+  for _ in 0..size {
+    texts = texts.flat_map(text => {
+      parenthesis = if text.count("(") > text.count(")") { ")" } else { "(" }
+      ["5", "-", "~", "0", "|", parenthesis].map(sign => "{text}{sign}")
+    })
+  }
+
+  texts
+}

@@ -21,7 +21,8 @@ pub data Sketch {
   inhale: Small,
 }
 
-// A note and what follows it. A tied one is typed as two halves.
+// A note and what follows it. A tied one is typed as two halves. If a slur begins with it and
+// `slurs_late`, the ( comes just before its last digit or dash.
 pub data Event {
   tone: Small,
   length: Small,
@@ -30,6 +31,7 @@ pub data Event {
   is_tied: Bool,
   ends_bar: Bool,
   wants_slur: Bool,
+  slurs_late: Bool,
 }
 
 // C4, E4, G4 and E5, which are typed differently in each key.
@@ -91,8 +93,13 @@ pub fn World.signs(self, at: Int, has_added_breath: Bool = false) -> Text {
   events = @events()
   (event, is_joined, joins_next) = (events[at], is_slurred(events, at - 1), is_slurred(events, at))
   (step, (whole, half)) = (@key.steps.words().list()[event.tone], lengths[event.length])
-  var text = if joins_next and not is_joined { "( " } else { "" }
-  text.add(if event.is_tied { "{step}{half} ~ {step}{half}" } else { "{step}{whole}" })
+  held = if event.is_tied { "{step}{half} ~ {step}{half}" } else { "{step}{whole}" }
+  var pieces = held.words().list()
+  if joins_next and not is_joined {
+    pieces.insert(if event.slurs_late { pieces.size - 1 } else { 0 }, "(")
+  }
+
+  var text = pieces.join(" ")
   if is_joined and not joins_next { text.add(" )") }
   if event.is_marked { text.add(" v") }
   if has_added_breath { text.add(" +v") }

@@ -88,6 +88,17 @@ pub spec fn is_in_slur_after_digit(row: [Typed]) -> Bool {
   }
 }
 
+// Whether the row ends inside a slur that already holds some of a note's time.
+pub spec fn is_in_slur_after_sound(row: [Typed]) -> Bool {
+  last = row.last() else return false
+  if last.sign is :slur_start | :slur_end { return false }
+  if length_of(last.sign) > 0 {
+    is_in_slur(row)
+  } else {
+    is_in_slur_after_sound(row[..row.size - 1])
+  }
+}
+
 pub spec fn can_follow(before: [Typed], sign: Sign, key: Int) -> Bool {
   is_after_time = last_sign(before) is some(:figure(_) | :dash)
   is_tied = last_sign(before) is some(:tie)
@@ -96,7 +107,7 @@ pub spec fn can_follow(before: [Typed], sign: Sign, key: Int) -> Bool {
       some(pitch) => 0 <= pitch <= 119 and (not is_tied or last_pitch(before, key) == pitch)
       none => not is_tied and not is_in_slur(before)
     }
-    :dash => is_after_time
+    :dash => is_after_time and (last_pitch(before, key) is not none or not is_in_slur(before))
     :tie => is_after_time and last_pitch(before, key) is not none
     :breath => is_after_time and last_pitch(before, key) is not none and not is_in_slur(before)
     :bar => true
@@ -130,7 +141,7 @@ pub spec fn tones(row: [Typed], key: Int) -> [Tone] {
         start: total_length(before),
         end,
         has_breath_mark: false,
-        continues_slur: is_in_slur_after_digit(before),
+        continues_slur: is_in_slur_after_sound(before),
       },
     ]
   }

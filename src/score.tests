@@ -1,4 +1,5 @@
 import random
+import ./fixtures { slurred_phrases }
 
 // Describes each note, in the key of D, with its start and end in quarters of a beat.
 fn notes_in(text: Str) -> Text {
@@ -78,10 +79,14 @@ test "a slur's mistakes are pointed out" {
 
 const slur_pieces: List<Text> = ["5", "0", "-", "~", "v", "(", ")"]
 
-// Whether the parentheses take turns, and each two enclose a digit, but no rest or breath mark.
+// Whether the parentheses take turns, and each two enclose a digit, but no breath mark and none of
+// a rest.
 fn has_proper_slurs(text: Str) -> Bool {
   parts = text.split('(').list()
-  not parts[0].contains(")") and parts[1..].all(part => {
+  opens_in_rest = List
+    .filled_by(text.size, dashes => "0{"-".repeat(dashes)}(-")
+    .any(opening => text.contains(opening))
+  not parts[0].contains(")") and not opens_in_rest and parts[1..].all(part => {
     inside = part.cut(')').0
     part.count(")") == 1 and inside.has('5') and not inside.has('0') and not inside.has('v')
   })
@@ -96,6 +101,23 @@ test "in every short phrase, slurs are either refused or change no pitch, length
     (read, bare) = (notes_in(text), notes_in(text.replace("(", "").replace(")", "")))
     is_mistake = bare.contains(":") or not has_proper_slurs(text)
     expect (text, if is_mistake { read.contains(":") } else { read == bare }) == (text, true)
+  }
+}
+
+test "in every short phrase, two notes are slurred just if no v could be typed between them" {
+  for text in slurred_phrases(each(1..=7)) {
+    notes = (parse(text, 50, 60) catch _ { continue }).phrase.notes
+    var could_be_marked = Set<Int>()
+    for at in 0..=text.size {
+      marked = parse("{text[..at]}v{text[at..]}", 50, 60) catch _ { continue }
+      could_be_marked.add(
+        marked.phrase.notes.find_where(note => note.has_breath_mark) else panic("it has a mark")
+      )
+    }
+
+    for at in 1..notes.size {
+      expect (text, notes[at].continues_slur) == (text, not could_be_marked.has(at - 1))
+    }
   }
 }
 
