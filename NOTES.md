@@ -23,6 +23,7 @@ The ticket "Put an added breath at the bar line" lists when a breath stays, and 
 15. Moving added breaths to bar lines never changes who is listed, in what order, or with how many added breaths.
 16. In a phrase with no bar lines, every added breath stays where it was chosen.
 17. No added breath moves forward, and my own marks and rests never move.
+18. No added breath is ever drawn between the parentheses of a slur.
 
 ## Other rules
 - The list puts the least shifted first, then those with the fewest awkward notes, then those with the fewest added breaths (a pair's together), and then follows the file's order, by a pair's first player and then its second. A player who could go equally far up or down is shifted up.
@@ -35,7 +36,7 @@ The ticket "Put an added breath at the bar line" lists when a breath stays, and 
 - A player starts a passage with a full breath, and owes nothing to the other player's last note. A rest that's too short to breathe in counts toward the breath.
 - Added breaths play no part in choosing a shift or a handover, beyond making more of them work.
 - An added breath moves back to the line that begins its bar, or not at all. Whether the player would last from there is judged by where their next breath ends up, so one breath's move can allow the move of the one before it. A breath that has to stay holds back no others, unless they need it to move.
-- Only digits decide what's in a slur. So `5 (- 6)` doesn't slur its two notes, `0 (- 5 6)` doesn't hold a rest, and `(5 6)~(6 5)` has a note that's in two slurs. A slur may hold a single note.
+- A note may be in two slurs, as in `(5 6)~(6 5)` and `(5 6) (- 5)`. A slur may hold a single note.
 - Only `(` and `)` make a slur. Full-width parentheses in the phrase are a mistake.
 - Notes are numbered from 1 through the whole phrase. Rests have no number, and tied notes share one.
 - A long name is cut off in the list, at about 30 columns of 80, or sooner if the rest of its row needs the room. Opening the entry shows all of it.

@@ -45,7 +45,7 @@ The key is the pitch of step 1, such as `D`, `Bb` or `G3`. With no number, it's 
 | `v`, `\|` | A breath mark, and a bar line, which only affects where added breaths go |
 | `(5 6 1')` | A slur, inside which no breath is added |
 
-A note is in a slur if any of its digits is, so `(5 6) -` and `5~(5 6)` are fine. A slur may cross bar lines, and changes no pitch, length, number or limit. It has to hold a digit, and can't hold a rest, a `v` or another slur. That, or a parenthesis with no partner, is a mistake whether added breaths are on or off.
+A note is in a slur if any of its digits or dashes is, so `(5 6) -`, `5~(5 6)` and `5 (- 6)` each slur two notes. A slur may cross bar lines, and changes no pitch, length, number or limit. It has to hold a digit, and can't hold a rest, a rest's dash, a `v` or another slur. That, or a parenthesis with no partner, is a mistake whether added breaths are on or off.
 
 ## Added breaths
 
@@ -112,7 +112,7 @@ These hold for any instruments and any phrase. They say that an answer is right,
 
 **The phrase.** This starts once the text has been cut into signs, such as `b7,_` or `~`.
 - The notes have exactly the pitches, lengths, rests, breath marks and slurs that the signs call for, and each is numbered at the digit that begins it. Each bar line falls at the time where it was typed.
-- The signs are refused exactly when a `-`, `~`, `v` or parenthesis is out of place, a slur holds a rest, or a note is outside C0 to B9.
+- The signs are refused exactly when a `-`, `~`, `v` or parenthesis is out of place, a slur holds a rest or its dash, or a note is outside C0 to B9.
 
 **The search.** This starts from instruments that have already been read.
 - Whoever is suggested is within all of their limits on range, missing notes, speed, leaps and breath, with one octave shift for their whole passage. A breath mark counts only if it leaves its note as long as their speed asks, for a soloist, a pair and their alternatives alike.
@@ -126,7 +126,7 @@ These hold for any instruments and any phrase. They say that an answer is right,
 **Added breaths.** These hold for soloists, pairs and their alternatives.
 - With added breaths on, no soloist is left out who could manage with some allowed choice of them, nor any pair when there's no soloist. With them off, none is added.
 - A player is within all of their limits on just your breaths and the added ones, where those end up.
-- No breath is added between two notes of one slur. A note is in a slur only if one of its digits is, so `5 (- 6)` can get a breath before the 6.
+- No breath is added between two notes of one slur. That its `+v` is then drawn outside the parentheses is only tested, on every phrase of up to seven signs.
 - Moving breaths to bar lines never adds one, loses one or puts two after the same note.
 - A breath either stays where it was chosen, or moves back to the line that begins its bar. It stays if it's at a bar line already, if its bar has no line before it, or if that line is inside a note.
 

@@ -41,9 +41,14 @@ test "no width loses a note or a mark" {
 }
 
 test "a slur's ends are shown, to the player whose notes it holds" {
-  text = each("(1 2) 0 - (3 4)", "(1 2) 0 (- 3 4)")
+  text = "(1 2) 0 - (3 4)"
   expect drawn(text, Passage { from: 0, to: 2, shift: 0 }) == ["", "( 1  2  ) 0 –", "  D4 E4"]
   expect drawn(text, Passage { from: 2, to: 4, shift: 0 }) == ["", "( 3   4  )", "  F#4 G4"]
+
+  // The slur opens before the first player's signs have ended.
+  early = "(1 2) 0 (| 3 4)"
+  expect drawn(early, Passage { from: 0, to: 2, shift: 0 }) == ["", "( 1  2  ) 0 │", "  D4 E4"]
+  expect drawn(early, Passage { from: 2, to: 4, shift: 0 }) == ["", "( 3   4  )", "  F#4 G4"]
 }
 
 test "an added breath is drawn after all of its note, and outside a slur" {

@@ -21,7 +21,8 @@ type Reader {
   open_slur: Slur? = none,
 }
 
-type Slur { column: Int, has_digit: Bool = false }
+// A slur holds a note once it has any of that note's digits or dashes.
+type Slur { column: Int, has_digit: Bool = false, holds_note: Bool = false }
 
 const tie_rule = "~ ties two notes of the same pitch, as in 5~5_"
 
@@ -66,7 +67,8 @@ spec fn Reader.has_read(self, row: [Typed]) -> Bool {
     and last_sign is not some(:bar | :slur_start | :slur_end)
     and (@open_tie_column is not none) == (last_sign is some(:tie))
     and (@open_slur is not none) == notation.is_in_slur(row)
-    and @is_slurring() == notation.is_in_slur_after_digit(row)
+    and (@open_slur is some(slur) and slur.has_digit) == notation.is_in_slur_after_digit(row)
+    and @is_slurring() == notation.is_in_slur_after_sound(row)
     and match notation.last_pitch(row, @key) {
       some(pitch) => @notes.last() is some(last)
         and last.pitch == pitch
@@ -115,7 +117,7 @@ fn Reader.add(edit self, typed: Typed, before: ProofOnly<List<Typed>>) -> Role {
   match typed.sign {
     :figure(figure) => {
       role = @add_figure(figure, column)
-      if edit @open_slur is some(slur) { slur.has_digit = true }
+      if edit @open_slur is some(slur) { slur = Slur { ..slur, has_digit: true, holds_note: true } }
       role
     }
     :bar => {
@@ -142,6 +144,8 @@ fn Reader.add(edit self, typed: Typed, before: ProofOnly<List<Typed>>) -> Role {
         fail Mistake { column, message: "- goes after the note or rest that it lengthens" }
       }
 
+      if @held_note() is none { @refuse_in_slur("a rest", column) }
+      if edit @open_slur is some(slur) { slur.holds_note = true }
       @lengthen(ticks_per_beat)
     }
     :tie => {
@@ -210,8 +214,8 @@ fn Reader.refuse_open_tie(self) {
   if @open_tie_column is some(column) { fail Mistake { column, message: tie_rule } }
 }
 
-// Whether a slur holds the last digit, and will hold the next.
-fn Reader.is_slurring(self) -> Bool { @open_slur is some(slur) and slur.has_digit }
+// Whether a slur holds the last note, and will hold the next.
+fn Reader.is_slurring(self) -> Bool { @open_slur is some(slur) and slur.holds_note }
 
 fn Reader.refuse_in_slur(self, what: Str, column: Int) {
   if @open_slur is not none { fail Mistake { column, message: "a slur can't hold {what}" } }

@@ -60,12 +60,14 @@ fn slurred_in(text: Str) -> List<Int> {
   List.filled_by(notes.size, at => at + 1).filter(number => notes[number - 1].continues_slur)
 }
 
-test "a slur joins the notes that have a digit in it, even across a bar line" {
+test "a slur joins the notes that have a digit or a dash in it, even across a bar line" {
   expect slurred_in(each("5 (6 5 | 6) 5", "5 6~(6 5 6) 5", "5 (6 5 6) - 5", "5 (6 5 6~)6 5"))
     == [3, 4]
   expect slurred_in("(5 6)(5 6)") == [2, 4]
   expect slurred_in("(5 6)~(6 5)") == [2, 3]
-  expect slurred_in(each("5 (6) 5", "5 (- 6)", "(5~5) 6", "0 (- 5)v 6")) == []
+  expect slurred_in(each("5 (- 6) 5", "5 - (| - 6) 5")) == [2]
+  expect slurred_in("(5 6) (- 5 6)") == [2, 3, 4]
+  expect slurred_in(each("5 (6) 5", "5 - (| 6)", "(5~5) 6", "0 - (5)v 6")) == []
 }
 
 test "a slur's mistakes are pointed out" {
@@ -73,7 +75,7 @@ test "a slur's mistakes are pointed out" {
   expect notes_in(each("5 6)", "(5))")) == "4: this ) has no ( to begin its slur"
   expect notes_in(each("5 () 6", "5 (- |) 6")) == "3: a slur goes around notes, as in (5 6)"
   expect notes_in("(5 (6 5) 6)") == "4: a slur can't hold another slur"
-  expect notes_in(each("(5 0 6)", "5 (0)")) == "4: a slur can't hold a rest"
+  expect notes_in(each("(5 0 6)", "5 (0)", "0 (- 5)v 6")) == "4: a slur can't hold a rest"
   expect notes_in(each("(5v 6)", "5(v 6)", "(5v)")) == "3: a slur can't hold a breath mark"
 }
 
