@@ -498,3 +498,36 @@ test "a slur can't hold a rest's dash, or nothing but a dash" with scenarios {
     }
   })
 }
+
+// Starts with added breaths off, as written, at 60, and with a breath of 6 seconds.
+fn start_unaided(phrase: Str, inhale: Str = "0.25", before: Str = "") -> HostProcess {
+  program = start_breathing(phrase, inhale, before, breath: 6)
+  _ = screen_after(program, add_breaths)
+  program
+}
+
+test "the time that a mark takes from its note doesn't count as playing" with scenarios {
+  (inhale, phrase, shown) = each(
+    ("0.25", "5 6 5 6 5 6~6__ v 5 6", "Qudi as written"),
+    ("0.25", "5 6 5 6 5 6~6___ v 0___ 5 6", "Qudi as written"),
+    ("0.249", "5 6 5 6 5 6~6__ v 5 6", nobody),
+    ("0.25", "5 6 5 6 5 6~6__ v", nobody),
+    ("0.25", "5 6 5 6 5 6~6__ v 0___ 5 6", nobody),
+    ("0.25", "5 6 5 6 5 6~6__ v 0 5 6", nobody),
+    ("0.25", "5 6 5 6 5 6 5__ v 6", nobody),
+  )
+  scenarios.run(main.main, autostart: false, () => {
+    program = start_unaided(phrase, inhale)
+    expect screen_after(program, "").contains(shown)
+    expect screen_after(program, "\x18").contains("runs past a breath of 6 s") == (shown == nobody)
+  })
+}
+
+test "nor does the time that an added breath takes" with scenarios {
+  (phrase, note) =
+    each(("(5 6 5 6 5 6~6__) 5 6", 6), ("5 6 5 6 5 6~6__ 5 6", 6), ("5 6 5 6 5 6~6__", 5))
+  scenarios.run(main.main, autostart: false, () => {
+    opened = screen_after(start_breathing(phrase, breath: 6), "\r")
+    expect opened.contains("Added breath after note {note}.")
+  })
+}
