@@ -29,7 +29,7 @@ pub fn choose(player: Instrument, phrase: Phrase, passage: Passage) -> List<Size
   while at < passage.to {
     // The breaths so far are enough for the notes so far.
     invariant every last in passage.from..at {
-      rules.has_breath_with(player, phrase, passage.from, last, added)
+      rules.has_breath_with(player, phrase, passage.from, passage.to, last, added)
     }
 
     spec (start, before) = (at, added)
@@ -39,15 +39,15 @@ pub fn choose(player: Instrument, phrase: Phrase, passage: Passage) -> List<Size
     }
 
     prove every last in passage.from..start {
-      rules.has_breath_with(player, phrase, passage.from, last, added)
+      rules.has_breath_with(player, phrase, passage.from, passage.to, last, added)
     } by {
-      more_breaths_do_no_harm(player, phrase, passage.from, last, before, added)
+      more_breaths_do_no_harm(player, phrase, passage, last, before, added)
     }
 
     prove every last in start..at {
-      rules.has_breath_with(player, phrase, passage.from, last, added)
+      rules.has_breath_with(player, phrase, passage.from, passage.to, last, added)
     } by {
-      breath_covers_its_notes(player, phrase, passage.from, start, last, at, added)
+      breath_covers_its_notes(player, phrase, passage, start, last, at, added)
     }
   }
 
@@ -60,7 +60,8 @@ fn best_next_breaths(player: Instrument, phrase: Phrase, passage: Passage) -> Li
   require passage.to <= phrase.notes.size
   claim if result is some(next) {
     next.size == passage.to and every at in passage.from..passage.to {
-      is_stop(player, phrase, at, next[at], passage.to) and fits(player, phrase, at, next[at])
+      is_stop(player, phrase, at, next[at], passage.to)
+        and fits(player, phrase, at, next[at], passage.to)
     }
   }
 
@@ -76,12 +77,13 @@ fn best_next_breaths(player: Instrument, phrase: Phrase, passage: Passage) -> Li
   for at in reverse passage.from..passage.to {
     invariant every done in at..passage.to {
       is_stop(player, phrase, done, next_breath[done], passage.to)
-        and fits(player, phrase, done, next_breath[done])
+        and fits(player, phrase, done, next_breath[done], passage.to)
     }
 
     invariant every stop in stops { is_stop(player, phrase, at - 1, stop.at, passage.to) }
-    invariant stops.last() is some(earliest)
-      and every between in at..earliest.at { not can_breathe(player, phrase, between, true) }
+    invariant stops.last() is some(earliest) and every between in at..earliest.at {
+      not rules.can_breathe_before(player, phrase, between, true)
+    }
 
     // If the passage can be played, the nearest stop is in reach, so one is always left.
     spec is_playable =
@@ -168,10 +170,10 @@ pub fn move_to_bar_lines(
     spec before = added
     added[number] = target
     prove at < end <= limit < passage.to
-    prove fits(player, phrase, target + 1, end + 1)
-    prove end + 1 == passage.to or can_breathe(player, phrase, end + 1, added.has(end))
+    prove fits(player, phrase, target + 1, end + 1, passage.to)
+    prove end + 1 == passage.to or rules.can_breathe_before(player, phrase, end + 1, added.has(end))
     prove every last in passage.from..passage.to {
-      rules.has_breath_with(player, phrase, passage.from, last, added)
+      rules.has_breath_with(player, phrase, passage.from, passage.to, last, added)
     } by {
       move_does_no_harm(player, phrase, passage, last, before, added, at, target, end)
     }
@@ -224,62 +226,49 @@ spec fn are_enough(player: Instrument, phrase: Phrase, passage: Passage, added: 
   rules.are_allowed_breaths(phrase, passage.from, passage.to, added)
     and have_time(player, phrase, added)
     and every last in passage.from..passage.to {
-      rules.has_breath_with(player, phrase, passage.from, last, added)
+      rules.has_breath_with(player, phrase, passage.from, passage.to, last, added)
     }
-}
-
-spec fn can_breathe(player: Instrument, phrase: Phrase, at: Int, is_added: Bool) -> Bool {
-  0 < at < phrase.notes.size
-    and rules.can_breathe_between(
-      player,
-      phrase.tempo,
-      phrase.notes[at - 1],
-      phrase.notes[at],
-      is_added,
-    )
 }
 
 // Whether a breath that begins with the note at `start` may stop before the one at `stop`.
 spec fn is_stop(player: Instrument, phrase: Phrase, start: Int, stop: Int, end: Int) -> Bool {
-  start < stop <= end and (stop == end or can_breathe(player, phrase, stop, true))
+  start < stop <= end and (stop == end or rules.can_breathe_before(player, phrase, stop, true))
 }
 
-// Whether one breath is enough for the notes in `from..to`.
-spec fn fits(player: Instrument, phrase: Phrase, from: Int, to: Int) -> Bool {
-  longest = player.breath else return true
-  0 <= from < to <= phrase.notes.size
-    and not rules.is_longer(
-      phrase.notes[to - 1].end - phrase.notes[from].start,
-      phrase.tempo,
-      longest,
-    )
+// Whether one breath is enough for the notes in `start..stop`. Another follows, unless that's
+// `end`.
+spec fn fits(player: Instrument, phrase: Phrase, start: Int, stop: Int, end: Int) -> Bool {
+  0 <= start < stop <= end <= phrase.notes.size
+    and not rules.runs_out(player, phrase, start, stop - 1, stop < end)
 }
 
 proof fn more_breaths_do_no_harm(
   player: Instrument,
   phrase: Phrase,
-  from: Int,
+  passage: Passage,
   last: Int,
   fewer: [Size],
   more: [Size],
 ) {
-  require rules.has_breath_with(player, phrase, from, last, fewer),
+  require rules.has_breath_with(player, phrase, passage.from, passage.to, last, fewer),
     every at in fewer { more.has(at) }
-  claim rules.has_breath_with(player, phrase, from, last, more)
+  claim rules.has_breath_with(player, phrase, passage.from, passage.to, last, more)
 }
 
 proof fn breath_covers_its_notes(
   player: Instrument,
   phrase: Phrase,
-  from: Int,
+  passage: Passage,
   start: Int,
   last: Int,
   stop: Int,
   added: [Size],
 ) {
-  require 0 <= from <= start <= last < stop <= phrase.notes.size, fits(player, phrase, start, stop)
-  require start == from or can_breathe(player, phrase, start, added.has(start - 1))
-  claim rules.has_breath_with(player, phrase, from, last, added)
+  require passage.from <= start <= last < stop, fits(player, phrase, start, stop, passage.to)
+  require start == passage.from
+    or rules.can_breathe_before(player, phrase, start, added.has(start - 1))
+  require stop == passage.to or rules.can_breathe_before(player, phrase, stop, added.has(stop - 1))
+  claim rules.has_breath_with(player, phrase, passage.from, passage.to, last, added)
 
   prove every first in start..=last { phrase.notes[start].start <= phrase.notes[first].start }
 
@@ -299,12 +288,12 @@ proof fn move_does_no_harm(
   end: Size,
 ) {
   require passage.from <= target < at < end < passage.to <= phrase.notes.size, last < passage.to
-  require rules.has_breath_with(player, phrase, passage.from, last, before)
+  require rules.has_breath_with(player, phrase, passage.from, passage.to, last, before)
   require after.has(target), every other in before { other == at or after.has(other) }
-  require can_breathe(player, phrase, target + 1, true)
-  require fits(player, phrase, target + 1, end + 1)
-  require end + 1 == passage.to or can_breathe(player, phrase, end + 1, after.has(end))
-  claim rules.has_breath_with(player, phrase, passage.from, last, after)
+  require rules.can_breathe_before(player, phrase, target + 1, true)
+  require fits(player, phrase, target + 1, end + 1, passage.to)
+  require end + 1 == passage.to or rules.can_breathe_before(player, phrase, end + 1, after.has(end))
+  claim rules.has_breath_with(player, phrase, passage.from, passage.to, last, after)
 
   prove every first in target + 1..=end {
     phrase.notes[target + 1].start <= phrase.notes[first].start

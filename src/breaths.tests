@@ -179,3 +179,34 @@ test "the breaths are the best for every run of seven short, middling and long n
     expect (text, choose(player, phrase, passage)) == (text, best_by_trial(player, phrase, passage))
   }
 }
+
+// Takes out the marks, and cuts short each note that a breath is taken from, to leave a rest of
+// `inhale` ticks. All that's left of a note is then time that's played.
+fn written_as_rests(phrase: Phrase, passage: Passage, inhale: Int, adds_breaths: Bool) -> Phrase {
+  var notes = phrase.notes.map(note => Note { ..note, has_breath_mark: false })
+  for at in passage.from..passage.to - 1 {
+    (note, next) = (phrase.notes[at], phrase.notes[at + 1])
+    is_marked = note.has_breath_mark or (adds_breaths and not next.continues_slur)
+    if is_marked and note.start < next.start - inhale < note.end {
+      notes[at].end = next.start - inhale
+    }
+  }
+
+  Phrase { ..phrase, notes }
+}
+
+test "a breath at a mark, or an added one, counts just as it would if it were written as a rest" (
+  line: Line,
+  skipped: Choice,
+) {
+  (seconds, inhale) = each(("0.125", 24), ("0.25", 48), ("0.5", 96))
+  player = player_with("breath: {each("1.75", "2.5", "4")} seconds; inhale: {seconds} seconds")
+  (phrase, adds_breaths) = (phrase_from(line), each(false, true))
+  for to in skipped..=line.size {
+    passage = Passage { from: skipped, to, shift: 0 }
+    with_rests = written_as_rests(phrase, passage, inhale, adds_breaths)
+    expected = limits.faults(player, with_rests, passage, false)
+    expect limits.faults(player, phrase, passage, adds_breaths) == expected
+    expect limits.can_play(player, phrase, passage, adds_breaths) == expected.is_empty()
+  }
+}

@@ -106,6 +106,12 @@ pub fn World.signs(self, at: Int, has_added_breath: Bool = false) -> Text {
   "{text}{" 0__".repeat(event.rest)}{if event.ends_bar { " |" } else { "" }}"
 }
 
+fn Sketch.breathes_after(self, event: Event, is_added: Bool) -> Bool {
+  shortest_note = if @speed > 0 { 8 >> @speed } else { 1 }
+  event.rest >= max(@inhale, 1)
+    or ((event.is_marked or is_added) and event.room() - @inhale >= shortest_note)
+}
+
 // `added` has the indexes of the events that get a breath after them.
 fn Sketch.plays(self, events: [Event], shift: Int, added: [Int]) -> Bool {
   var on_breath = 0
@@ -113,19 +119,22 @@ fn Sketch.plays(self, events: [Event], shift: Int, added: [Int]) -> Bool {
     sounding = event.sounding(shift)
     if sounding < 12 * (3 + @low) or sounding > 12 * @top_octave() + 7 { return false }
     if @lacks_e4 and sounding == 52 { return false }
-    on_breath += event.eighths()
+    breathes = at < events.size - 1 and @breathes_after(event, added.has(at))
+    on_breath += if breathes {
+      min(event.eighths(), event.room() - @inhale)
+    } else {
+      event.eighths()
+    }
+
     if @breath > 0 and on_breath > 8 * @breath { return false }
 
     next = events.get(at + 1) else break
-    apart = event.eighths() + event.rest
+    apart = event.room()
     if @speed > 0 and apart << @speed < 8 { return false }
     touches_awkward = @is_awkward(sounding) or @is_awkward(next.sounding(shift))
     if touches_awkward and @awkward_speed > 0 and apart << @awkward_speed < 8 { return false }
     distance = (next.sounding(shift) - sounding).abs()
     if @leap > 0 and distance > 4 * @leap and not (0 < @reset <= event.rest) { return false }
-    shortest_note = if @speed > 0 { 8 >> @speed } else { 1 }
-    breathes = event.rest >= max(@inhale, 1)
-      or ((event.is_marked or added.has(at)) and apart - @inhale >= shortest_note)
     on_breath = if breathes { 0 } else { on_breath + event.rest }
   }
 

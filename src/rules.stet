@@ -1,6 +1,6 @@
 // What it means for a passage to be within an instrument's limits. Only claims use this module, and
 // it shares no logic with the code that it judges.
-import ./instrument { Amount, Instrument }
+import ./instrument { Amount, Instrument, Thousandths }
 import ./phrase { Note, Phrase }
 import ./query { Arrangement, Pair, Part, Query }
 
@@ -213,7 +213,7 @@ pub spec fn is_within_limits(
   adds_breaths: Bool,
 ) -> Bool {
   has_notes_and_moves(player, phrase, from, to, shift)
-    and (every last in from..to { has_breath_for(player, phrase, from, last, adds_breaths) })
+    and (every last in from..to { has_breath_for(player, phrase, from, to, last, adds_breaths) })
 }
 
 // This covers every limit but breath.
@@ -258,7 +258,7 @@ pub spec fn is_within_speed(limit: Amount?, ticks_apart: Int, tempo: Int) -> Boo
   }
 }
 
-pub spec fn is_longer(ticks: Int, tempo: Int, seconds: Amount) -> Bool {
+pub spec fn is_longer(ticks: Int, tempo: Int, seconds: Thousandths) -> Bool {
   ticks * 60 * 1000 > seconds.units * 192 * tempo
 }
 
@@ -294,27 +294,49 @@ pub spec fn fits_note_and_breath(player: Instrument, ticks: Int, tempo: Int) -> 
     >= (player.inhale.units * per_second.units + 1000 * 1000) * 192 * tempo
 }
 
-// Any stretch that ends with the note at `last`, and is too long for one breath, has a place to
-// breathe inside it.
+pub spec fn can_breathe_before(
+  player: Instrument,
+  phrase: Phrase,
+  at: Int,
+  is_added: Bool,
+) -> Bool {
+  0 < at < phrase.notes.size
+    and can_breathe_between(player, phrase.tempo, phrase.notes[at - 1], phrase.notes[at], is_added)
+}
+
+// Whether the player is still playing the note at `last` when a breath that began with the one at
+// `first` runs out. If they breathe after it, they stop at its end or `inhale` before the next note
+// starts, whichever comes first.
+pub spec fn runs_out(
+  player: Instrument,
+  phrase: Phrase,
+  first: Int,
+  last: Int,
+  then_breathes: Bool,
+) -> Bool {
+  longest = player.breath else return false
+  notes = phrase.notes
+  0 <= first <= last < notes.size
+    and is_longer(notes[last].end - notes[first].start, phrase.tempo, longest)
+    and if then_breathes and last + 1 < notes.size {
+      is_longer(notes[last + 1].start - notes[first].start, phrase.tempo, longest + player.inhale)
+    }
+}
+
+// Any stretch of `from..to` that ends with the note at `last`, and is too long for one breath, has
+// a place to breathe inside it. Nobody breathes after the last note of their passage.
 pub spec fn has_breath_for(
   player: Instrument,
   phrase: Phrase,
   from: Int,
+  to: Int,
   last: Int,
   adds_breaths: Bool,
 ) -> Bool {
-  longest = player.breath else return true
+  then_breathes = last + 1 < to and can_breathe_before(player, phrase, last + 1, adds_breaths)
   0 <= from <= last < phrase.notes.size and every first in from..=last {
-    if is_longer(phrase.notes[last].end - phrase.notes[first].start, phrase.tempo, longest) {
-      any at in first + 1..=last {
-        can_breathe_between(
-          player,
-          phrase.tempo,
-          phrase.notes[at - 1],
-          phrase.notes[at],
-          adds_breaths,
-        )
-      }
+    if runs_out(player, phrase, first, last, then_breathes) {
+      any at in first + 1..=last { can_breathe_before(player, phrase, at, adds_breaths) }
     }
   }
 }
@@ -335,7 +357,7 @@ pub spec fn can_take_with(
     and has_notes_and_moves(query.orchestra[player], query.phrase, from, to, shift)
     and are_allowed_breaths(query.phrase, from, to, added)
     and every last in from..to {
-      has_breath_with(query.orchestra[player], query.phrase, from, last, added)
+      has_breath_with(query.orchestra[player], query.phrase, from, to, last, added)
     }
 }
 
@@ -362,21 +384,14 @@ pub spec fn has_breath_with(
   player: Instrument,
   phrase: Phrase,
   from: Int,
+  to: Int,
   last: Int,
   added: [Size],
 ) -> Bool {
-  longest = player.breath else return true
+  then_breathes = last + 1 < to and can_breathe_before(player, phrase, last + 1, added.has(last))
   0 <= from <= last < phrase.notes.size and every first in from..=last {
-    if is_longer(phrase.notes[last].end - phrase.notes[first].start, phrase.tempo, longest) {
-      any at in first + 1..=last {
-        can_breathe_between(
-          player,
-          phrase.tempo,
-          phrase.notes[at - 1],
-          phrase.notes[at],
-          added.has(at - 1),
-        )
-      }
+    if runs_out(player, phrase, first, last, then_breathes) {
+      any at in first + 1..=last { can_breathe_before(player, phrase, at, added.has(at - 1)) }
     }
   }
 }
