@@ -24,6 +24,7 @@ The ticket "Put an added breath at the bar line" lists when a breath stays, and 
 16. In a phrase with no bar lines, every added breath stays where it was chosen.
 17. No added breath moves forward, and my own marks and rests never move.
 18. No added breath is ever drawn between the parentheses of a slur.
+19. The time that a player spends inhaling never counts against their breath, and all the time that they play does.
 
 ## Other rules
 - The list puts the least shifted first, then those with the fewest awkward notes, then those with the fewest added breaths (a pair's together), and then follows the file's order, by a pair's first player and then its second. A player who could go equally far up or down is shifted up.

@@ -102,6 +102,8 @@ Give each flute its own entry. A name has a line to itself, and any square brack
 
 For a breath mark, take the time from the start of the marked note to the start of the next, and subtract `inhale`. The mark gives a breath if what's left is at least the shortest note that `speed` allows, which is 0.1 seconds at 10 per second. Nothing is rounded, and `awkward speed` plays no part. With no `speed` line, any time left over is enough. A mark that gives no breath isn't a mistake: the player carries on without one. A rest that's long enough gives a breath however short the note before it, marked or not.
 
+Where a mark or an added breath gives a breath, the player stops at the end of that note, or `inhale` before the next note starts, whichever comes first. Only the time until then counts against `breath`. A mark that gives no breath takes nothing off, and nor does one on the last note of a player's passage.
+
 `missing` and `awkward` take pitches, and not steps. A small `b` followed directly by a digit from 1 to 7 looks like a flat step, so it's a mistake there, alone or at either end of a run: write the note as `B5`. Any other pitch may have a small letter, such as `bb4`, `eb6` or a lone `b`, and so may `range` and the key.
 
 A `missing` or `awkward` line may have one reason, after its notes. The reason opens at the line's first `(` or full-width `（`, and ends at the matching parenthesis of the same width. Inside it, parentheses of each width have to pair up among themselves, as in `awkward: F C （半孔 (left hand)）`. Any that don't are a mistake, and so is anything but spaces after the reason: other notes and reasons need a line of their own.
@@ -116,6 +118,7 @@ These hold for any instruments and any phrase. They say that an answer is right,
 
 **The search.** This starts from instruments that have already been read.
 - Whoever is suggested is within all of their limits on range, missing notes, speed, leaps and breath, with one octave shift for their whole passage. A breath mark counts only if it leaves its note as long as their speed asks, for a soloist, a pair and their alternatives alike.
+- The time that a breath takes from a note doesn't count against `breath`, and all the rest of the note does. The last note of a passage counts in full.
 - Every instrument that can play the phrase alone is suggested. "Any shift" allows every shift that could work.
 - Pairs are suggested only when there's no such instrument, and then every pair that can hand over once at a rest is.
 - A pair gives each note to exactly one of its two players, and changes player at a rest.

@@ -91,7 +91,13 @@ fn best_next_breaths(player: Instrument, phrase: Phrase, passage: Passage) -> Li
     spec nearest = stops[stops.size - 1]
 
     while stops.first() is some(latest)
-        and limits.outlasts_breath(player, phrase, at, latest.at - 1) {
+        and limits.outlasts_breath(
+          player,
+          phrase,
+          at,
+          latest.at - 1,
+          then_breathes: latest.at < passage.to,
+        ) {
       invariant every stop in stops { is_stop(player, phrase, at, stop.at, passage.to) }
       invariant if is_playable { not stops.is_empty() }
       invariant stops.is_empty() or stops.last() == nearest
@@ -164,7 +170,15 @@ pub fn move_to_bar_lines(
 
     limit = added.get(number + 1) else passage.to - 1
     end = end_of_breath(player, phrase, at + 1, limit)
-    if limits.outlasts_breath(player, phrase, target + 1, end) { continue }
+    if limits.outlasts_breath(
+      player,
+      phrase,
+      target + 1,
+      end,
+      then_breathes: end + 1 < passage.to,
+    ) {
+      continue
+    }
 
     // The moved breath lasts until `end`, and the player breathes or stops there.
     spec before = added

@@ -96,6 +96,11 @@ test "a breath stays if the player couldn't last from the line to their next" {
   expect moves_in("5 6 5 6 | 5 6 5 6 5 6{each("v", " 0")} 5 6") == ([6], [4])
 }
 
+test "the time to inhale at the next breath doesn't stop one from moving" {
+  expect moves_in("5 6 5 6 | 5 6 5 6 5 6~6__ v 5 6") == ([6], [4])
+  expect moves_in("5 6 5 6 | 5 6 5 6 5 6~6__ v") == ([6], [6])
+}
+
 test "a breath isn't moved onto or past one of the composer's own" {
   expect moves_in("5 6 {each("v |", "0 |", "| 0")} 5 6 5 6 5 6 5") == ([8], [8])
   expect moves_in("5 6 | 5v 6 5 6 5 6 5 6") == ([9], [9])

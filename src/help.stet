@@ -12,7 +12,7 @@ const entries: List<(Text, Text)> = [
   ("5.  5_t", "dotted, one note of a triplet"),
   ("5 -", "a beat longer"),
   ("5~5_", "tied into one note"),
-  ("v  |", "a breath mark, a bar line"),
+  ("v  |", "a breath mark (takes time to inhale from its note), a bar line"),
   ("(5 6 1')", "a slur: no breath is added in it, and 5 (- 6) slurs both notes"),
   ("", ""),
   ("Tab", "go to the key (D, Bb, G3) or the tempo (beats a minute)"),

@@ -24,7 +24,7 @@ pub data Instrument {
   leap: Int? = none,
   // After a rest of this many seconds, any leap is allowed.
   reset: Amount? = none,
-  // The most seconds on one breath.
+  // The most seconds of playing on one breath.
   breath: Amount? = none,
   // The seconds that it takes to breathe in.
   inhale: Amount = 0,

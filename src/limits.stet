@@ -1,5 +1,5 @@
 // Checks a passage against an instrument's limits.
-import ./instrument { Amount, Instrument }
+import ./instrument { Amount, Instrument, Thousandths }
 import ./phrase { Note, Phrase, Tempo, ticks_per_beat }
 import ./pitch { Shift, octave }
 import ./rules
@@ -28,8 +28,10 @@ pub fn can_play(player: Instrument, phrase: Phrase, passage: Passage, adds_breat
 
   // Whatever is allowed at rests and breath marks, nobody holds one note for longer than a breath,
   claim if result and player.breath is some(longest) {
-    every note in phrase.notes[passage.from..passage.to] {
-      (note.end - note.start) * 60 * 1000 <= longest.units * ticks_per_beat * phrase.tempo
+    every at in passage.from..passage.to {
+      (phrase.notes[at].end - phrase.notes[at].start) * 60_000
+          - most_cut_from(player, phrase, passage, at, adds_breaths)
+        <= longest.units * ticks_per_beat * phrase.tempo
     }
   }
 
@@ -48,38 +50,52 @@ pub fn can_play(player: Instrument, phrase: Phrase, passage: Passage, adds_breat
       (first, second) = (phrase.notes[at - 1], phrase.notes[at])
       ticks_per_minute = ticks_per_beat * phrase.tempo
 
-      // These two are in 60,000ths of a tick.
+      // These three are in 60,000ths of a tick.
       inhale = player.inhale.units * ticks_per_minute
       played = (second.start - first.start) * 60_000 - inhale
-      if (second.end - first.start) * 60_000 > longest.units * ticks_per_minute
-          and (second.start - first.end) * 60_000 < inhale {
+      both = (second.end - first.start) * 60_000
+        - most_cut_from(player, phrase, passage, at, adds_breaths)
+      if both > longest.units * ticks_per_minute and (second.start - first.end) * 60_000 < inhale {
         played * fastest.units >= 1000 * 1000 * ticks_per_minute
       }
     }
   }
 
-  var breath_start = passage.from
-  for at in passage.from..passage.to {
-    invariant is_breath_start(
-      player,
-      phrase,
-      passage.from,
-      breath_start,
-      max(at - 1, passage.from),
-      adds_breaths,
-    )
-
-    if at > passage.from and can_breathe_before(player, phrase, at, adds_breaths) {
-      breath_start = at
-    }
-
-    if fault_at(player, phrase, passage, at, breath_start) is not none { return false }
-  }
-
-  true
+  first_fault(player, phrase, passage, adds_breaths) == passage.to
 }
 
-// Returns the index of each note that can't be played, and why. `can_play` stops at the first.
+// Returns the index of the first note that can't be played, or else the passage's end.
+pub fn first_fault(
+  player: Instrument,
+  phrase: Phrase,
+  passage: Passage,
+  adds_breaths: Bool,
+) -> Size {
+  require passage.to <= phrase.notes.size
+  claim passage.from <= result <= passage.to
+  claim every at in passage.from..result {
+    rules.can_play_note(player, phrase, passage.from, passage.to, at, passage.shift, adds_breaths)
+  }
+
+  claim result == passage.to
+    or not rules.can_play_note(
+      player, phrase, passage.from, passage.to, result, passage.shift, adds_breaths,
+    )
+
+  var breath_start = passage.from
+  for at in passage.from..passage.to {
+    invariant is_breath_start(player, phrase, passage.from, breath_start, at, adds_breaths)
+      or at == passage.to
+
+    then_breathes = breathes_after(player, phrase, at, passage.to, adds_breaths)
+    if fault_at(player, phrase, passage, at, breath_start, then_breathes) is not none { return at }
+    if then_breathes { breath_start = at + 1 }
+  }
+
+  passage.to
+}
+
+// Returns the index of each note that can't be played, and why.
 pub fn faults(
   player: Instrument,
   phrase: Phrase,
@@ -90,13 +106,32 @@ pub fn faults(
 
   var found = List<(Size, Fault)>(), breath_start = passage.from
   for at in passage.from..passage.to {
-    if at > passage.from and can_breathe_before(player, phrase, at, adds_breaths) {
-      breath_start = at
-    }
-
-    if fault_at(player, phrase, passage, at, breath_start) is some(fault) {
+    then_breathes = breathes_after(player, phrase, at, passage.to, adds_breaths)
+    if fault_at(player, phrase, passage, at, breath_start, then_breathes) is some(fault) {
       found.push((at, fault))
     }
+
+    if then_breathes { breath_start = at + 1 }
+  }
+
+  found
+}
+
+// For each note, whether someone who begins the phrase has the breath to end their passage with it.
+// They then play all of it, even if it's marked.
+pub fn can_end_with(player: Instrument, phrase: Phrase, adds_breaths: Bool) -> List<Bool> {
+  claim result.size == phrase.notes.size
+  claim every at, can_end in result {
+    can_end == rules.has_breath_for(player, phrase, 0, at + 1, at, adds_breaths)
+  }
+
+  var found = List<Bool>(), breath_start = 0
+  for at in 0..phrase.notes.size {
+    invariant is_breath_start(player, phrase, 0, breath_start, at, adds_breaths)
+      or at == phrase.notes.size
+
+    found.push(not outlasts_breath(player, phrase, breath_start, at, then_breathes: false))
+    if breathes_after(player, phrase, at, phrase.notes.size, adds_breaths) { breath_start = at + 1 }
   }
 
   found
@@ -118,6 +153,19 @@ pub fn awkward_notes(player: Instrument, phrase: Phrase, passage: Passage) -> Li
   }
 
   found
+}
+
+// The most that inhaling could take from the note at `at`, in 60,000ths of a tick.
+spec fn most_cut_from(
+  player: Instrument,
+  phrase: Phrase,
+  passage: Passage,
+  at: Int,
+  adds_breaths: Bool,
+) -> Int {
+  (some(note), some(next)) = (phrase.notes.get(at), phrase.notes.get(at + 1)) else return 0
+  if at + 1 >= passage.to or not (note.has_breath_mark or adds_breaths) { return 0 }
+  max(player.inhale.units * ticks_per_beat * phrase.tempo - (next.start - note.end) * 60_000, 0)
 }
 
 // Whether `start` is the first note that's played on the same breath as the note at `last`.
@@ -158,6 +206,7 @@ fn fault_at(
   passage: Passage,
   at: Size,
   breath_start: Size,
+  then_breathes: Bool,
 ) -> Fault? {
   note = phrase.notes[at]
   if pitch_fault(player, sounding_pitch(note, passage.shift)) is some(fault) { return fault }
@@ -167,13 +216,27 @@ fn fault_at(
     return fault
   }
 
-  if outlasts_breath(player, phrase, breath_start, at) { :out_of_breath } else { none }
+  if outlasts_breath(player, phrase, breath_start, at, then_breathes) {
+    :out_of_breath
+  } else {
+    none
+  }
 }
 
-// Whether the notes in `first..=last` are too long for one breath.
-pub fn outlasts_breath(player: Instrument, phrase: Phrase, first: Size, last: Size) -> Bool {
-  ticks = phrase.notes[last].end - phrase.notes[first].start
-  player.breath is some(longest) and time_over(ticks, phrase.tempo, longest) > 0
+// Whether the notes in `first..=last` are too long for one breath. If the player then breathes,
+// they stop playing at the end of the last, or `inhale` before the next starts if that's sooner.
+pub fn outlasts_breath(
+  player: Instrument,
+  phrase: Phrase,
+  first: Size,
+  last: Size,
+  then_breathes: Bool,
+) -> Bool {
+  longest = player.breath else return false
+  (notes, start) = (phrase.notes, phrase.notes[first].start)
+  time_over(notes[last].end - start, phrase.tempo, longest) > 0
+    and (not then_breathes
+      or time_over(notes[last + 1].start - start, phrase.tempo, longest + player.inhale) > 0)
 }
 
 fn pitch_fault(player: Instrument, sounding: Int) -> Fault? {
@@ -205,6 +268,17 @@ fn is_awkward(player: Instrument, note: Note, shift: Shift) -> Bool {
   player.awkward.has(sounding_pitch(note, shift))
 }
 
+// `to` is the end of the passage, whose last note has no breath after it.
+fn breathes_after(
+  player: Instrument,
+  phrase: Phrase,
+  at: Size,
+  to: Size,
+  adds_breaths: Bool,
+) -> Bool {
+  at + 1 < to and can_breathe_before(player, phrase, at + 1, adds_breaths)
+}
+
 pub fn can_breathe_before(
   player: Instrument,
   phrase: Phrase,
@@ -233,7 +307,7 @@ fn rests_for(previous: Note, note: Note, tempo: Tempo, seconds: Amount) -> Bool 
 const ms_per_minute = 60_000
 
 // Returns how much longer the ticks last than the seconds, in 60,000ths of a tick.
-fn time_over(ticks: Int, tempo: Tempo, seconds: Amount) -> Int {
+fn time_over(ticks: Int, tempo: Tempo, seconds: Thousandths) -> Int {
   ticks * ms_per_minute - seconds.units * ticks_per_beat * tempo
 }
 

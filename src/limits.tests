@@ -119,3 +119,9 @@ test "awkward notes are found in the passage, at their shifted pitch" {
   expect awkward_notes(player, phrase, Passage { from: 0, to: 5, shift: 0 }) == [1]
   expect awkward_notes(player, phrase, Passage { from: 1, to: 4, shift: 1 }) == [2]
 }
+
+test "a note may be written longer than a breath, if a mark cuts it short enough" {
+  settings = "breath: 2 seconds; inhale: 0.5 seconds"
+  expect plays(settings, "1 -~1_ v 2") and plays(settings, "1 -~1_ 2", adds_breaths: true)
+  expect not plays(settings, each("1 -~1_ 2", "1 -~1_ v", "1 -~1_ v 0____ 2", "1 -~1_~1____ v 2"))
+}

@@ -5,12 +5,14 @@ import ./query { Pair, Part, Query }
 import ./rules
 
 // How much of the phrase one player can manage at one shift: any opening that stops by
-// `opening_end`, and any ending that begins at `ending_start` or later. Working this out once for
-// each player saves checking the notes again for every partner and every rest.
+// `opening_end`, if they have the breath to end there, and any ending that begins at `ending_start`
+// or later. Working this out once for each player saves checking the notes again for every partner
+// and every rest.
 data Reach { shift: Shift, opening_end: Size, ending_start: Size }
 
-// A player, with a Reach for each shift that's allowed, the smallest shift first.
-data Candidate { player: Size, reaches: List<Reach> }
+// A player, with a Reach for each shift that's allowed, the smallest shift first. `can_end_with`
+// says for each note whether they have the breath to end an opening with it.
+data Candidate { player: Size, reaches: List<Reach>, can_end_with: List<Bool> }
 
 // Returns each pair of players who can share the phrase, with their best handover.
 pub fn find(query: Query) -> List<Pair> {
@@ -122,7 +124,7 @@ fn handovers(query: Query, first: Candidate, second: Candidate) -> List<Pair> {
       }
     }
 
-    if notes[at - 1].end == notes[at].start { continue }
+    if notes[at - 1].end == notes[at].start or not first.can_end_with[at - 1] { continue }
     opening = first.reaches.first_where(reach => at <= reach.opening_end) else continue
     ending = second.reaches.first_where(reach => at >= reach.ending_start) else continue
     found.push(Pair {
@@ -143,6 +145,7 @@ fn handovers(query: Query, first: Candidate, second: Candidate) -> List<Pair> {
 spec fn is_candidate(query: Query, found: Candidate) -> Bool {
   size = query.phrase.notes.size
   found.player < query.orchestra.size
+    and found.can_end_with.size == size
     and (every shift in -query.max_shift..=query.max_shift {
       any reach in found.reaches { reach.shift == shift }
     })
@@ -150,8 +153,9 @@ spec fn is_candidate(query: Query, found: Candidate) -> Bool {
       every nearer in found.reaches[..later] { rules.is_as_near(nearer.shift, reach.shift) }
     })
     and every reach in found.reaches {
-      every at in 0..=size {
-        rules.can_take(query, found.player, 0, at, reach.shift) == (at <= reach.opening_end)
+      every at in 1..=size {
+        rules.can_take(query, found.player, 0, at, reach.shift)
+            == (at <= reach.opening_end and found.can_end_with[at - 1])
           and rules.can_take(query, found.player, at, size, reach.shift)
             == (at >= reach.ending_start)
       }
@@ -168,29 +172,31 @@ fn candidate(query: Query, player: Size) -> Candidate {
     ending_start: ending_start(query, player, shift),
   })
 
-  Candidate { player, reaches }
+  can_end_with = limits.can_end_with(query.orchestra[player], query.phrase, query.adds_breaths)
+  Candidate { player, reaches, can_end_with }
 }
 
-// This and `ending_start` can search by halves because any part of a playable passage is playable.
 fn opening_end(query: Query, player: Size, shift: Shift) -> Size {
   require player < query.orchestra.size, shift.abs() <= query.max_shift
-  claim every at in 0..=query.phrase.notes.size {
-    rules.can_take(query, player, 0, at, shift) == (at <= result)
+  claim every at in 1..=query.phrase.notes.size {
+    rules.can_take(query, player, 0, at, shift)
+      == (at <= result
+        and rules.has_breath_for(
+          query.orchestra[player],
+          query.phrase,
+          0,
+          at,
+          at - 1,
+          query.adds_breaths,
+        ))
   }
 
-  var low = 0, high = query.phrase.notes.size
-  while low < high {
-    // The opening that stops at `low` is playable, and none that goes past `high` is.
-    invariant rules.can_take(query, player, 0, low, shift)
-
-    middle = (low + high + 1) / 2
-    passage = Passage { from: 0, to: middle, shift }
-    if query.can_play(Part { player, passage }) { low = middle } else { high = middle - 1 }
-  }
-
-  low
+  passage = query.whole_phrase(player, shift).passage
+  limits.first_fault(query.orchestra[player], query.phrase, passage, query.adds_breaths)
 }
 
+// This can search by halves because any ending of a playable passage is playable. That isn't so of
+// an opening, whose last note may have been cut short by a breath.
 fn ending_start(query: Query, player: Size, shift: Shift) -> Size {
   require player < query.orchestra.size, shift.abs() <= query.max_shift
   claim every at in 0..=query.phrase.notes.size {

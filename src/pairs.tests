@@ -57,3 +57,9 @@ test "a handover with no shift is better than an even one" {
     == "Low 0..1 0, High 1..10 0"
   expect pairs_for(low_and_high, "1 0 1'' 1' 0 1' 1' 1'", 9)[0] == "Low 0..1 0, High 1..6 0"
 }
+
+test "a player may get past a rest that they haven't the breath to stop at" {
+  instruments = "[Low]; range: C3-C5; breath: 2 seconds; inhale: 0.5 seconds; [High]; range: C4-C6"
+  query = query_of(instruments, "1, 0_ 1 1~1__ v 0__ 1 0_ 1 1~1__ v 0__ 1 0_ 1''")
+  expect at_each_rest(query, 0, 1).map(pair => pair.first.passage.to) == [1, 4, 7]
+}

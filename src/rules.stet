@@ -216,6 +216,23 @@ pub spec fn is_within_limits(
     and (every last in from..to { has_breath_for(player, phrase, from, to, last, adds_breaths) })
 }
 
+// Whether the note at `at` is within the limits, as one of those in `from..to`.
+pub spec fn can_play_note(
+  player: Instrument,
+  phrase: Phrase,
+  from: Int,
+  to: Int,
+  at: Int,
+  shift: Int,
+  adds_breaths: Bool,
+) -> Bool {
+  0 <= from <= at < to <= phrase.notes.size
+    and has_pitch(player, phrase.notes[at].pitch + 12 * shift)
+    and (at == from
+      or can_move(player, phrase.tempo, phrase.notes[at - 1], phrase.notes[at], shift))
+    and has_breath_for(player, phrase, from, to, at, adds_breaths)
+}
+
 // This covers every limit but breath.
 pub spec fn has_notes_and_moves(
   player: Instrument,
