@@ -1,9 +1,7 @@
 # Notes
 
 ## Open questions about the spec
-The ticket "Put an added breath at the bar line" lists when a breath stays, and leaves out two cases in which moving it would break a rule below. The rules win, so the breath stays where it was chosen. Is that what you want? With a breath of 6 seconds, at 60:
-- The player would run out of breath after the line (rule 12). `5 6 5 6 | 5 6 5 6 5 6 5` keeps its breath after note 6, since seven seconds follow the line.
-- A slur crosses the line (rule 13). `5 6 5 (6 | 5) 6 5 6` keeps its breath after note 6.
+None.
 
 ## Rules that must always hold
 1. If an instrument is listed as playable, every note and leap of its passage is within the limits that I wrote for it.
@@ -25,6 +23,7 @@ The ticket "Put an added breath at the bar line" lists when a breath stays, and 
 17. No added breath moves forward, and my own marks and rests never move.
 18. No added breath is ever drawn between the parentheses of a slur.
 19. The time that a player spends inhaling never counts against their breath, and all the time that they play does.
+20. In an opened part, every mark of mine that comes before the player's last note either gives them a breath or is pointed out.
 
 ## Other rules
 - The list puts the least shifted first, then those with the fewest awkward notes, then those with the fewest added breaths (a pair's together), and then follows the file's order, by a pair's first player and then its second. A player who could go equally far up or down is shifted up.
@@ -37,6 +36,9 @@ The ticket "Put an added breath at the bar line" lists when a breath stays, and 
 - A player starts a passage with a full breath, and owes nothing to the other player's last note. A rest that's too short to breathe in counts toward the breath.
 - Added breaths play no part in choosing a shift or a handover, beyond making more of them work.
 - An added breath moves back to the line that begins its bar, or not at all. Whether the player would last from there is judged by where their next breath ends up, so one breath's move can allow the move of the one before it. A breath that has to stay holds back no others, unless they need it to move.
+- A mark that gives no breath is pointed out even to a player who doesn't need one there, or has no `breath` line.
+- The hint counts the pairs that Ctrl-T would list only when the list is empty and Ctrl-T would find no soloist.
+- Ctrl-X compares the phrase's span with the two ends of a range, even if one of those is a missing note.
 - A note may be in two slurs, as in `(5 6)~(6 5)` and `(5 6) (- 5)`. A slur may hold a single note.
 - Only `(` and `)` make a slur. Full-width parentheses in the phrase are a mistake.
 - Notes are numbered from 1 through the whole phrase. Rests have no number, and tied notes share one.
