@@ -100,7 +100,7 @@ Give each flute its own entry. A name has a line to itself, and any square brack
 | `inhale` | The shortest rest that gives a breath. Without it, any rest does. A breath mark takes this long from its note |
 | `players` | With two or more, the instrument can share a phrase with itself |
 
-For a breath mark, take the time from the start of the marked note to the start of the next, and subtract `inhale`. The mark gives a breath if what's left is at least the shortest note that `speed` allows, which is 0.1 seconds at 10 per second. Nothing is rounded, and `awkward speed` plays no part. With no `speed` line, any time left over is enough. A mark that gives no breath isn't a mistake: the player carries on without one. A rest that's long enough gives a breath however short the note before it, marked or not.
+For a breath mark, take the time from the start of the marked note to the start of the next, and subtract `inhale`. The mark gives a breath if what's left is at least the shortest note that `speed` allows, which is 0.1 seconds at 10 per second. Nothing is rounded, and `awkward speed` plays no part. With no `speed` line, any time left over is enough. A mark that gives no breath isn't a mistake: the player carries on without one, and their opened part says so below the music, as in "No time to breathe at v after notes 2, 4." That leaves out a mark on their last note. A rest that's long enough gives a breath however short the note before it, marked or not.
 
 Where a mark or an added breath gives a breath, the player stops at the end of that note, or `inhale` before the next note starts, whichever comes first. Only the time until then counts against `breath`. A mark that gives no breath takes nothing off, and nor does one on the last note of a player's passage.
 
@@ -140,6 +140,7 @@ It's only tested that the breaths are the best choice, with none that isn't need
 - Opening an entry starts at the players, notes and shifts that were listed, and whatever is open is within the limits. That Left and Right then reach every alternative is only tested.
 - Working out an entry's alternatives can't crash, unless the phrase lasts some 800 million beats.
 - In an opened part, each note is given the pitch that it really sounds at, and a mark exactly if that pitch is awkward. Picking out the player's notes, spelling the pitches and numbering the marks are only tested.
+- The breath marks that are found to be too short are exactly those before the player's last note at which they get no breath. Showing them below the music is only tested.
 
 ## What's only tested
 
@@ -147,6 +148,6 @@ It's only tested that the breaths are the best choice, with none that isn't need
 - **Reading the file,** which includes that each note listed as missing or awkward takes effect or gets the file refused, and that a flat step is never taken for the note B. Drawn instruments are written out and read back, every letter, accidental and digit is tried as a note, every short run of brackets of either width is tried in a name and a reason, and every kind of line break is tried at each place in a file.
 - **Which breaths are added.** The choice is compared with trying every one, written in as a `v`, on random phrases of up to ten notes and on every run of seven short, middling and long notes.
 - **Which breaths move to a bar line.** Each reason to stay has examples. On small random phrases, the result is compared with a model that tries every way of moving them, and so are the list and its counts.
-- **The keys, and all that's drawn,** which includes choosing a player's signs, stating the shift, and placing the marks, the slurs and each `+v`. On small random orchestras, at each Ctrl-O and Ctrl-T setting, a test opens every row, steps through its alternatives and compares the screen with a plain model. The search, the instruments that Ctrl-X names, and the number of soloists that Ctrl-T would add are compared with that model too. Ctrl-R, Ctrl-O, Ctrl-T, Ctrl-X and ? are tried on every screen.
+- **The keys, and all that's drawn,** which includes choosing a player's signs, stating the shift, and placing the marks, the slurs and each `+v`, and the lines below the music. On small random orchestras, at each Ctrl-O and Ctrl-T setting, a test opens every row, steps through its alternatives and compares the screen with a plain model. The search, the instruments that Ctrl-X names, and the number of soloists that Ctrl-T would add are compared with that model too. Ctrl-R, Ctrl-O, Ctrl-T, Ctrl-X and ? are tried on every screen.
 - **On fixed examples alone:** the beams and octave dots, the wording of mistakes, the octave, note and reason that Ctrl-X gives, fitting a row into 80 columns, and reading the file again at Ctrl-R.
 - **Size.** A script pastes 10,000 notes into the built program with 100 instruments, with added breaths off and on, which takes it about a second each time.

@@ -17,7 +17,7 @@ const entries: List<(Text, Text)> = [
   ("", ""),
   ("Tab", "go to the key (D, Bb, G3) or the tempo (beats a minute)"),
   ("Up  Down", "choose from the list"),
-  ("Enter", "open it, with awkward notes marked by ! and their number"),
+  ("Enter", "open it, to see awkward notes (!) and any v that's too short"),
   ("Ctrl-X", "see why the others can't play the phrase"),
   ("Ctrl-O", "allow any octave shift, one at most, or none"),
   ("Ctrl-T", "turn added breaths on or off (+v marks one in a part)"),

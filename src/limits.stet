@@ -155,6 +155,27 @@ pub fn awkward_notes(player: Instrument, phrase: Phrase, passage: Passage) -> Li
   found
 }
 
+// Returns the indexes of the marked notes, apart from the passage's last, after which neither the
+// mark nor a rest gives the player a breath.
+pub fn marks_without_breath(player: Instrument, phrase: Phrase, passage: Passage) -> List<Size> {
+  require passage.to <= phrase.notes.size
+  claim every at in result { passage.from <= at < passage.to - 1 }
+  claim every at in passage.from..passage.to - 1 {
+    result.has(at)
+      == (phrase.notes[at].has_breath_mark
+        and not rules.can_breathe_before(player, phrase, at + 1, false))
+  }
+
+  var found = List<Size>()
+  for at in passage.from..passage.to - 1 {
+    if phrase.notes[at].has_breath_mark and not can_breathe_before(player, phrase, at + 1, false) {
+      found.push(at)
+    }
+  }
+
+  found
+}
+
 // The most that inhaling could take from the note at `at`, in 60,000ths of a tick.
 spec fn most_cut_from(
   player: Instrument,

@@ -294,6 +294,16 @@ pub fn World.awkward(self, turn: Turn) -> List<Int> {
     .filter(at => @sketches[turn.player].is_awkward(events[at].sounding(turn.shift)))
 }
 
+// The indexes of a turn's marked notes that give no breath, apart from its last.
+pub fn World.short_marks(self, turn: Turn) -> List<Int> {
+  events = @events()
+  List
+    .filled_by(turn.to - turn.from - 1, offset => turn.from + offset)
+    .filter(
+      at => events[at].is_marked and not @sketches[turn.player].breathes_after(events[at], false)
+    )
+}
+
 // A row of the list, and all that Left and Right go through once it's open.
 pub data Entry { best: List<Turn>, ways: List<List<Turn>> }
 

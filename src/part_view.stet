@@ -58,6 +58,11 @@ fn part_lines(results: Results, part: Part, width: Size) -> List<Line> {
     lines.append(paragraph(wording.added_breaths(added), styles.added_breath, width))
   }
 
+  too_short = limits.marks_without_breath(player, results.query.phrase, part.passage)
+  if not too_short.is_empty() {
+    lines.append(paragraph(wording.marks_without_breath(too_short), styles.awkward, width))
+  }
+
   remarks = awkward_remarks(results.query, part)
   if remarks.is_empty() {
     lines.append(paragraph("No awkward notes.", styles.plain, width))

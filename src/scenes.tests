@@ -227,6 +227,7 @@ test "an invisible character in a pasted phrase is named by its code" with scena
 // Ctrl-T.
 const add_breaths = "\x14"
 const xiao = "[Xiao]\nrange: D4-E6\nbreath: 3 seconds\n"
+const longer_xiao = "[Xiao]\nrange: D4-E6\nbreath: 6 seconds\n"
 
 // Starts with added breaths on, as written, at 60. `before` is the start of the file.
 fn start_breathing(
@@ -459,8 +460,7 @@ test "each player of a pair has their breath moved within their own passage" wit
   (last_bar_line, note) = each(("|", 11), ("", 13))
   phrase = "1 2 1 2 | 1 2 1 0 | 5' 6' 5'' 6' {last_bar_line} 5' 6' 5' 6'"
   scenarios.run(main.main, autostart: false, () => {
-    program =
-      start_breathing(phrase, before: "[Xiao]\nrange: D4-E6\nbreath: 6 seconds\n", breath: 6)
+    program = start_breathing(phrase, before: longer_xiao, breath: 6)
     expect screen_after(program, "").contains(
       "rest. Xiao as written notes 1–7 +1 breath └ then Qudi as written notes 8–15 +1 breath ? help"
     )
@@ -529,5 +529,36 @@ test "nor does the time that an added breath takes" with scenarios {
   scenarios.run(main.main, autostart: false, () => {
     opened = screen_after(start_breathing(phrase, breath: 6), "\r")
     expect opened.contains("Added breath after note {note}.")
+  })
+}
+
+test "a mark that gives no breath is pointed out, with added breaths on or off" with scenarios {
+  (phrase, below_music) = each(
+    ("5 6__v 5 6__v 5v 6__v", "B4 No time to breathe at v after notes 2, 4. No awkward"),
+    ("5 6__v 0__ 5", "A4 No awkward"),
+  )
+  keys = each("\r", "{add_breaths}\r")
+  scenarios.run(main.main, autostart: false, () => {
+    expect screen_after(start_unaided(phrase), keys).contains(below_music)
+  })
+}
+
+test "a breath is added after a mark that gives none" with scenarios {
+  scenarios.run(main.main, autostart: false, () => {
+    expect screen_after(start_breathing("5 6 5 6__v 5 6 5 6", breath: 6), "\r")
+      .contains("Added breath after note 7. No time to breathe at v after note 4.")
+  })
+}
+
+test "each player of a pair is told of their own marks that give no breath" with scenarios {
+  scenarios.run(main.main, autostart: false, () => {
+    program = start_unaided("1 2__v 1 0 5' 6'__v 5''", before: longer_xiao)
+    expect screen_after(program, "").contains(
+      "1 pair can hand over at a rest. Xiao as written notes 1–3 └ then Qudi as written notes 4–6"
+    )
+    (first_part, some(second_part)) =
+      screen_after(program, "\r").cut_text("Limits: A4") else panic("the Qudi's part isn't shown")
+    expect first_part.contains("No awkward notes.") and not first_part.contains("No time")
+    expect second_part.contains("No time to breathe at v after note 5.")
   })
 }

@@ -71,9 +71,13 @@ fn expected_opened(world: World, way: [Turn]) -> Text {
   })
 
   squeezed(
-    summaries + way.map(
-      turn => "P{turn.player} {expected_music(world, turn)} {expected_breaths(turn)} {expected_remarks(world, turn)}"
-    )
+    summaries + way.flat_map(turn => [
+      "P{turn.player}",
+      expected_music(world, turn),
+      expected_breaths(turn),
+      expected_short_marks(world, turn),
+      expected_remarks(world, turn),
+    ])
   )
 }
 
@@ -97,6 +101,14 @@ fn expected_breaths(turn: Turn) -> Text {
     [] => ""
     [only] => "Added breath after note {only + 1}."
     else => "Added breaths after notes {turn.breaths.map(at => "{at + 1}").join(", ")}."
+  }
+}
+
+fn expected_short_marks(world: World, turn: Turn) -> Text {
+  match world.short_marks(turn) {
+    [] => ""
+    [only] => "No time to breathe at v after note {only + 1}."
+    several => "No time to breathe at v after notes {several.map(at => "{at + 1}").join(", ")}."
   }
 }
 

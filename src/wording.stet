@@ -57,6 +57,14 @@ pub fn breath_count(count: Size) -> Text {
 
 // `notes` has the indexes of those that get a breath after them.
 pub fn added_breaths(notes: [Size]) -> Text {
-  lead = if notes.size == 1 { "Added breath after note" } else { "Added breaths after notes" }
-  "{lead} {notes.map(at => "{at + 1}").join(", ")}."
+  "Added {if notes.size == 1 { "breath" } else { "breaths" }} {after_notes(notes)}."
+}
+
+pub fn marks_without_breath(notes: [Size]) -> Text {
+  "No time to breathe at v {after_notes(notes)}."
+}
+
+fn after_notes(notes: [Size]) -> Text {
+  numbers = notes.map(at => "{at + 1}").join(", ")
+  "after {if notes.size == 1 { "note" } else { "notes" }} {numbers}"
 }
