@@ -49,7 +49,7 @@ A note is in a slur if any of its digits or dashes is, so `(5 6) -`, `5~(5 6)` a
 
 ## Added breaths
 
-They start off, and the screen says if Ctrl-T would list more soloists. With them on, each player may be given breaths that you didn't write. An added breath follows a note, and counts exactly as a `v` there would for that player. None goes inside a held or tied note, or between two notes of one slur. An instrument can play a passage if some choice of them brings it within all of its limits.
+They start off, and the screen says if Ctrl-T would list more soloists, or would list pairs where there's now nobody. With them on, each player may be given breaths that you didn't write. An added breath follows a note, and counts exactly as a `v` there would for that player. None goes inside a held or tied note, or between two notes of one slur. An instrument can play a passage if some choice of them brings it within all of its limits.
 
 A note's room is the time from its start to the start of the next. Among the choices that work, a player gets the one with:
 1. the fewest breaths after notes with less than one beat of room;
@@ -148,6 +148,6 @@ It's only tested that the breaths are the best choice, with none that isn't need
 - **Reading the file,** which includes that each note listed as missing or awkward takes effect or gets the file refused, and that a flat step is never taken for the note B. Drawn instruments are written out and read back, every letter, accidental and digit is tried as a note, every short run of brackets of either width is tried in a name and a reason, and every kind of line break is tried at each place in a file.
 - **Which breaths are added.** The choice is compared with trying every one, written in as a `v`, on random phrases of up to ten notes and on every run of seven short, middling and long notes.
 - **Which breaths move to a bar line.** Each reason to stay has examples. On small random phrases, the result is compared with a model that tries every way of moving them, and so are the list and its counts.
-- **The keys, and all that's drawn,** which includes choosing a player's signs, stating the shift, and placing the marks, the slurs and each `+v`, and the lines below the music. On small random orchestras, at each Ctrl-O and Ctrl-T setting, a test opens every row, steps through its alternatives and compares the screen with a plain model. The search, the instruments that Ctrl-X names, and the number of soloists that Ctrl-T would add are compared with that model too. Ctrl-R, Ctrl-O, Ctrl-T, Ctrl-X and ? are tried on every screen.
+- **The keys, and all that's drawn,** which includes choosing a player's signs, stating the shift, and placing the marks, the slurs and each `+v`, and the lines below the music. On small random orchestras, at each Ctrl-O and Ctrl-T setting, a test opens every row, steps through its alternatives and compares the screen with a plain model. The search, the instruments that Ctrl-X names, and the number of soloists or pairs that Ctrl-T would add are compared with that model too. Ctrl-R, Ctrl-O, Ctrl-T, Ctrl-X and ? are tried on every screen.
 - **On fixed examples alone:** the beams and octave dots, the wording of mistakes, the octave, note and reason that Ctrl-X gives, fitting a row into 80 columns, and reading the file again at Ctrl-R.
 - **Size.** A script pastes 10,000 notes into the built program with 100 instruments, with added breaths off and on, which takes it about a second each time.

@@ -1,5 +1,6 @@
 // Answers what the composer has typed into the screen's three fields.
 import ./instrument { Instrument }
+import ./pairs
 import ./phrase { Tempo }
 import ./pitch { Pitch }
 import ./query { Arrangement, MaxShift, Query }
@@ -17,6 +18,8 @@ pub type Results {
   pub readonly found: List<Arrangement>,
   // How many more soloists would be listed if added breaths were turned on.
   pub readonly more_soloists: Size,
+  // How many pairs would be, if the list is empty without them.
+  pub readonly more_pairs: Size,
 }
   // The list is the search's whole answer to this query, in its order.
   claim @found == suggestions.find(@query)
@@ -67,13 +70,14 @@ pub fn to(
   }
 
   query = Query { orchestra, phrase: parsed.phrase, max_shift, adds_breaths }
-  :results(Results {
-    key,
-    written: parsed.written,
-    query,
-    found: suggestions.find(query),
-    more_soloists: solos.count_lost_for_breath(query),
-  })
+  (found, more_soloists) = (suggestions.find(query), solos.count_lost_for_breath(query))
+  more_pairs = if found.is_empty() and more_soloists == 0 and not adds_breaths {
+    pairs.find(Query { ..query, adds_breaths: true }).size
+  } else {
+    0
+  }
+
+  :results(Results { key, written: parsed.written, query, found, more_soloists, more_pairs })
 }
 
 fn parse_tempo(text: Str) -> Tempo? { Tempo.of(try text.trim().to_int()) }

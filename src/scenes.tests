@@ -383,7 +383,7 @@ test "each player of a pair gets breaths for their own passage" with scenarios {
     expect opened.contains("after note 3.") and opened.contains("after note 8.")
 
     off = screen_after(program, add_breaths)
-    expect off.contains(nobody) and not off.contains("Ctrl-T")
+    expect off.contains(nobody) and off.contains("Ctrl-T would list 1 pair ")
   })
 }
 
@@ -560,5 +560,37 @@ test "each player of a pair is told of their own marks that give no breath" with
       screen_after(program, "\r").cut_text("Limits: A4") else panic("the Qudi's part isn't shown")
     expect first_part.contains("No awkward notes.") and not first_part.contains("No time")
     expect second_part.contains("No time to breathe at v after note 5.")
+  })
+}
+
+test "an empty list says how many pairs Ctrl-T would find" with scenarios {
+  phrase = "1 2 1 2 | 1 2 1 0 | 5' 6' 5'' 6' | 5' 6' 5' 6'"
+  (gaohu, zhonghu) = ("[Gaohu]\nrange: G4-E7\n", "[Zhonghu]\nrange: G3-A5\n")
+  (others, hint, list) = each(
+    ("", "Ctrl-T would list 1 pair ", nobody),
+    (gaohu, "Ctrl-T would list 2 pairs ", nobody),
+    (
+      gaohu + zhonghu,
+      "",
+      "1 pair can hand over at a rest. Zhonghu as written notes 1–7 └ then Gaohu",
+    ),
+  )
+  scenarios.run(main.main, autostart: false, () => {
+    program = start_unaided(phrase, before: "{longer_xiao}{others}")
+    screen = screen_after(program, "")
+    expect screen.contains("Added breaths off {hint}╰") and screen.contains(list)
+    expect screen_after(program, add_breaths).contains("Added breaths on ╰")
+  })
+}
+
+test "an empty list counts the soloists that Ctrl-T would find, and not their pairs"
+    with scenarios {
+  (phrase, hint) = each(
+    ("5 6 5 6 5 6 5 0 5 6 5 6 5 6 5", "Ctrl-T would list 2 more soloists "),
+    ("5 0 5 - - - - - -", ""),
+  )
+  scenarios.run(main.main, autostart: false, () => {
+    screen = screen_after(start_unaided(phrase, before: longer_xiao), "")
+    expect screen.contains("Added breaths off {hint}╰") and screen.contains(nobody)
   })
 }

@@ -68,6 +68,14 @@ fn expect_to_match_model(world: World) {
       expect results.more_soloists
         == world.refused(settings).size
           - world.refused(Settings { max_shift, adds_breaths: true }).size
+
+      gained = if entries.is_empty() {
+        world.entries(Settings { max_shift, adds_breaths: true })
+      } else {
+        []
+      }
+
+      expect results.more_pairs == gained.count(entry => entry.best.size == 2)
     }
   }
 }

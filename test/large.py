@@ -72,6 +72,9 @@ try:
     type_and_wait("\x12\x15", "Type a phrase")
     type_and_wait(f"\x1b[200~{bars} 0 1'' 1' {bars}\x1b[201~", f"{INSTRUMENTS**2:,} pairs")
     type_and_wait("\r", "+v")
+
+    # Without added breaths the list is empty, so all of those pairs are counted for the hint.
+    type_and_wait("\x14", f"would list {INSTRUMENTS**2:,} pairs")
 finally:
     os.kill(pid, 9)
     _, _, usage = os.wait4(pid, 0)
