@@ -21,7 +21,7 @@ orchestra.txt is a sample of fourteen instruments, whose limits are only illustr
 | Up, Down, Enter | Choose from the list, and open |
 | Left, Right | Once it's open, show a soloist's other octaves or a pair's other handovers |
 | Esc | Goes back to the list |
-| Ctrl-X | Says why each of the other instruments can't play the phrase |
+| Ctrl-X | Says why each of the other instruments can't play the phrase, beginning with its span if that's wider than their range |
 | Ctrl-O | Allows any octave shift, one at most, or none |
 | Ctrl-T | Turns added breaths on and off |
 | Ctrl-R | Reads the orchestra's file again |
@@ -149,5 +149,5 @@ It's only tested that the breaths are the best choice, with none that isn't need
 - **Which breaths are added.** The choice is compared with trying every one, written in as a `v`, on random phrases of up to ten notes and on every run of seven short, middling and long notes.
 - **Which breaths move to a bar line.** Each reason to stay has examples. On small random phrases, the result is compared with a model that tries every way of moving them, and so are the list and its counts.
 - **The keys, and all that's drawn,** which includes choosing a player's signs, stating the shift, and placing the marks, the slurs and each `+v`, and the lines below the music. On small random orchestras, at each Ctrl-O and Ctrl-T setting, a test opens every row, steps through its alternatives and compares the screen with a plain model. The search, the instruments that Ctrl-X names, and the number of soloists or pairs that Ctrl-T would add are compared with that model too. Ctrl-R, Ctrl-O, Ctrl-T, Ctrl-X and ? are tried on every screen.
-- **On fixed examples alone:** the beams and octave dots, the wording of mistakes, the octave, note and reason that Ctrl-X gives, fitting a row into 80 columns, and reading the file again at Ctrl-R.
+- **On fixed examples alone:** the beams and octave dots, the wording of mistakes, the span, octave, note and reason that Ctrl-X gives, fitting a row into 80 columns, and reading the file again at Ctrl-R.
 - **Size.** A script pastes 10,000 notes into the built program with 100 instruments, with added breaths off and on, which takes it about a second each time.

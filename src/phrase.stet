@@ -21,3 +21,9 @@ pub data Note {
 pub data Phrase { notes: List<Note>, tempo: Tempo, bar_lines: List<Size> = [] }
   where (every at in 1..notes.size { notes[at - 1].end <= notes[at].start })
     and bar_lines.is_sorted()
+
+// Returns the lowest pitch and the highest, or none if there are no notes.
+pub fn Phrase.compass(self) -> (Pitch, Pitch)? {
+  pitches = @notes.map(note => note.pitch)
+  (try pitches.min(), try pitches.max())
+}

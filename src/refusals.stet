@@ -1,7 +1,10 @@
 // Explains why each instrument that was left off the list can't play the phrase alone.
+import ./instrument { Instrument }
 import ./limits { Fault }
+import ./phrase { Phrase }
 import ./pitch
 import ./query { Query }
+import ./rules
 import ./wording
 
 pub data Refusal { name: Text, reason: Text }
@@ -9,12 +12,29 @@ pub data Refusal { name: Text, reason: Text }
 pub fn find(query: Query) -> List<Refusal> {
   var found = List<Refusal>()
   for at, player in query.orchestra {
-    if reason_against(query, at) is some(reason) {
-      found.push(Refusal { name: player.name, reason })
+    fault = reason_against(query, at) else continue
+    reason = match span_beyond_range(player, query.phrase) {
+      some(span) => "{wording.too_wide(player, span)}\n{fault}"
+      none => fault
     }
+
+    found.push(Refusal { name: player.name, reason })
   }
 
   found
+}
+
+// Returns the semitones from the phrase's lowest note to its highest, if the range has fewer.
+fn span_beyond_range(player: Instrument, phrase: Phrase) -> Int? {
+  // This is only said when no octave could work.
+  claim if result is not none {
+    every shift: Int {
+      any note in phrase.notes { not rules.has_pitch(player, note.pitch + 12 * shift) }
+    }
+  }
+
+  (lowest, highest) = try phrase.compass()
+  if highest - lowest > player.highest - player.lowest { highest - lowest } else { none }
 }
 
 // Describes the first fault at the octave that comes closest, or returns none if one has no fault.

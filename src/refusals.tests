@@ -5,13 +5,15 @@ fn reasons(settings: Str, text: Str) -> List<Text> {
   find(Query { orchestra, phrase: phrase_of(text), max_shift: 9 }).map(refusal => refusal.reason)
 }
 
+fn too_wide(span: Int) -> Text { "the phrase spans {span} semitones, and its range only 11" }
+
 test "an instrument that can play it at some octave isn't refused" {
   expect reasons("", each("", "1", "1'' 7''")) == []
 }
 
 test "each kind of fault names the note and the limit" {
   expect reasons("", "1 7,") == ["as written: note 2, B3, is below its range of C4–B4"]
-  expect reasons("", "1 1'") == ["as written: note 2, C5, is above its range of C4–B4"]
+  expect reasons("", "2 1'") == ["as written: note 2, C5, is above its range of C4–B4"]
   expect reasons("missing: F", "4") == ["as written: note 1, F4, is missing from the instrument"]
   expect reasons("speed: 1.5 per second", "1_ 2")
     == ["as written: note 2, D4, comes faster than 1.5 a second"]
@@ -25,7 +27,20 @@ test "each kind of fault names the note and the limit" {
 
 test "the reason is for the octave that comes closest" {
   expect reasons("", "1' 2' 3' 1'' 2''")
-    == ["1 octave down: note 4, C5, is above its range of C4–B4 (and 1 more note)"]
+    == ["{too_wide(14)}\n1 octave down: note 4, C5, is above its range of C4–B4 (and 1 more note)"]
+}
+
+test "a phrase that's even a semitone wider than the range is said to be" {
+  expect reasons("", "1 1'")
+    == ["{too_wide(12)}\nas written: note 2, C5, is above its range of C4–B4"]
+  expect reasons("", "2 #1'") == ["as written: note 2, C#5, is above its range of C4–B4"]
+}
+
+test "the span is from the lowest note to the highest, wherever they are, at any Ctrl-O setting" {
+  orchestra = orchestra_of("[Flute]; range: C4-B4")
+  phrase = phrase_of(each("5 1'' 0 3 7, 2", "7, 1''", "1'' 1'' 7, 7,"))
+  query = Query { orchestra, phrase, max_shift: each(0, 1, 9), adds_breaths: each(false, true) }
+  expect find(query)[0].reason.lines()[0] == too_wide(25)
 }
 
 test "a fault that no shift can mend is given at an octave that's in range" {

@@ -2,6 +2,7 @@
 import extra/tui
 import server/scenarios { HostProcess, start_command, wait, write_file }
 import ./main
+import ./orchestra_file
 
 // Ctrl-O, twice.
 const no_shift = "\x0f\x0f"
@@ -592,5 +593,38 @@ test "an empty list counts the soloists that Ctrl-T would find, and not their pa
   scenarios.run(main.main, autostart: false, () => {
     screen = screen_after(start_unaided(phrase, before: longer_xiao), "")
     expect screen.contains("Added breaths off {hint}╰") and screen.contains(nobody)
+  })
+}
+
+test "Ctrl-X tells every instrument of the sample that a wide phrase is beyond it" with scenarios {
+  scenarios.run(main.main, autostart: false, () => {
+    write_file("orchestra.txt", sample_orchestra)
+    program = start_command("orchestra.txt", has_terminal: true)
+    var screens = screen_after(program, "1,, 5,, 1, 0 | 5' 6' 1'' 2'' | 5'' -\x18")
+    for _ in 0..3 { screens.add(screen_after(program, "\x1b[6~")) }
+
+    // The scroll bar is taken out.
+    read = screens.replace(" ┃", "")
+    for player in orchestra_file.parse(sample_orchestra.utf8_lossy()) {
+      expect read.contains("{player.name} the phrase spans 55 semitones, and its range only ")
+    }
+
+    expect read.contains("its range only 48 ")
+      and read.contains(
+        "革胡 the phrase spans 55 semitones, and its range only 33 2 octaves down: note 1, D0, is below"
+      )
+  })
+}
+
+test "Ctrl-X gives the span only if it's more than the range's" with scenarios {
+  (phrase, reason) = each(
+    (
+      "5 #6''",
+      "the phrase spans 27 semitones, and its range only 26 as written: note 2, C7, is above",
+    ),
+    ("#4 #5''", "as written: note 1, Ab4, is below"),
+  )
+  scenarios.run(main.main, autostart: false, () => {
+    expect screen_after(start_unaided(phrase), "\x18").contains("Qudi {reason} its range")
   })
 }

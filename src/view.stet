@@ -134,9 +134,9 @@ fn gained_by_breaths(results: Results) -> Text? {
 }
 
 fn phrase_summary(results: Results) -> Text {
-  pitches = results.query.phrase.notes.map(note => note.pitch)
-  (some(lowest), some(highest)) = (pitches.min(), pitches.max()) else return ""
-  "{pitches.size.with_noun("note", "notes")}, {pitch.name(lowest)}–{pitch.name(highest)}"
+  phrase = results.query.phrase
+  (lowest, highest) = phrase.compass() else return ""
+  "{phrase.notes.size.with_noun("note", "notes")}, {pitch.name(lowest)}–{pitch.name(highest)}"
 }
 
 // Returns the selected row. The list takes Up and Down while the focus stays in a field.

@@ -23,6 +23,11 @@ pub fn limits_of(player: Instrument) -> Text {
   "Limits: {items.join(", ")}"
 }
 
+pub fn too_wide(player: Instrument, span: Int) -> Text {
+  semitones = span.with_noun("semitone", "semitones")
+  "the phrase spans {semitones}, and its range only {player.highest - player.lowest}"
+}
+
 // This completes a sentence whose subject is the note.
 pub fn fault(player: Instrument, kind: Fault) -> Text {
   match kind {
