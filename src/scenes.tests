@@ -609,7 +609,7 @@ test "Ctrl-X tells every instrument of the sample that a wide phrase is beyond i
       expect read.contains("{player.name} the phrase spans 55 semitones, and its range only ")
     }
 
-    expect read.contains("its range only 48 ")
+    expect read.contains("古筝 the phrase spans 55 semitones, and its range only 48 ")
       and read.contains(
         "革胡 the phrase spans 55 semitones, and its range only 33 2 octaves down: note 1, D0, is below"
       )
