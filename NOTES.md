@@ -33,7 +33,7 @@ None.
 - A sharp or a flat covers its own note alone, and not the rest of the bar.
 - A pair is listed once for each order of its players, with the handover that needs the least shifting and then divides the notes most evenly. If two handovers tie, it's the earlier. Each of the two has their own shift.
 - A breath mark, a bar line, or a rest before the first note or after the last isn't a place to hand over.
-- A player starts a passage with a full breath, and owes nothing to the other player's last note. A rest that's too short to breathe in counts toward the breath.
+- A player starts a passage with a full breath, and owes nothing to the other player's last note. A rest that's too short to breathe in counts toward the breath, unless a mark or an added breath gives a breath there.
 - Added breaths play no part in choosing a shift or a handover, beyond making more of them work.
 - An added breath moves back to the line that begins its bar, or not at all. Whether the player would last from there is judged by where their next breath ends up, so one breath's move can allow the move of the one before it. A breath that has to stay holds back no others, unless they need it to move.
 - A mark that gives no breath is pointed out even to a player who doesn't need one there, or has no `breath` line.

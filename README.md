@@ -141,13 +141,15 @@ It's only tested that the breaths are the best choice, with none that isn't need
 - Working out an entry's alternatives can't crash, unless the phrase lasts some 800 million beats.
 - In an opened part, each note is given the pitch that it really sounds at, and a mark exactly if that pitch is awkward. Picking out the player's notes, spelling the pitches and numbering the marks are only tested.
 - The breath marks that are found to be too short are exactly those before the player's last note at which they get no breath. Showing them below the music is only tested.
+- A phrase is found to be wider than an instrument's range only if no octave could bring all of its notes into reach. That Ctrl-X says so whenever it's wider is only tested.
 
 ## What's only tested
 
 - **Cutting the text into signs,** and reading the key and the names of pitches. Drawn music is typed and read back, and every text of up to five characters from a small alphabet is compared with a lookup. Each character up to U+FFFF is tried, to see that one which is refused is pointed out, with its code if it's outside ASCII.
 - **Reading the file,** which includes that each note listed as missing or awkward takes effect or gets the file refused, and that a flat step is never taken for the note B. Drawn instruments are written out and read back, every letter, accidental and digit is tried as a note, every short run of brackets of either width is tried in a name and a reason, and every kind of line break is tried at each place in a file.
 - **Which breaths are added.** The choice is compared with trying every one, written in as a `v`, on random phrases of up to ten notes and on every run of seven short, middling and long notes.
+- **The notes that Ctrl-X says run past a breath.** On random phrases, a mark or an added breath has to give the same ones as that breath written out as a rest.
 - **Which breaths move to a bar line.** Each reason to stay has examples. On small random phrases, the result is compared with a model that tries every way of moving them, and so are the list and its counts.
 - **The keys, and all that's drawn,** which includes choosing a player's signs, stating the shift, and placing the marks, the slurs and each `+v`, and the lines below the music. On small random orchestras, at each Ctrl-O and Ctrl-T setting, a test opens every row, steps through its alternatives and compares the screen with a plain model. The search, the instruments that Ctrl-X names, and the number of soloists or pairs that Ctrl-T would add are compared with that model too. Ctrl-R, Ctrl-O, Ctrl-T, Ctrl-X and ? are tried on every screen.
 - **On fixed examples alone:** the beams and octave dots, the wording of mistakes, the span, octave, note and reason that Ctrl-X gives, fitting a row into 80 columns, and reading the file again at Ctrl-R.
-- **Size.** A script pastes 10,000 notes into the built program with 100 instruments, with added breaths off and on, which takes it about a second each time.
+- **Size.** A script pastes 10,000 notes into the built program with 100 instruments, with added breaths off and on, which takes it about a second each time. With a rest after every note and thousands of pairs to list or count, it takes two or three.

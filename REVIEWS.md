@@ -1,5 +1,7 @@
 # Reviews
 
+The owner has decided all eleven cases below. Cases 1 and 7 to 10 were changed, so README.md now describes them. Cases 2 to 6 and 11 stay as they are.
+
 ## 2027-01-09, at caea2db
 
 **No bug found.**
