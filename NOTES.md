@@ -4,26 +4,16 @@
 None.
 
 ## Rules that must always hold
-1. If an instrument is listed as playable, every note and leap of its passage is within the limits that I wrote for it.
-2. An instrument that can play my phrase is never left off the list.
+1. Whoever is listed is within all of the limits that I wrote for them, at every note and leap of their passage, on just my own breaths and the added ones that are shown. So nobody is listed for a note that I said they can't play, or on the strength of a breath that leaves its note shorter than their speed allows.
+2. An instrument that can play my phrase is never left off the list. I'm offered pairs only when nobody can manage alone, and then no pair that could do it is left out. With added breaths on, that covers anyone who could manage with some allowed choice of them.
 3. An octave shift moves all of a player's passage by the same amount, and I'm always told about it.
 4. A shared phrase gives each note to exactly one player, and they hand over at a rest.
-5. I'm offered pairs only when nobody can manage alone, and then no pair that could do it is left out.
-6. When I open an instrument, every note that's awkward at the pitch it will really play is marked, and no other is.
-7. Nothing that I wrote is skipped. A mistake in my file or my phrase is pointed out, and nobody is listed on a guess.
-8. Every note that I list as missing or awkward either takes effect or gets my file refused, whichever parentheses I use.
-9. No instrument is listed for a note that I said it can't play.
-10. A flat step that I write in a `missing` or `awkward` line is never taken for the note B.
-11. Nobody is listed on the strength of a breath that leaves a marked note shorter than their speed allows.
-12. A player who's shown with added breaths is within all of their limits on just those breaths and my own.
-13. No added breath breaks a slur.
-14. With added breaths on, no soloist is left off who could manage with some allowed choice of them, nor any pair when there's no soloist.
-15. Moving added breaths to bar lines never changes who is listed, in what order, or with how many added breaths.
-16. In a phrase with no bar lines, every added breath stays where it was chosen.
-17. No added breath moves forward, and my own marks and rests never move.
-18. No added breath is ever drawn between the parentheses of a slur.
-19. The time that a player spends inhaling never counts against their breath, and all the time that they play does.
-20. In an opened part, every mark of mine that comes before the player's last note either gives them a breath or is pointed out.
+5. When I open an instrument, every note that's awkward at the pitch it will really play is marked, and no other is.
+6. Nothing that I wrote is skipped or guessed at. A mistake in my file or my phrase is pointed out, and nobody is listed. So every note in a `missing` or `awkward` line either takes effect or gets my file refused, whichever parentheses I use, and a flat step there is never taken for the note B.
+7. No added breath breaks a slur, or is drawn between its parentheses.
+8. Moving added breaths to bar lines never changes who is listed, in what order, or with how many added breaths. No added breath moves forward, and my own marks and rests never move.
+9. The time that a player spends inhaling never counts against their breath, and all the time that they play does.
+10. In an opened part, every mark of mine that comes before the player's last note either gives them a breath or is pointed out.
 
 ## Other rules
 - The list puts the least shifted first, then those with the fewest awkward notes, then those with the fewest added breaths (a pair's together), and then follows the file's order, by a pair's first player and then its second. A player who could go equally far up or down is shifted up.
