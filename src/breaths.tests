@@ -1,7 +1,5 @@
-import ./fixtures { orchestra_of, phrase_of }
+import ./fixtures { phrase_of, player_with }
 import ./phrase { Note }
-
-fn player_with(settings: Str) -> Instrument { orchestra_of("[Qudi]; range: C0-B9; {settings}")[0] }
 
 const qudi = "speed: 10 per second; breath: 4 seconds; inhale: 0.25 seconds"
 

@@ -1,7 +1,4 @@
-import ./fixtures { orchestra_of, phrase_of }
-
-// The instrument's range is C4 to C6, which is from 1 to 1''.
-fn player_with(settings: Str) -> Instrument { orchestra_of("[Flute]; range: C4-C6; {settings}")[0] }
+import ./fixtures { phrase_of, player_with }
 
 fn plays(
   settings: Str,

@@ -1,11 +1,7 @@
-import ./fixtures { orchestra_of, phrase_of }
+import ./fixtures { query_of }
 import ./query { MaxShift }
 
 const low_and_high = "[Low]; range: C3-C5; [High]; range: C4-C6"
-
-fn query_of(instruments: Str, text: Str, max_shift: MaxShift = 0) -> Query {
-  Query { orchestra: orchestra_of(instruments), phrase: phrase_of(text), max_shift }
-}
 
 // Gives each player's name, notes and shift.
 fn described(query: Query, pairs: [Pair]) -> List<Text> {
@@ -47,7 +43,7 @@ test "an instrument is paired with itself only if it has two players" {
 }
 
 test "every rest that works is found, and the most even is the best" {
-  query = query_of(low_and_high, "1, 0 5, 0 1 0 5 0 5' 0 1''")
+  query = query_of(low_and_high, "1, 0 5, 0 1 0 5 0 5' 0 1''", max_shift: 0)
   expect at_each_rest(query, 0, 1).map(pair => pair.first.passage.to) == [2, 3, 4]
   expect described(query, find(query)) == ["Low 0..3 0, High 3..6 0"]
 }
@@ -60,6 +56,6 @@ test "a handover with no shift is better than an even one" {
 
 test "a player may get past a rest that they haven't the breath to stop at" {
   instruments = "[Low]; range: C3-C5; breath: 2 seconds; inhale: 0.5 seconds; [High]; range: C4-C6"
-  query = query_of(instruments, "1, 0_ 1 1~1__ v 0__ 1 0_ 1 1~1__ v 0__ 1 0_ 1''")
+  query = query_of(instruments, "1, 0_ 1 1~1__ v 0__ 1 0_ 1 1~1__ v 0__ 1 0_ 1''", max_shift: 0)
   expect at_each_rest(query, 0, 1).map(pair => pair.first.passage.to) == [1, 4, 7]
 }

@@ -1,8 +1,7 @@
-import ./fixtures { orchestra_of, phrase_of }
+import ./fixtures { query_of }
 
 fn reasons(settings: Str, text: Str) -> List<Text> {
-  orchestra = orchestra_of("[Flute]; range: C4-B4; {settings}")
-  find(Query { orchestra, phrase: phrase_of(text), max_shift: 9 }).map(refusal => refusal.reason)
+  find(query_of("[Flute]; range: C4-B4; {settings}", text)).map(refusal => refusal.reason)
 }
 
 fn too_wide(span: Int) -> Text { "the phrase spans {span} semitones, and its range only 11" }
@@ -37,9 +36,8 @@ test "a phrase that's even a semitone wider than the range is said to be" {
 }
 
 test "the span is from the lowest note to the highest, wherever they are, at any Ctrl-O setting" {
-  orchestra = orchestra_of("[Flute]; range: C4-B4")
-  phrase = phrase_of(each("5 1'' 0 3 7, 2", "7, 1''", "1'' 1'' 7, 7,"))
-  query = Query { orchestra, phrase, max_shift: each(0, 1, 9), adds_breaths: each(false, true) }
+  text = each("5 1'' 0 3 7, 2", "7, 1''", "1'' 1'' 7, 7,")
+  query = query_of("[Flute]; range: C4-B4", text, each(0, 1, 9), adds_breaths: each(false, true))
   expect find(query)[0].reason.lines()[0] == too_wide(25)
 }
 
@@ -49,8 +47,7 @@ test "a fault that no shift can mend is given at an octave that's in range" {
 }
 
 test "with added breaths, an instrument is judged as though it breathed wherever it may" {
-  orchestra = orchestra_of("[Flute]; range: C4-B4; breath: 4 seconds")
-  query = Query { orchestra, phrase: phrase_of("(5 6 5 6 5) 6"), max_shift: 0 }
+  query = query_of("[Flute]; range: C4-B4; breath: 4 seconds", "(5 6 5 6 5) 6", max_shift: 0)
   reason = "as written: note 5, G4, runs past a breath of 4 s"
   expect find(query)[0].reason == "{reason} (and 1 more note)"
   expect find(Query { ..query, adds_breaths: true })[0].reason == reason

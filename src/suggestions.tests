@@ -1,11 +1,7 @@
 import ./answer
-import ./fixtures { orchestra_of, phrase_of }
+import ./fixtures { query_of }
 import ./model { Entry, Settings, Turn, World }
 import ./refusals
-
-fn query_of(instruments: Str, text: Str) -> Query {
-  Query { orchestra: orchestra_of(instruments), phrase: phrase_of(text), max_shift: 9 }
-}
 
 fn names_for(instruments: Str, text: Str) -> List<Text> {
   query = query_of(instruments, text)
@@ -23,7 +19,7 @@ test "fewer added breaths come first, but after the shift and the awkward notes"
     [A]; range: C5-C6; [B]; range: C4-C5; awkward: D
     [C]; range: C4-C5; breath: 1 second; [D]; range: C4-C5; breath: 2 seconds
     """
-  query = Query { ..query_of(instruments, "1 2 3"), adds_breaths: true }
+  query = query_of(instruments, "1 2 3", adds_breaths: true)
   expect find(query).map(found => found.parts()[0].player) == [3, 2, 1, 0]
 }
 
