@@ -10,6 +10,8 @@ fn mistake_in(text: Str) -> Text {
   "none"
 }
 
+// ---- Settings and their values ----
+
 test "every setting is read" {
   text = """
     # Our flutes
@@ -48,13 +50,26 @@ test "every setting is read" {
   expect parse(text) == [flute, Instrument { name: "Erhu", lowest: 50, highest: 86 }]
 }
 
+const sample: Str = embed "../orchestra.txt"
+
+test "the sample orchestra is read" { expect mistake_in(sample) == "none" }
+
 test "a note with no octave is meant in all of them" {
   missing = parse("[Guzheng]\nrange: D2-D6\nmissing: F")[0].missing
   expect missing.has(29) and missing.has(65) and not missing.has(66)
 }
 
-test "a file from Windows is read" {
-  expect parse("\u{feff}[Erhu]\r\nrange: D4-D7\r\n")[0].name == "Erhu"
+test "a note that a line names twice has its reason once" {
+  awkward = parse("[Qudi]\nrange: A4-B6\nawkward: F F5-G5 (half hole)")[0].awkward
+  expect awkward.get(65) == "half hole"
+}
+
+test "an instrument with hundreds of lines loses none of them" {
+  lines = List.filled_by(120, note => "missing: {pitch.name(note)}\nawkward: {pitch.name(note)}\n")
+  [described] = parse("[Sheng]\n{lines.join("")}range: C0-B9") else panic("there's one instrument")
+  expect described.missing.size == 120
+    and described.awkward.size == 120
+    and described.highest == 119
 }
 
 test "a misspelled limit is refused, and not skipped" {
@@ -74,15 +89,6 @@ test "a value that can't be read is refused with an example" {
     == "line 3: expected something like {label}: {example}"
 }
 
-test "a reason has to be closed, and only spaces may follow it" {
-  (open, close) = each(("(", ")"), ("（", "）"))
-  start = "[Xiao]\nrange: D4-E6\n{each("missing", "awkward")}: F {open}why"
-  expect mistake_in(start) == "line 3: a {open} has no {close} to match it"
-  expect mistake_in("{start}{close}{each(" G", ",", " # why", "。")}")
-    == "line 3: the reason ends at its {close}, so other notes and reasons need a line of their own"
-  expect parse("{start}{close} \t\u{3000}\r\n") == parse("{start}{close}")
-}
-
 test "an instrument has one range, from low to high" {
   expect mistake_in("\n[Xiao]\n[Erhu]\nrange: D4-D7") == "line 2: Xiao has no range"
   expect mistake_in("[Xiao]\nrange: D4-E6\nrange: D4-D6") == "line 3: range is given twice"
@@ -98,6 +104,152 @@ test "every instrument has a name of its own" {
 
 test "no value causes a panic" (setting: Setting, value: Text) {
   _ = mistake_in("[Erhu]\n{setting.label}: {value}\nrange: D4-D7")
+}
+
+// The next test starts from instruments, writes a file for them in one of the ways that it can be
+// written, and expects to get them back.
+type Count = Int where 1 <= it <= 200
+type Milli = Int where 0 <= it <= 1_000_000
+type Spans = List<(Pitch, Pitch)> where it.size <= 3
+
+data Described {
+  range: (Pitch, Pitch),
+  missing: Spans,
+  awkward: Spans,
+  speed: Milli?,
+  awkward_speed: Milli?,
+  leap: Count?,
+  reset: Milli?,
+  breath: Milli?,
+  inhale: Milli?,
+  players: Count?,
+}
+
+type Descriptions = List<Described> where 1 <= it.size <= 3
+
+const sharp_names: List<Text> = ["C", "C#", "D", "D#", "E", "F", "F#", "G", "G#", "A", "A#", "B"]
+
+// The low end is spelled with sharps, and the high end as the program shows it.
+fn span_text(span: (Pitch, Pitch)) -> Text {
+  (low, high) = (min(span.0, span.1), max(span.0, span.1))
+  "{sharp_names[low % 12]}{low / 12}-{pitch.name(high)}"
+}
+
+fn pitches_in(spans: Spans) -> List<Int> {
+  List
+    .filled_by(120, at => Int(at))
+    .filter(at => spans.any(((a, b)) => a <= at <= b or b <= at <= a))
+}
+
+fn Described.lines(self) -> List<Text> {
+  var lines: List<Text> = ["range: {span_text(@range)}"]
+  for span in @missing { lines.push("missing: {span_text(span)} (no hole)") }
+  for span in @awkward { lines.push("awkward: {span_text(span)}") }
+  if @leap is some(leap) { lines.push("leap: {leap} semitones") }
+  if @players is some(players) { lines.push("players: {players}") }
+  for (label, amount, unit) in [
+    ("speed", @speed, "per second"),
+    ("awkward speed", @awkward_speed, "per second"),
+    ("reset", @reset, "seconds"),
+    ("breath", @breath, "seconds"),
+    ("inhale", @inhale, "seconds"),
+  ] {
+    if amount is some(milli) {
+      lines.push("{label}: {milli / 1000}.{(milli % 1000).zero_pad(3)} {unit}")
+    }
+  }
+
+  lines
+}
+
+fn amount_of(milli: Milli) -> Amount { Amount(Thousandths.units(milli)) }
+
+fn Described.instrument(self, name: Str) -> Instrument {
+  Instrument {
+    name,
+    lowest: min(@range.0, @range.1),
+    highest: max(@range.0, @range.1),
+    players: @players else 1,
+    missing: Set.of(pitches_in(@missing)),
+    awkward: Map.of(pitches_in(@awkward), note => (note, Text())),
+    speed: @speed.map(amount_of),
+    awkward_speed: @awkward_speed.map(amount_of),
+    leap: @leap.map(leap => Int(leap)),
+    reset: @reset.map(amount_of),
+    breath: @breath.map(amount_of),
+    inhale: amount_of(@inhale else 0),
+  }
+}
+
+const line_breaks: List<Text> = ["\n", "\r\n", " \n\n\t", "\n# leap: 1 semitone\n"]
+
+test "every limit reaches its own instrument, in any order and with any spacing" (
+  descriptions: Descriptions,
+  seed: u64,
+) {
+  var rng = random.new(seed), text = ""
+  for at, described in descriptions {
+    var lines = described.lines()
+    rng.shuffle(edit lines)
+    for line in ["[笛 {at}]"] + lines { text.add(line + line_breaks[rng.below(line_breaks.size)]) }
+  }
+
+  expect parse(text)
+    == List.filled_by(descriptions.size, at => descriptions[at].instrument("笛 {at}"))
+}
+
+// ---- Flat steps, which look like the note B ----
+
+test "a step is named in the message, even with an octave mark" {
+  (notes, step) = each(("F b3 b7", "b3"), ("g5-b5", "b5"), ("b7-b3", "b7"), ("b3'", "b3'"))
+  expect mistake_in("[Qudi]\nrange: A4-B6\nawkward: {notes}")
+    == "line 3: {step} is a step, but this line takes pitches and not steps, and the note B needs a capital here"
+}
+
+fn reading_of(line: Str) -> List<Instrument>? {
+  some(parse("[Qudi]\nrange: A4-B6\n{line}")) catch _ { none }
+}
+
+// The phrase's own reader says what a step looks like.
+fn is_step_in_a_phrase(word: Str) -> Bool {
+  typed = signs.parse(word) catch _ { return false }
+  typed.size == 1 and typed[0].sign is :figure(_)
+}
+
+test "a step is refused wherever a note can stand, and any other word may have a small letter" {
+  (label, first) = (each("missing", "awkward"), each("abcdefg#♭♯".char_list()))
+  (before, after) = each(("", ""), ("F\t", " G (why)"), ("", "-B9"), ("F C0-", "(why)"))
+  for accidental in ["", "b", "#", "♭", "♯"] {
+    for ending in ["", "7'", "3,"] + List.filled_by(10, digit => "{digit}") {
+      word = "{first}{accidental}{ending}"
+      with_capital = reading_of("{label}: {before}{first.upper_ascii()}{accidental}{ending}{after}")
+      expected = if is_step_in_a_phrase(word) { none } else { with_capital }
+      expect (word, reading_of("{label}: {before}{word}{after}")) == (word, expected)
+    }
+  }
+}
+
+// ---- Brackets, around a name or a reason ----
+
+test "a name ends at the ] that matches its [" {
+  expect parse("[Qudi [D] [spare]]\nrange: A4-B6")[0].name == "Qudi [D] [spare]"
+  expect mistake_in(
+    "{each("[Qudi] missing: C6 [no hole]", "[Qudi] [Xiao]", "[Qudi]]", "[Qudi [D]")}\nrange: A4-B6"
+  ) == "line 1: expected an instrument's name, as in [Erhu]"
+}
+
+test "a reason has to be closed, and only spaces may follow it" {
+  (open, close) = each(("(", ")"), ("（", "）"))
+  start = "[Xiao]\nrange: D4-E6\n{each("missing", "awkward")}: F {open}why"
+  expect mistake_in(start) == "line 3: a {open} has no {close} to match it"
+  expect mistake_in("{start}{close}{each(" G", ",", " # why", "。")}")
+    == "line 3: the reason ends at its {close}, so other notes and reasons need a line of their own"
+  expect parse("{start}{close} \t\u{3000}\r\n") == parse("{start}{close}")
+}
+
+test "a reason can't swallow a note by ending with a full-width parenthesis" {
+  expect mistake_in("[Qudi]\nrange: A4-B6\nmissing: F5 (no hole） C6 （no hole)")
+    == "line 3: the （ and ） in this line don't pair up"
 }
 
 // Returns how many brackets are open after each piece.
@@ -230,96 +382,10 @@ test "every note that's listed takes effect in the search, or the file is refuse
   }
 }
 
-// The next test starts from instruments, writes a file for them in one of the ways that it can be
-// written, and expects to get them back.
-type Count = Int where 1 <= it <= 200
-type Milli = Int where 0 <= it <= 1_000_000
-type Spans = List<(Pitch, Pitch)> where it.size <= 3
+// ---- Line breaks ----
 
-data Described {
-  range: (Pitch, Pitch),
-  missing: Spans,
-  awkward: Spans,
-  speed: Milli?,
-  awkward_speed: Milli?,
-  leap: Count?,
-  reset: Milli?,
-  breath: Milli?,
-  inhale: Milli?,
-  players: Count?,
-}
-
-type Descriptions = List<Described> where 1 <= it.size <= 3
-
-const sharp_names: List<Text> = ["C", "C#", "D", "D#", "E", "F", "F#", "G", "G#", "A", "A#", "B"]
-
-// The low end is spelled with sharps, and the high end as the program shows it.
-fn span_text(span: (Pitch, Pitch)) -> Text {
-  (low, high) = (min(span.0, span.1), max(span.0, span.1))
-  "{sharp_names[low % 12]}{low / 12}-{pitch.name(high)}"
-}
-
-fn pitches_in(spans: Spans) -> List<Int> {
-  List
-    .filled_by(120, at => Int(at))
-    .filter(at => spans.any(((a, b)) => a <= at <= b or b <= at <= a))
-}
-
-fn Described.lines(self) -> List<Text> {
-  var lines: List<Text> = ["range: {span_text(@range)}"]
-  for span in @missing { lines.push("missing: {span_text(span)} (no hole)") }
-  for span in @awkward { lines.push("awkward: {span_text(span)}") }
-  if @leap is some(leap) { lines.push("leap: {leap} semitones") }
-  if @players is some(players) { lines.push("players: {players}") }
-  for (label, amount, unit) in [
-    ("speed", @speed, "per second"),
-    ("awkward speed", @awkward_speed, "per second"),
-    ("reset", @reset, "seconds"),
-    ("breath", @breath, "seconds"),
-    ("inhale", @inhale, "seconds"),
-  ] {
-    if amount is some(milli) {
-      lines.push("{label}: {milli / 1000}.{(milli % 1000).zero_pad(3)} {unit}")
-    }
-  }
-
-  lines
-}
-
-fn amount_of(milli: Milli) -> Amount { Amount(Thousandths.units(milli)) }
-
-fn Described.instrument(self, name: Str) -> Instrument {
-  Instrument {
-    name,
-    lowest: min(@range.0, @range.1),
-    highest: max(@range.0, @range.1),
-    players: @players else 1,
-    missing: Set.of(pitches_in(@missing)),
-    awkward: Map.of(pitches_in(@awkward), note => (note, Text())),
-    speed: @speed.map(amount_of),
-    awkward_speed: @awkward_speed.map(amount_of),
-    leap: @leap.map(leap => Int(leap)),
-    reset: @reset.map(amount_of),
-    breath: @breath.map(amount_of),
-    inhale: amount_of(@inhale else 0),
-  }
-}
-
-const line_breaks: List<Text> = ["\n", "\r\n", " \n\n\t", "\n# leap: 1 semitone\n"]
-
-test "every limit reaches its own instrument, in any order and with any spacing" (
-  descriptions: Descriptions,
-  seed: u64,
-) {
-  var rng = random.new(seed), text = ""
-  for at, described in descriptions {
-    var lines = described.lines()
-    rng.shuffle(edit lines)
-    for line in ["[笛 {at}]"] + lines { text.add(line + line_breaks[rng.below(line_breaks.size)]) }
-  }
-
-  expect parse(text)
-    == List.filled_by(descriptions.size, at => descriptions[at].instrument("笛 {at}"))
+test "a file from Windows is read" {
+  expect parse("\u{feff}[Erhu]\r\nrange: D4-D7\r\n")[0].name == "Erhu"
 }
 
 test "a missing note that's run on to the end of another line gets the file refused" {
@@ -337,35 +403,11 @@ test "a missing note that's run on to the end of another line gets the file refu
   expect (text, mistake_in(text).starts_with("line {at + 1}: ")) == (text, true)
 }
 
-test "a name ends at the ] that matches its [" {
-  expect parse("[Qudi [D] [spare]]\nrange: A4-B6")[0].name == "Qudi [D] [spare]"
-  expect mistake_in(
-    "{each("[Qudi] missing: C6 [no hole]", "[Qudi] [Xiao]", "[Qudi]]", "[Qudi [D]")}\nrange: A4-B6"
-  ) == "line 1: expected an instrument's name, as in [Erhu]"
-}
-
 test "a comment can't hide what an editor shows as the next line" {
   start = "[Qudi]\nrange: A4-B6\n# Cracked{each("\r", "\u{85}", "\u{2028}", "\u{2029}")}"
   expect mistake_in("{start}missing: C6")
     == "line 3: this line ends with an unusual line break, so type that break again"
   expect parse("{start}\nmissing: C6")[0].missing == Set.of([72])
-}
-
-test "an instrument with hundreds of lines loses none of them" {
-  lines = List.filled_by(120, note => "missing: {pitch.name(note)}\nawkward: {pitch.name(note)}\n")
-  [described] = parse("[Sheng]\n{lines.join("")}range: C0-B9") else panic("there's one instrument")
-  expect described.missing.size == 120
-    and described.awkward.size == 120
-    and described.highest == 119
-}
-
-const sample: Str = embed "../orchestra.txt"
-
-test "the sample orchestra is read" { expect mistake_in(sample) == "none" }
-
-test "a reason can't swallow a note by ending with a full-width parenthesis" {
-  expect mistake_in("[Qudi]\nrange: A4-B6\nmissing: F5 (no hole） C6 （no hole)")
-    == "line 3: the （ and ） in this line don't pair up"
 }
 
 test "a word processor's line break or page break can't hide a missing note in a comment" {
@@ -392,38 +434,4 @@ test "any line break anywhere in the file is read as one, or gets the file refus
       expect (broken, some(read)) == (broken, as_shown)
     }
   }
-}
-
-test "a note that a line names twice has its reason once" {
-  awkward = parse("[Qudi]\nrange: A4-B6\nawkward: F F5-G5 (half hole)")[0].awkward
-  expect awkward.get(65) == "half hole"
-}
-
-fn reading_of(line: Str) -> List<Instrument>? {
-  some(parse("[Qudi]\nrange: A4-B6\n{line}")) catch _ { none }
-}
-
-// The phrase's own reader says what a step looks like.
-fn is_step_in_a_phrase(word: Str) -> Bool {
-  typed = signs.parse(word) catch _ { return false }
-  typed.size == 1 and typed[0].sign is :figure(_)
-}
-
-test "a step is refused wherever a note can stand, and any other word may have a small letter" {
-  (label, first) = (each("missing", "awkward"), each("abcdefg#♭♯".char_list()))
-  (before, after) = each(("", ""), ("F\t", " G (why)"), ("", "-B9"), ("F C0-", "(why)"))
-  for accidental in ["", "b", "#", "♭", "♯"] {
-    for ending in ["", "7'", "3,"] + List.filled_by(10, digit => "{digit}") {
-      word = "{first}{accidental}{ending}"
-      with_capital = reading_of("{label}: {before}{first.upper_ascii()}{accidental}{ending}{after}")
-      expected = if is_step_in_a_phrase(word) { none } else { with_capital }
-      expect (word, reading_of("{label}: {before}{word}{after}")) == (word, expected)
-    }
-  }
-}
-
-test "a step is named in the message, even with an octave mark" {
-  (notes, step) = each(("F b3 b7", "b3"), ("g5-b5", "b5"), ("b7-b3", "b7"), ("b3'", "b3'"))
-  expect mistake_in("[Qudi]\nrange: A4-B6\nawkward: {notes}")
-    == "line 3: {step} is a step, but this line takes pitches and not steps, and the note B needs a capital here"
 }
