@@ -2,6 +2,7 @@
 import sockets { FakeSignals }
 import system { FakeDisk, FakeEnv, FakeLog, FakeStdin, FakeStdout }
 import unix { FakeTerminal }
+import ./screen_tests/keyboard { ctrl_c, ctrl_q }
 
 fn disk_with_orchestra() -> FakeDisk {
   var disk = FakeDisk.new()
@@ -21,14 +22,14 @@ test "Ctrl-Q quits, and the terminal is put back" {
   // If the key were lost, the program would rightly keep running.
   run_as_written()
   Stdin.after(1s, "1,")
-  Stdin.after(2s, "\x11")
+  Stdin.after(2s, ctrl_q)
   expect main() == 0 and Terminal.mode is :normal
   expect Stdout.out.contains("1 octave up")
 }
 
 test "Ctrl-C isn't a success" {
   run_as_written()
-  Stdin.after(1s, "\x03")
+  Stdin.after(1s, ctrl_c)
   expect main() == 130
 }
 

@@ -3,9 +3,11 @@ import extra/tui
 import server/scenarios { HostProcess, start_command, wait, write_file }
 import ./main
 import ./orchestra_file
+import ./screen_tests/keyboard {
+  ctrl_o, ctrl_r, ctrl_t, ctrl_x, down, end_key, enter, escape, no_shift, page_down, pasted,
+  set_tempo,
+}
 
-// Ctrl-O, twice.
-const no_shift = "\x0f\x0f"
 const nobody = "Nobody can play it alone, and no pair can hand over at a rest."
 
 fn write_qudi(lines: Str) { write_file("qudi.txt", "[Qudi]\nrange: A4-B6\n{lines}\n") }
@@ -53,7 +55,7 @@ test "a reason may hold parentheses, and a note that it mentions isn't marked" w
   scenarios.run(main.main, autostart: false, () => {
     program = start_with("awkward: F (half hole (left hand), like C)")
     expect screen_after(program, "b3' b7'").contains("Qudi as written ! 1 awkward")
-    opened = screen_after(program, "\r")
+    opened = screen_after(program, enter)
     expect opened.contains("F5 at !1: half hole (left hand), like C") and not opened.contains("!2")
   })
 }
@@ -74,29 +76,29 @@ test "notes after a reason are refused at Ctrl-R, and the phrase is kept" with s
     expect listed.contains("1' 2'") and listed.contains("Qudi as written")
 
     write_qudi("missing: F5 (no hole) C6 (no hole)")
-    refused = screen_after(program, "\x12")
+    refused = screen_after(program, ctrl_r)
     expect refused.contains("line 3") and not refused.contains("Qudi")
 
     write_qudi(two_missing_notes)
-    expect screen_after(program, "\x12") == listed
+    expect screen_after(program, ctrl_r) == listed
   })
 }
 
 test "Ctrl-R reads the file again while an instrument is open" with scenarios {
   scenarios.run(main.main, autostart: false, () => {
     program = start_with("")
-    expect screen_after(program, "b3'\r").contains("Qudi plays note 1, as written")
+    expect screen_after(program, "b3'{enter}").contains("Qudi plays note 1, as written")
 
     write_qudi("missing: F")
-    expect screen_after(program, "\x12").contains("Nobody can play it alone")
+    expect screen_after(program, ctrl_r).contains("Nobody can play it alone")
   })
 }
 
 // Every key in README.md's table that isn't for typing, choosing or quitting.
-const commands: List<Text> = ["\x18", "\x0f", "\x14", "\x12", "?"]
+const commands: List<Text> = [ctrl_x, ctrl_o, ctrl_t, ctrl_r, "?"]
 
 // The list, an open entry, the reasons at Ctrl-X and the help.
-const keys_to_each_screen: List<Text> = ["", "\r", "\x18", "?"]
+const keys_to_each_screen: List<Text> = ["", enter, ctrl_x, "?"]
 
 test "a command does on every screen what it does at the list" with scenarios {
   (command, keys) = (each(commands), each(keys_to_each_screen))
@@ -122,7 +124,7 @@ test "a flat step in the file is refused, at the start and at Ctrl-R" with scena
     program = start_with("")
     expect screen_after(program, "5 b7").contains("Qudi as written")
     write_qudi(line)
-    screen = screen_after(program, "\x12")
+    screen = screen_after(program, ctrl_r)
     expect screen.contains("line 3: ") and not screen.contains("Qudi")
     expect screen.contains("takes pitches and not steps, and the note B needs a capital here")
   })
@@ -137,7 +139,7 @@ test "other small letters are pitches, and a reason may mention a step" with sce
   })
 }
 
-fn at_tempo(tempo: Int, phrase: Str) -> Text { "{no_shift}{phrase}\t\t\x15{tempo}" }
+fn at_tempo(tempo: Int, phrase: Str) -> Text { "{no_shift}{phrase}{set_tempo(tempo)}" }
 
 const marked_half_beat = "5 - - - 6_ 5_v 5 - - -"
 const lungs = "breath: 4 seconds\ninhale: 0.25 seconds"
@@ -148,7 +150,7 @@ test "a breath mark gives no breath if it would leave its note too short" with s
     program = start_with("speed: 10 per second\n{lungs}")
     expect screen_after(program, at_tempo(tempo, marked_half_beat)).contains(shown)
     if tempo == 116 {
-      expect screen_after(program, "\x18").contains("note 4, A4, runs past a breath of 4 s")
+      expect screen_after(program, ctrl_x).contains("note 4, A4, runs past a breath of 4 s")
     }
   })
 }
@@ -198,7 +200,7 @@ test "full-width parentheses may enclose a reason" with scenarios {
   scenarios.run(main.main, autostart: false, () => {
     program = start_with("awkward: F C （半孔 (left hand)）")
     expect screen_after(program, "{no_shift}5 b7").contains("Qudi as written ! 1 awkward")
-    opened = screen_after(program, "\r")
+    opened = screen_after(program, enter)
     expect opened.contains("C5 at !2: 半孔 (left hand) ") and not opened.contains("!1")
   })
 }
@@ -219,14 +221,12 @@ test "parentheses of mixed widths can't hide a missing note" with scenarios {
 
 test "an invisible character in a pasted phrase is named by its code" with scenarios {
   scenarios.run(main.main, autostart: false, () => {
-    screen = screen_after(start_with(""), "\x1b[200~5 \u{200b}6\x1b[201~")
+    screen = screen_after(start_with(""), pasted("5 \u{200b}6"))
     expect screen.contains("At character 3,") and not screen.contains("Qudi")
     expect screen.contains("U+200B")
   })
 }
 
-// Ctrl-T.
-const add_breaths = "\x14"
 const xiao = "[Xiao]\nrange: D4-E6\nbreath: 3 seconds\n"
 const longer_xiao = "[Xiao]\nrange: D4-E6\nbreath: 6 seconds\n"
 
@@ -240,7 +240,7 @@ fn start_breathing(
   limits = "speed: 10 per second\nbreath: {breath} seconds\ninhale: {inhale} seconds"
   write_file("qudi.txt", "{before}[Qudi]\nrange: A4-B6\n{limits}\n")
   program = start_command("qudi.txt", has_terminal: true)
-  _ = screen_after(program, at_tempo(60, phrase) + add_breaths)
+  _ = screen_after(program, at_tempo(60, phrase) + ctrl_t)
   program
 }
 
@@ -270,20 +270,20 @@ test "the winds can play eight bars of Mo Li Hua on three added breaths" with sc
   scenarios.run(main.main, autostart: false, () => {
     write_file("orchestra.txt", sample_orchestra)
     program = start_command("orchestra.txt", has_terminal: true)
-    off = screen_after(program, "{jasmine_bars.repeat(2)}{jasmine_end}\t\t\x1566")
+    off = screen_after(program, "{jasmine_bars.repeat(2)}{jasmine_end}{set_tempo(66)}")
     expect off.contains("7 of 14 can play it") and off.contains("Ctrl-T would list 7 more soloists")
 
-    on = screen_after(program, add_breaths)
+    on = screen_after(program, ctrl_t)
     expect on.contains("14 of 14 can play it") and on.count("+3 breaths") == 7
     for (name, is_wind) in jasmine_players {
-      opened = screen_after(program, "\r")
+      opened = screen_after(program, enter)
       expect off.contains(name) != is_wind and opened.contains("Limits:") and opened.contains(name)
 
       // The breaths' numbers are below the music.
-      at_end = screen_after(program, "\x1b[F")
+      at_end = screen_after(program, end_key)
       expect at_end.contains("Added breaths after notes 11, 22, 30.") == is_wind
-      _ = screen_after(program, "\x1b")
-      _ = screen_after(program, "\x1b[B")
+      _ = screen_after(program, escape)
+      _ = screen_after(program, down)
     }
   })
 }
@@ -303,7 +303,7 @@ test "a soloist is opened with the breaths that are heard least" with scenarios 
     program = start_breathing(phrase, inhale)
     listed = screen_after(program, "")
     expect listed.contains("Qudi as written {row} ") and listed.contains("Phrase {phrase} Key")
-    opened = screen_after(program, "\r")
+    opened = screen_after(program, enter)
     expect opened.contains("after {line}") and opened.count("+v") == line.count(",") + 1
   })
 }
@@ -312,9 +312,9 @@ test "a soloist who needs no added breath gets none, and is listed with them off
   phrase = each("5 6 5 6", "5 6 5 6v 5 6", "(5 6 5 6)v 5 6")
   scenarios.run(main.main, autostart: false, () => {
     program = start_breathing(phrase)
-    for keys in ["", add_breaths] {
+    for keys in ["", ctrl_t] {
       expect screen_after(program, keys).contains("Qudi as written ? help")
-      expect not screen_after(program, "\r").contains("+v")
+      expect not screen_after(program, enter).contains("+v")
     }
   })
 }
@@ -333,9 +333,9 @@ test "nobody is listed if no choice of breaths is enough" with scenarios {
 test "Ctrl-X counts only the notes that an added breath can't help" with scenarios {
   scenarios.run(main.main, autostart: false, () => {
     (program, reason) = (start_breathing("(5 6 5 6 5) 6"), "note 5, A4, runs past a breath of 4 s")
-    on = screen_after(program, "\x18")
+    on = screen_after(program, ctrl_x)
     expect on.contains(reason) and not on.contains("more note")
-    expect screen_after(program, "{add_breaths}\x18").contains("{reason} (and 1 more note)")
+    expect screen_after(program, "{ctrl_t}{ctrl_x}").contains("{reason} (and 1 more note)")
   })
 }
 
@@ -344,7 +344,7 @@ test "a mistake in a slur takes the place of the list, with added breaths on or 
   phrase = each("(5 6", "5 6)", "5 () 6", "(5 (6 5) 6)", "(5 0 6)", "(5v 6)")
   scenarios.run(main.main, autostart: false, () => {
     program = start_breathing(phrase)
-    for keys in ["", add_breaths] {
+    for keys in ["", ctrl_t] {
       screen = screen_after(program, keys)
       expect screen.contains("At character") and not screen.contains("Qudi")
     }
@@ -356,9 +356,9 @@ test "the soloist with fewer added breaths comes first" with scenarios {
     program = start_breathing("5 6 5 6 5 6 5", before: xiao)
     expect screen_after(program, "")
       .contains("Qudi as written +1 breath Xiao as written +2 breaths")
-    expect screen_after(program, "\r").contains("after note 4.")
-    _ = screen_after(program, "\x1b")
-    expect screen_after(program, "\x1b[B\r").contains("after notes 3, 6.")
+    expect screen_after(program, enter).contains("after note 4.")
+    _ = screen_after(program, escape)
+    expect screen_after(program, "{down}{enter}").contains("after notes 3, 6.")
   })
 }
 
@@ -366,9 +366,9 @@ test "a soloist with an added breath takes the place of the pairs" with scenario
   scenarios.run(main.main, autostart: false, () => {
     program = start_breathing("1 2 1 0 5 6 5 6", before: xiao)
     expect screen_after(program, "").contains("1 of 2 can play it Xiao as written +1 breath ? help")
-    expect screen_after(program, "\r").contains("after note 6.")
+    expect screen_after(program, enter).contains("after note 6.")
 
-    off = screen_after(program, add_breaths)
+    off = screen_after(program, ctrl_t)
     expect off.contains("Xiao as written notes 1–3 └ then Qudi as written notes 4–7 ? help")
     expect off.contains("1 pair can") and off.contains("Ctrl-T would list 1 more soloist ")
   })
@@ -380,17 +380,17 @@ test "each player of a pair gets breaths for their own passage" with scenarios {
     expect screen_after(program, "").contains(
       "rest. Xiao as written notes 1–4 +1 breath └ then Qudi as written notes 5–9 +1 breath ? help"
     )
-    opened = screen_after(program, "\r") + screen_after(program, "\x1b[F")
+    opened = screen_after(program, enter) + screen_after(program, end_key)
     expect opened.contains("after note 3.") and opened.contains("after note 8.")
 
-    off = screen_after(program, add_breaths)
+    off = screen_after(program, ctrl_t)
     expect off.contains(nobody) and off.contains("Ctrl-T would list 1 pair ")
   })
 }
 
 test "Ctrl-R leaves added breaths on" with scenarios {
   scenarios.run(main.main, autostart: false, () => {
-    expect screen_after(start_breathing("5 6 5 6 5 6"), "\x12").contains("+1 breath")
+    expect screen_after(start_breathing("5 6 5 6 5 6"), ctrl_r).contains("+1 breath")
   })
 }
 
@@ -417,10 +417,10 @@ test "the winds breathe at a bar line in a run of even notes" with scenarios {
   scenarios.run(main.main, autostart: false, () => {
     write_file("orchestra.txt", sample_orchestra)
     program = start_command("orchestra.txt", has_terminal: true)
-    listed = screen_after(program, "{even_bars}\t\t\x1566{add_breaths}")
+    listed = screen_after(program, "{even_bars}{set_tempo(66)}{ctrl_t}")
     expect listed.contains("12 of 14 can play it") and listed.count("+1 breath ") == 5
     for (name, breath) in even_bars_players {
-      opened = screen_after(program, "\r")
+      opened = screen_after(program, enter)
       expect opened.contains(name) and opened.contains("Limits:")
       if breath is some(note) {
         expect opened.contains("Added breath after note {note}.") and opened.count("+v") == 1
@@ -428,8 +428,8 @@ test "the winds breathe at a bar line in a run of even notes" with scenarios {
         expect not opened.contains("Added breath") and not opened.contains("+v")
       }
 
-      _ = screen_after(program, "\x1b")
-      _ = screen_after(program, "\x1b[B")
+      _ = screen_after(program, escape)
+      _ = screen_after(program, down)
     }
   })
 }
@@ -452,7 +452,7 @@ test "a soloist is opened with their breaths where they end up" with scenarios {
   scenarios.run(main.main, autostart: false, () => {
     program = start_breathing(phrase, breath: breath)
     expect screen_after(program, "").contains("Qudi as written +{music.count("+v")} breath")
-    opened = screen_after(program, "\r")
+    opened = screen_after(program, enter)
     expect opened.contains(music) and opened.contains("after {line}")
   })
 }
@@ -465,7 +465,7 @@ test "each player of a pair has their breath moved within their own passage" wit
     expect screen_after(program, "").contains(
       "rest. Xiao as written notes 1–7 +1 breath └ then Qudi as written notes 8–15 +1 breath ? help"
     )
-    opened = screen_after(program, "\r") + screen_after(program, "\x1b[F")
+    opened = screen_after(program, enter) + screen_after(program, end_key)
     expect opened.contains("after note 4.") and opened.contains("after note {note}.")
   })
 }
@@ -483,7 +483,7 @@ test "a held note gets its breath outside the slur" with scenarios {
     ("(5 6 5 6) - (5 6)", "( 5 6 5 6 ) – +v ( 5 6 )"),
   )
   scenarios.run(main.main, autostart: false, () => {
-    opened = screen_after(start_breathing(phrase, breath: 6), "\r")
+    opened = screen_after(start_breathing(phrase, breath: 6), enter)
     expect opened.contains(music) and opened.contains("Added breath after note 4.")
   })
 }
@@ -493,7 +493,7 @@ test "a slur can't hold a rest's dash, or nothing but a dash" with scenarios {
     each(("0 (- 5 6)", "a slur can't hold a rest"), ("5 (-) 6", "a slur goes around notes"))
   scenarios.run(main.main, autostart: false, () => {
     program = start_breathing(phrase, breath: 6)
-    for keys in ["", add_breaths] {
+    for keys in ["", ctrl_t] {
       screen = screen_after(program, keys)
       expect screen.contains(message) and not screen.contains("Qudi")
     }
@@ -503,7 +503,7 @@ test "a slur can't hold a rest's dash, or nothing but a dash" with scenarios {
 // Starts with added breaths off, as written, at 60, and with a breath of 6 seconds.
 fn start_unaided(phrase: Str, inhale: Str = "0.25", before: Str = "") -> HostProcess {
   program = start_breathing(phrase, inhale, before, breath: 6)
-  _ = screen_after(program, add_breaths)
+  _ = screen_after(program, ctrl_t)
   program
 }
 
@@ -520,7 +520,7 @@ test "the time that a mark takes from its note doesn't count as playing" with sc
   scenarios.run(main.main, autostart: false, () => {
     program = start_unaided(phrase, inhale)
     expect screen_after(program, "").contains(shown)
-    expect screen_after(program, "\x18").contains("runs past a breath of 6 s") == (shown == nobody)
+    expect screen_after(program, ctrl_x).contains("runs past a breath of 6 s") == (shown == nobody)
   })
 }
 
@@ -528,7 +528,7 @@ test "nor does the time that an added breath takes" with scenarios {
   (phrase, note) =
     each(("(5 6 5 6 5 6~6__) 5 6", 6), ("5 6 5 6 5 6~6__ 5 6", 6), ("5 6 5 6 5 6~6__", 5))
   scenarios.run(main.main, autostart: false, () => {
-    opened = screen_after(start_breathing(phrase, breath: 6), "\r")
+    opened = screen_after(start_breathing(phrase, breath: 6), enter)
     expect opened.contains("Added breath after note {note}.")
   })
 }
@@ -538,7 +538,7 @@ test "a mark that gives no breath is pointed out, with added breaths on or off" 
     ("5 6__v 5 6__v 5v 6__v", "B4 No time to breathe at v after notes 2, 4. No awkward"),
     ("5 6__v 0__ 5", "A4 No awkward"),
   )
-  keys = each("\r", "{add_breaths}\r")
+  keys = each(enter, "{ctrl_t}{enter}")
   scenarios.run(main.main, autostart: false, () => {
     expect screen_after(start_unaided(phrase), keys).contains(below_music)
   })
@@ -546,7 +546,7 @@ test "a mark that gives no breath is pointed out, with added breaths on or off" 
 
 test "a breath is added after a mark that gives none" with scenarios {
   scenarios.run(main.main, autostart: false, () => {
-    expect screen_after(start_breathing("5 6 5 6__v 5 6 5 6", breath: 6), "\r")
+    expect screen_after(start_breathing("5 6 5 6__v 5 6 5 6", breath: 6), enter)
       .contains("Added breath after note 7. No time to breathe at v after note 4.")
   })
 }
@@ -558,7 +558,7 @@ test "each player of a pair is told of their own marks that give no breath" with
       "1 pair can hand over at a rest. Xiao as written notes 1–3 └ then Qudi as written notes 4–6"
     )
     (first_part, some(second_part)) =
-      screen_after(program, "\r").cut_text("Limits: A4") else panic("the Qudi's part isn't shown")
+      screen_after(program, enter).cut_text("Limits: A4") else panic("the Qudi's part isn't shown")
     expect first_part.contains("No awkward notes.") and not first_part.contains("No time")
     expect second_part.contains("No time to breathe at v after note 5.")
   })
@@ -580,7 +580,7 @@ test "an empty list says how many pairs Ctrl-T would find" with scenarios {
     program = start_unaided(phrase, before: "{longer_xiao}{others}")
     screen = screen_after(program, "")
     expect screen.contains("Added breaths off {hint}╰") and screen.contains(list)
-    expect screen_after(program, add_breaths).contains("Added breaths on ╰")
+    expect screen_after(program, ctrl_t).contains("Added breaths on ╰")
   })
 }
 
@@ -600,8 +600,8 @@ test "Ctrl-X tells every instrument of the sample that a wide phrase is beyond i
   scenarios.run(main.main, autostart: false, () => {
     write_file("orchestra.txt", sample_orchestra)
     program = start_command("orchestra.txt", has_terminal: true)
-    var screens = screen_after(program, "1,, 5,, 1, 0 | 5' 6' 1'' 2'' | 5'' -\x18")
-    for _ in 0..3 { screens.add(screen_after(program, "\x1b[6~")) }
+    var screens = screen_after(program, "1,, 5,, 1, 0 | 5' 6' 1'' 2'' | 5'' -{ctrl_x}")
+    for _ in 0..3 { screens.add(screen_after(program, page_down)) }
 
     // The scroll bar is taken out.
     read = screens.replace(" ┃", "")
@@ -625,6 +625,6 @@ test "Ctrl-X gives the span only if it's more than the range's" with scenarios {
     ("#4 #5''", "as written: note 1, Ab4, is below"),
   )
   scenarios.run(main.main, autostart: false, () => {
-    expect screen_after(start_unaided(phrase), "\x18").contains("Qudi {reason} its range")
+    expect screen_after(start_unaided(phrase), ctrl_x).contains("Qudi {reason} its range")
   })
 }

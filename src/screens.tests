@@ -3,14 +3,8 @@ import extra/term_ui as ui
 import ./app { App }
 import ./fixtures { orchestra_of }
 import ./model { Settings, Turn, World }
+import ./screen_tests/keyboard { ctrl_o, ctrl_t, ctrl_u, down, enter, escape, pasted, right, tab }
 import ./view
-
-const down = "\x1b[B"
-const right = "\x1b[C"
-const escape = "\x1b"
-const ctrl_o = "\x0f"
-const ctrl_t = "\x14"
-const ctrl_u = "\x15"
 
 type Screen { app: App, session: ui.Session }
 
@@ -173,7 +167,7 @@ test "the screen shows the model's rows, shifts, pitches, marks and breaths" (
   (fields, entries) = (world.fields(), world.entries(Settings { max_shift, adds_breaths }))
   var screen = Screen { app: App.new(world.orchestra()), session: ui.Session.new((80, height)) }
   listed = screen.after(
-    "\x1b[200~{fields.phrase}\x1b[201~\t{ctrl_u}{fields.key}\t{ctrl_u}{fields.tempo}{ctrl_o.repeat(presses)}{if adds_breaths { ctrl_t } else { "" }}"
+    "{pasted(fields.phrase)}{tab}{ctrl_u}{fields.key}{tab}{ctrl_u}{fields.tempo}{ctrl_o.repeat(presses)}{if adds_breaths { ctrl_t } else { "" }}"
   )
   expect read_list(listed) == entries.flat_map(
     entry => entry.best.map(turn => expected_row(world, turn, entry.best.size == 2))
@@ -183,7 +177,7 @@ test "the screen shows the model's rows, shifts, pitches, marks and breaths" (
   for entry in entries {
     start = entry.ways.find(entry.best) else panic("the best is one of the ways")
     for step in 0..=entry.ways.size {
-      opened = screen.after(if step == 0 { "\r" } else { right })
+      opened = screen.after(if step == 0 { enter } else { right })
       expect read_opened(opened)
         == expected_opened(world, entry.ways[(start + step) % entry.ways.size])
     }
@@ -201,14 +195,14 @@ test "every shift is stated in the list and once it's open, however long the nam
   (written, sounding) = if shift > 0 { (0, shift) } else { (9, 9 + shift) }
   stated = shift_in_words(Turn { player: 0, from: 0, to: 1, shift })
   var screen = screen_for("[{name}]; range: C{sounding}-C{sounding}", (each(30, 80), 24))
-  expect squeezed(screen.after("1\t{ctrl_u}C{written}")[6..7]).ends_with(" {stated}")
-  expect squeezed(screen.after("\r").map(row => row.replace("│", " ")))
+  expect squeezed(screen.after("1{tab}{ctrl_u}C{written}")[6..7]).ends_with(" {stated}")
+  expect squeezed(screen.after(enter).map(row => row.replace("│", " ")))
     .contains("plays note 1, {stated} (1=C{sounding}).")
 }
 
 test "scrolling through a long phrase shows every mark, and keeps the shift in sight" {
   var screen = screen_for("[Qudi]; range: A4-B6; awkward: F5"), marked = Set<Text>()
-  var rows = screen.after("\x1b[200~{"1 b3 b3' 5 | ".repeat(100)}\x1b[201~\r")
+  var rows = screen.after(pasted("1 b3 b3' 5 | ".repeat(100)) + enter)
   for _ in 0..200 {
     expect rows[1].contains("1 octave up")
 
@@ -232,7 +226,7 @@ test "a long name is cut off in the list, and shown in full once it's open" {
   var screen = screen_for("[{name}]; range: A4-B6")
   [row] = read_list(screen.after("5")) else panic("the name has wrapped")
   expect row.starts_with("Qudi in D") and not row.contains("tassel")
-  expect squeezed(screen.after("\r")).contains(name)
+  expect squeezed(screen.after(enter)).contains(name)
 }
 
 test "at 80 columns, nothing in a row but the name is cut off" {
@@ -240,7 +234,7 @@ test "at 80 columns, nothing in a row but the name is cut off" {
   settings = "range: C2-C3; awkward: D E; breath: 1 second; leap: 1 semitone; players: 2"
   names = List.filled_by(count, at => "[Great bass sheng {at}, the one with the red tassel]")
   var screen = screen_for(names.map(name => "{name}; {settings}").join(";"))
-  rows = read_list(screen.after("{ctrl_t}\x1b[200~{"1".repeat(half)}0{"2".repeat(half)}\x1b[201~"))
+  rows = read_list(screen.after(ctrl_t + pasted("{"1".repeat(half)}0{"2".repeat(half)}")))
   expect rows[0].contains("… 2 octaves down notes 1–{half} ! {half} awkward +{half - 1} breaths")
   expect rows[1].contains(
     "… 2 octaves down notes {half + 1}–{2 * half} ! {half} awkward +{half - 1} breaths"

@@ -1,16 +1,10 @@
 // A Session runs the view with no terminal.
 import extra/tui { Frame }
 import ./fixtures { orchestra_of }
-
-const down = "\x1b[B"
-const left = "\x1b[D"
-const right = "\x1b[C"
-const escape = "\x1b"
-const backspace = "\x7f"
-const ctrl_o = "\x0f"
-const ctrl_t = "\x14"
-const ctrl_u = "\x15"
-const ctrl_x = "\x18"
+import ./screen_tests/keyboard {
+  backspace, ctrl_o, ctrl_q, ctrl_t, ctrl_u, ctrl_x, down, enter, escape, left, right, set_tempo,
+  tab,
+}
 
 const instruments = """
   [Qudi 曲笛]; range: A4-B6; awkward: F (half hole); breath: 6 seconds
@@ -56,8 +50,8 @@ test "the list narrows with each key, and states shifts and awkward notes" {
 }
 
 test "Tab reaches the key and the tempo" {
-  expect list_after("1\t{ctrl_u}C3")[1] == "Gehu as written"
-  expect list_after("1_ 2_\t\t{ctrl_u}121")[0] == "2 of 3 can play it"
+  expect list_after("1{tab}{ctrl_u}C3")[1] == "Gehu as written"
+  expect list_after("1_ 2_{set_tempo(121)}")[0] == "2 of 3 can play it"
 }
 
 test "Ctrl-O limits the shift" {
@@ -118,7 +112,7 @@ fn overlay_after(keys: Str) -> List<Text> {
 }
 
 test "Enter opens the selected instrument, with its shift stated and its awkward notes marked" {
-  expect overlay_after("1 b3 5 b3{down}{down}\r") == [
+  expect overlay_after("1 b3 5 b3{down}{down}{enter}") == [
     "Qudi 曲笛 plays notes 1–4, 1 octave up (1=D5).",
     "Qudi 曲笛",
     "Limits: A4–B6, 6 s a breath",
@@ -130,13 +124,13 @@ test "Enter opens the selected instrument, with its shift stated and its awkward
 }
 
 test "Left and Right go round the octaves that a soloist can manage" {
-  expect overlay_after("1\r")[0] == "Erhu plays note 1, as written (1=D4)."
-  expect overlay_after("1\r{right}")[0] == "Erhu plays note 1, 1 octave up (1=D5)."
-  expect overlay_after("1\r{left}")[0] == "Erhu plays note 1, 2 octaves up (1=D6)."
+  expect overlay_after("1{enter}")[0] == "Erhu plays note 1, as written (1=D4)."
+  expect overlay_after("1{enter}{right}")[0] == "Erhu plays note 1, 1 octave up (1=D5)."
+  expect overlay_after("1{enter}{left}")[0] == "Erhu plays note 1, 2 octaves up (1=D6)."
 }
 
 test "a pair opens with both parts, and the arrows go to another rest" {
-  keys = "1,, 5,, 0 1, 0 1'{ctrl_o}{down}\r"
+  keys = "1,, 5,, 0 1, 0 1'{ctrl_o}{down}{enter}"
   expect overlay_after(keys)[..2] == [
     "Gehu plays notes 1–3, as written (1=D4).",
     "After the rest, Erhu plays note 4, as written (1=D4).",
@@ -148,12 +142,12 @@ test "a pair opens with both parts, and the arrows go to another rest" {
 }
 
 test "Esc goes back to the phrase, and nothing is typed while an instrument is open" {
-  expect list_after("1 b3\r7{escape} 1'") == list_after("1 b3 1'")
+  expect list_after("1 b3{enter}7{escape} 1'") == list_after("1 b3 1'")
 }
 
 test "there's nothing to open without a phrase that someone can play" {
   keys = each("", "8", "1,, 1'''")
-  expect frame_after("{keys}\r").text() == frame_after(keys).text()
+  expect frame_after("{keys}{enter}").text() == frame_after(keys).text()
 }
 
 test "Ctrl-X says why the others were left out" {
@@ -185,7 +179,7 @@ test "the help has slurs and Ctrl-T, and all of it fits on the screen" {
 
 test "Ctrl-Q quits from every screen" {
   var app = App.new(orchestra_of(instruments)), session = ui.Session.new((80, 24))
-  session.send_keys("1{each("", "\r", "?", ctrl_x)}\x11")
+  session.send_keys("1{each("", enter, "?", ctrl_x)}{ctrl_q}")
   _ = render(edit session, edit app)
   expect session.has_quit()
 }
@@ -204,8 +198,8 @@ const some_keys: List<Text> = [
   "(",
   ")",
   "?",
-  "\r",
-  "\t",
+  enter,
+  tab,
   down,
   left,
   right,
