@@ -7,6 +7,7 @@ import ./screen_tests/keyboard {
   ctrl_o, ctrl_r, ctrl_t, ctrl_x, down, end_key, enter, escape, no_shift, page_down, pasted,
   set_tempo,
 }
+import ./screen_tests/session { without_borders }
 
 const nobody = "Nobody can play it alone, and no pair can hand over at a rest."
 
@@ -23,7 +24,7 @@ fn screen_after(program: HostProcess, keys: Str) -> Text {
   wait(1s)
   var pane = tui.Pane.new(80, 24, 0)
   _ = pane.push(program.terminal_output().bytes)
-  pane.frame(0).text().replace("│", " ").words().list().join(" ")
+  without_borders(pane.frame(0).text())
 }
 
 test "anything after a reason stops the program from starting" with scenarios {

@@ -1,21 +1,8 @@
 // These tests type the model's phrases, press keys, and read the screen back as the composer would.
-import extra/term_ui as ui
-import ./app { App }
 import ./fixtures { orchestra_of }
 import ./model { Settings, Turn, World }
 import ./screen_tests/keyboard { ctrl_o, ctrl_t, ctrl_u, down, enter, escape, pasted, right, tab }
-import ./view
-
-type Screen { app: App, session: ui.Session }
-
-// Presses the keys, and returns the rows that are then drawn.
-fn Screen.after(edit self, keys: Str) -> List<Text> {
-  @session.send_keys(keys, uses_alt: false)
-  frame = @session.render((edit provider) => with ui.View = edit provider { view.show(edit @app) })
-  frame.text().lines().map(row => Text(row))
-}
-
-fn squeezed(rows: [Text]) -> Text { rows.join(" ").words().list().join(" ") }
+import ./screen_tests/session { Screen, read_list, squeezed, without_borders }
 
 const letters: List<Text> = ["C", "C#", "D", "Eb", "E", "F", "F#", "G", "Ab", "A", "Bb", "B"]
 
@@ -37,22 +24,19 @@ fn notes_in_words(turn: Turn) -> Text {
 
 fn expected_row(world: World, turn: Turn, is_shared: Bool) -> Text {
   awkward_count = world.awkward(turn).size
-  squeezed([
-    if turn.from > 0 { "└ then" } else { "" },
-    "P{turn.player} {shift_in_words(turn)}",
-    if is_shared { notes_in_words(turn) } else { "" },
-    if awkward_count > 0 { "! {awkward_count} awkward" } else { "" },
-    match turn.breaths.size {
-      0 => ""
-      1 => "+1 breath"
-      else => "+{turn.breaths.size} breaths"
-    },
-  ])
-}
-
-// The list's rows, which lie between its title and the key help.
-fn read_list(rows: [Text]) -> List<Text> {
-  rows[6..rows.size - 1].map(row => squeezed([row])).filter(row => not row.is_empty())
+  squeezed(
+    [
+      if turn.from > 0 { "└ then" } else { "" },
+      "P{turn.player} {shift_in_words(turn)}",
+      if is_shared { notes_in_words(turn) } else { "" },
+      if awkward_count > 0 { "! {awkward_count} awkward" } else { "" },
+      match turn.breaths.size {
+        0 => ""
+        1 => "+1 breath"
+        else => "+{turn.breaths.size} breaths"
+      },
+    ].join(" ")
+  )
 }
 
 // An open entry is compared as one line of words, so that it doesn't matter where its lines wrap. A
@@ -64,15 +48,15 @@ fn expected_opened(world: World, way: [Turn]) -> Text {
     "{lead} P{turn.player} plays {notes_in_words(turn)}, {shift_in_words(turn)} (1={key})."
   })
 
-  squeezed(
-    summaries + way.flat_map(turn => [
-      "P{turn.player}",
-      expected_music(world, turn),
-      expected_breaths(turn),
-      expected_short_marks(world, turn),
-      expected_remarks(world, turn),
-    ])
-  )
+  parts = way.flat_map(turn => [
+    "P{turn.player}",
+    expected_music(world, turn),
+    expected_breaths(turn),
+    expected_short_marks(world, turn),
+    expected_remarks(world, turn),
+  ])
+
+  squeezed((summaries + parts).join(" "))
 }
 
 fn expected_music(world: World, turn: Turn) -> Text {
@@ -122,13 +106,14 @@ fn read_opened(rows: [Text]) -> Text {
   rule = inside.find_where(row => row.contains("──────────")) else panic("there's no separator")
   above_key_help = inside.find_last_where(row => row.is_blank()) else panic("the screen is full")
   blocks = inside[rule + 1..above_key_help].split_where(row => row.is_blank()).map(block => {
-    words = squeezed(block)
+    words = squeezed(block.join(" "))
     if words.contains("Limits:") { return block[0] }
     if words.contains("awkward") or words.contains("breathy") { words } else { read_music(block) }
   })
 
-  summaries = squeezed(inside[..rule]).replace("– ", "–")  // A line may wrap inside "notes 2–3".
-  squeezed([summaries] + blocks)
+  // A line may wrap inside "notes 2–3".
+  summaries = squeezed(inside[..rule].join(" ")).replace("– ", "–")
+  squeezed(([summaries] + blocks).join(" "))
 }
 
 // Reads down each column, leaving out the beams and the octave dots.
@@ -165,8 +150,8 @@ test "the screen shows the model's rows, shifts, pitches, marks and breaths" (
     (drawn.in_even_notes(), true),
   )
   (fields, entries) = (world.fields(), world.entries(Settings { max_shift, adds_breaths }))
-  var screen = Screen { app: App.new(world.orchestra()), session: ui.Session.new((80, height)) }
-  listed = screen.after(
+  var screen = Screen(world.orchestra(), (80, height))
+  listed = screen.rows_after(
     "{pasted(fields.phrase)}{tab}{ctrl_u}{fields.key}{tab}{ctrl_u}{fields.tempo}{ctrl_o.repeat(presses)}{if adds_breaths { ctrl_t } else { "" }}"
   )
   expect read_list(listed) == entries.flat_map(
@@ -177,32 +162,28 @@ test "the screen shows the model's rows, shifts, pitches, marks and breaths" (
   for entry in entries {
     start = entry.ways.find(entry.best) else panic("the best is one of the ways")
     for step in 0..=entry.ways.size {
-      opened = screen.after(if step == 0 { enter } else { right })
+      opened = screen.rows_after(if step == 0 { enter } else { right })
       expect read_opened(opened)
         == expected_opened(world, entry.ways[(start + step) % entry.ways.size])
     }
 
-    _ = screen.after("{escape}{down}")
+    _ = screen.press("{escape}{down}")
   }
-}
-
-fn screen_for(instruments: Str, size: (Int, Int) = (80, 24)) -> Screen {
-  Screen { app: App.new(orchestra_of(instruments)), session: ui.Session.new(size) }
 }
 
 test "every shift is stated in the list and once it's open, however long the name" {
   (shift, name) = (each(-9..=9), each("Erhu", "Second erhu 二胡, ".repeat(6).trim()))
   (written, sounding) = if shift > 0 { (0, shift) } else { (9, 9 + shift) }
   stated = shift_in_words(Turn { player: 0, from: 0, to: 1, shift })
-  var screen = screen_for("[{name}]; range: C{sounding}-C{sounding}", (each(30, 80), 24))
-  expect squeezed(screen.after("1{tab}{ctrl_u}C{written}")[6..7]).ends_with(" {stated}")
-  expect squeezed(screen.after(enter).map(row => row.replace("│", " ")))
+  var screen = Screen(orchestra_of("[{name}]; range: C{sounding}-C{sounding}"), (each(30, 80), 24))
+  expect squeezed(screen.rows_after("1{tab}{ctrl_u}C{written}")[6]).ends_with(" {stated}")
+  expect without_borders(screen.press(enter).text())
     .contains("plays note 1, {stated} (1=C{sounding}).")
 }
 
 test "scrolling through a long phrase shows every mark, and keeps the shift in sight" {
-  var screen = screen_for("[Qudi]; range: A4-B6; awkward: F5"), marked = Set<Text>()
-  var rows = screen.after(pasted("1 b3 b3' 5 | ".repeat(100)) + enter)
+  var screen = Screen(orchestra_of("[Qudi]; range: A4-B6; awkward: F5")), marked = Set<Text>()
+  var rows = screen.rows_after(pasted("1 b3 b3' 5 | ".repeat(100)) + enter)
   for _ in 0..200 {
     expect rows[1].contains("1 octave up")
 
@@ -215,7 +196,7 @@ test "scrolling through a long phrase shows every mark, and keeps the shift in s
       }
     }
 
-    rows = screen.after(down)
+    rows = screen.rows_after(down)
   }
 
   expect marked == Set.of(List.filled_by(100, bar => "!{4 * bar + 2}"))
@@ -223,18 +204,18 @@ test "scrolling through a long phrase shows every mark, and keeps the shift in s
 
 test "a long name is cut off in the list, and shown in full once it's open" {
   name = "Qudi in D, the one with the new membrane and the red tassel"
-  var screen = screen_for("[{name}]; range: A4-B6")
-  [row] = read_list(screen.after("5")) else panic("the name has wrapped")
+  var screen = Screen(orchestra_of("[{name}]; range: A4-B6"))
+  [row] = read_list(screen.rows_after("5")) else panic("the name has wrapped")
   expect row.starts_with("Qudi in D") and not row.contains("tassel")
-  expect squeezed(screen.after(enter)).contains(name)
+  expect squeezed(screen.press(enter).text()).contains(name)
 }
 
 test "at 80 columns, nothing in a row but the name is cut off" {
   (half, count) = (each(3, 30, 10_000), each(1, 5))  // Five instruments need the scroll bar.
   settings = "range: C2-C3; awkward: D E; breath: 1 second; leap: 1 semitone; players: 2"
   names = List.filled_by(count, at => "[Great bass sheng {at}, the one with the red tassel]")
-  var screen = screen_for(names.map(name => "{name}; {settings}").join(";"))
-  rows = read_list(screen.after(ctrl_t + pasted("{"1".repeat(half)}0{"2".repeat(half)}")))
+  var screen = Screen(orchestra_of(names.map(name => "{name}; {settings}").join(";")))
+  rows = read_list(screen.rows_after(ctrl_t + pasted("{"1".repeat(half)}0{"2".repeat(half)}")))
   expect rows[0].contains("… 2 octaves down notes 1–{half} ! {half} awkward +{half - 1} breaths")
   expect rows[1].contains(
     "… 2 octaves down notes {half + 1}–{2 * half} ! {half} awkward +{half - 1} breaths"

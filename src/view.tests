@@ -1,32 +1,10 @@
-// A Session runs the view with no terminal.
-import extra/tui { Frame }
 import ./fixtures { orchestra_of }
 import ./screen_tests/keyboard {
   backspace, ctrl_o, ctrl_q, ctrl_t, ctrl_u, ctrl_x, down, enter, escape, left, right, set_tempo,
   tab,
 }
-
-const instruments = """
-  [Qudi 曲笛]; range: A4-B6; awkward: F (half hole); breath: 6 seconds
-  [Erhu]; range: D4-D6; speed: 4 per second
-  [Gehu]; range: C2-A3; leap: 7 semitones
-  """
-
-fn render(edit session: ui.Session, edit app: App) -> Frame {
-  session.render((edit provider) => with ui.View = edit provider { show(edit app) })
-}
-
-fn frame_after(keys: Str, size: (Int, Int) = (80, 24)) -> Frame {
-  var app = App.new(orchestra_of(instruments)), session = ui.Session.new(size)
-  session.send_keys(keys, uses_alt: false)
-  render(edit session, edit app)
-}
-
-fn squeezed(line: Str) -> Text { line.replace("│", " ").words().list().join(" ") }
-
-// Returns the rows between the fields and the key help, with their spacing removed.
-fn list_after(keys: Str) -> List<Text> {
-  frame_after(keys).text().lines()[5..23].map(squeezed).filter(line => not line.is_empty())
+import ./screen_tests/session {
+  Screen, frame_after, list_after, overlay_after, squeezed, trio, without_borders,
 }
 
 test "the list starts with the whole orchestra" {
@@ -66,7 +44,7 @@ test "the screen says which Ctrl-O setting is in force" {
   expect frame_after(ctrl_o.repeat(presses)).text().contains("Octaves {label}")
 }
 
-fn breath_setting_after(keys: Str) -> Text { squeezed(frame_after(keys).text().lines()[3]) }
+fn breath_setting_after(keys: Str) -> Text { without_borders(frame_after(keys).text().lines()[3]) }
 
 test "Ctrl-T turns added breaths on and off, and the screen says what it would gain" {
   long = "5 6 5 6 5 6 5 6 5"
@@ -103,12 +81,6 @@ test "the arrows move through the list, and typing goes back to its top" {
 
 test "a narrow screen still states the shift" {
   expect frame_after("1'", (30, 12)).text().contains("2 octaves down")
-}
-
-// Returns the rows inside the border of a screen that covers the list, apart from its key help.
-fn overlay_after(keys: Str) -> List<Text> {
-  rows = frame_after(keys, (80, 40)).text().lines()[1..38].map(squeezed)
-  rows.filter(row => not row.is_empty() and not row.starts_with("───"))
 }
 
 test "Enter opens the selected instrument, with its shift stated and its awkward notes marked" {
@@ -158,14 +130,13 @@ test "Ctrl-X says why the others were left out" {
 }
 
 test "nobody is listed while the file can't be read" {
-  var app = App.new(orchestra_of(instruments)), session = ui.Session.new((80, 24))
-  app.set_orchestra(:unreadable("line 2 is wrong"))
-  session.send_keys("1 2")
-  screen = render(edit session, edit app).text()
-  expect screen.contains("line 2 is wrong") and not screen.contains("Erhu")
+  var screen = Screen(orchestra_of(trio))
+  screen.app.set_orchestra(:unreadable("line 2 is wrong"))
+  shown = screen.press("1 2").text()
+  expect shown.contains("line 2 is wrong") and not shown.contains("Erhu")
 
-  app.set_orchestra(:loaded(orchestra_of("[Xiao]; range: D4-E6")))
-  expect render(edit session, edit app).text().contains("1 of 1 can play it")
+  screen.app.set_orchestra(:loaded(orchestra_of("[Xiao]; range: D4-E6")))
+  expect screen.press("").text().contains("1 of 1 can play it")
 }
 
 test "? shows the notation, and isn't typed into the phrase" {
@@ -178,10 +149,9 @@ test "the help has slurs and Ctrl-T, and all of it fits on the screen" {
 }
 
 test "Ctrl-Q quits from every screen" {
-  var app = App.new(orchestra_of(instruments)), session = ui.Session.new((80, 24))
-  session.send_keys("1{each("", enter, "?", ctrl_x)}{ctrl_q}")
-  _ = render(edit session, edit app)
-  expect session.has_quit()
+  var screen = Screen(orchestra_of(trio))
+  _ = screen.press("1{each("", enter, "?", ctrl_x)}{ctrl_q}")
+  expect screen.session.has_quit()
 }
 
 const some_keys: List<Text> = [
@@ -216,11 +186,11 @@ test "after any keys on a screen of any size, the list answers what's in the fie
   columns: u8,
   rows: u8,
 ) {
-  orchestra = orchestra_of(instruments)
-  var app = App.new(orchestra), session = ui.Session.new((columns / 2, rows / 4))
+  orchestra = orchestra_of(trio)
+  var screen = Screen(orchestra, (columns / 2, rows / 4))
   for choice in choices.first_items(30) {
-    session.send_keys(some_keys[choice % some_keys.size])
-    _ = render(edit session, edit app)
+    _ = screen.press(some_keys[choice % some_keys.size])
+    app = screen.app
     expect app.current == answer.to(app.fields, orchestra, app.octaves.max_shift, app.adds_breaths)
   }
 }
