@@ -1,30 +1,13 @@
 // These tests run main as a process on a simulated machine, where the file can change as it runs.
-import extra/tui
-import server/scenarios { HostProcess, start_command, wait, write_file }
-import ./main
+import server/scenarios
 import ./orchestra_file
 import ./screen_tests/keyboard {
   ctrl_o, ctrl_r, ctrl_t, ctrl_x, down, end_key, enter, escape, no_shift, page_down, pasted,
   set_tempo,
 }
-import ./screen_tests/session { without_borders }
-
-const nobody = "Nobody can play it alone, and no pair can hand over at a rest."
-
-fn write_qudi(lines: Str) { write_file("qudi.txt", "[Qudi]\nrange: A4-B6\n{lines}\n") }
-
-fn start_with(lines: Str) -> HostProcess {
-  write_qudi(lines)
-  start_command("qudi.txt", has_terminal: true)
-}
-
-// Types the keys, and returns what's then on the screen, with its spacing and sides removed.
-fn screen_after(program: HostProcess, keys: Str) -> Text {
-  program.type_text(keys)
-  wait(1s)
-  var pane = tui.Pane.new(80, 24, 0)
-  _ = pane.push(program.terminal_output().bytes)
-  without_borders(pane.frame(0).text())
+import ./screen_tests/program {
+  as_written, nobody, on_machine, qudi, qudi_with, sample_orchestra, screen_after, start,
+  write_orchestra, xiao,
 }
 
 test "anything after a reason stops the program from starting" with scenarios {
@@ -35,8 +18,8 @@ test "anything after a reason stops the program from starting" with scenarios {
     "awkward: F (half hole) (slow)",
     "awkward: F (half hole))",
   )
-  scenarios.run(main.main, autostart: false, () => {
-    program = start_with(line)
+  on_machine(() => {
+    program = start(qudi_with(line))
     expect program.wait_for_exit(1s) == 1
     expect program.terminal_output().contains(
       "line 3: the reason ends at its ), so other notes and reasons need a line of their own"
@@ -45,16 +28,16 @@ test "anything after a reason stops the program from starting" with scenarios {
 }
 
 test "a reason that's never closed stops the program from starting" with scenarios {
-  scenarios.run(main.main, autostart: false, () => {
-    program = start_with("awkward: F (half hole G6-B6 (shrill)")
+  on_machine(() => {
+    program = start(qudi_with("awkward: F (half hole G6-B6 (shrill)"))
     expect program.wait_for_exit(1s) == 1
     expect program.terminal_output().contains("line 3: a ( has no ) to match it")
   })
 }
 
 test "a reason may hold parentheses, and a note that it mentions isn't marked" with scenarios {
-  scenarios.run(main.main, autostart: false, () => {
-    program = start_with("awkward: F (half hole (left hand), like C)")
+  on_machine(() => {
+    program = start(qudi_with("awkward: F (half hole (left hand), like C)"))
     expect screen_after(program, "b3' b7'").contains("Qudi as written ! 1 awkward")
     opened = screen_after(program, enter)
     expect opened.contains("F5 at !1: half hole (left hand), like C") and not opened.contains("!2")
@@ -65,32 +48,32 @@ const two_missing_notes = "missing: F5 (no hole)\nmissing: C6 (no hole)"
 
 test "missing notes on lines of their own all take effect" with scenarios {
   phrase = each("1' b7'", "1' b3' 1''")
-  scenarios.run(main.main, autostart: false, () => {
-    expect screen_after(start_with(two_missing_notes), phrase).contains(nobody)
+  on_machine(() => {
+    expect screen_after(start(qudi_with(two_missing_notes)), phrase).contains(nobody)
   })
 }
 
 test "notes after a reason are refused at Ctrl-R, and the phrase is kept" with scenarios {
-  scenarios.run(main.main, autostart: false, () => {
-    program = start_with(two_missing_notes)
+  on_machine(() => {
+    program = start(qudi_with(two_missing_notes))
     listed = screen_after(program, "1' 2'")
     expect listed.contains("1' 2'") and listed.contains("Qudi as written")
 
-    write_qudi("missing: F5 (no hole) C6 (no hole)")
+    write_orchestra(qudi_with("missing: F5 (no hole) C6 (no hole)"))
     refused = screen_after(program, ctrl_r)
     expect refused.contains("line 3") and not refused.contains("Qudi")
 
-    write_qudi(two_missing_notes)
+    write_orchestra(qudi_with(two_missing_notes))
     expect screen_after(program, ctrl_r) == listed
   })
 }
 
 test "Ctrl-R reads the file again while an instrument is open" with scenarios {
-  scenarios.run(main.main, autostart: false, () => {
-    program = start_with("")
+  on_machine(() => {
+    program = start(qudi_with(""))
     expect screen_after(program, "b3'{enter}").contains("Qudi plays note 1, as written")
 
-    write_qudi("missing: F")
+    write_orchestra(qudi_with("missing: F"))
     expect screen_after(program, ctrl_r).contains("Nobody can play it alone")
   })
 }
@@ -103,12 +86,12 @@ const keys_to_each_screen: List<Text> = ["", enter, ctrl_x, "?"]
 
 test "a command does on every screen what it does at the list" with scenarios {
   (command, keys) = (each(commands), each(keys_to_each_screen))
-  scenarios.run(main.main, autostart: false, () => {
-    (at_list, elsewhere) = (start_with(""), start_with(""))
+  on_machine(() => {
+    (at_list, elsewhere) = (start(qudi_with("")), start(qudi_with("")))
     before = screen_after(at_list, "b3'")
     _ = screen_after(elsewhere, "b3'{keys}")
 
-    write_qudi("missing: F")
+    write_orchestra(qudi_with("missing: F"))
     expected = screen_after(at_list, command)
     expect expected != before
     expect screen_after(elsewhere, command) == expected
@@ -117,14 +100,14 @@ test "a command does on every screen what it does at the list" with scenarios {
 
 test "a flat step in the file is refused, at the start and at Ctrl-R" with scenarios {
   line = each("missing: b7", "awkward: b3 b7 (half hole)", "missing: g5-b5")
-  scenarios.run(main.main, autostart: false, () => {
-    refused = start_with(line)
+  on_machine(() => {
+    refused = start(qudi_with(line))
     expect refused.wait_for_exit(1s) == 1
     expect refused.terminal_output().contains("line 3: ")
 
-    program = start_with("")
+    program = start(qudi_with(""))
     expect screen_after(program, "5 b7").contains("Qudi as written")
-    write_qudi(line)
+    write_orchestra(qudi_with(line))
     screen = screen_after(program, ctrl_r)
     expect screen.contains("line 3: ") and not screen.contains("Qudi")
     expect screen.contains("takes pitches and not steps, and the note B needs a capital here")
@@ -133,23 +116,20 @@ test "a flat step in the file is refused, at the start and at Ctrl-R" with scena
 
 test "other small letters are pitches, and a reason may mention a step" with scenarios {
   (phrase, shown) = each(("5 6", "Qudi as written"), ("5 6'", nobody))
-  scenarios.run(main.main, autostart: false, () => {
-    write_file("qudi.txt", "[Qudi]\nrange: a4-b6\nmissing: B5 bb4 eb6 (not b7)")
-    program = start_command("qudi.txt", has_terminal: true)
+  on_machine(() => {
+    program = start("[Qudi]\nrange: a4-b6\nmissing: B5 bb4 eb6 (not b7)")
     expect screen_after(program, "{no_shift}{phrase}").contains(shown)
   })
 }
-
-fn at_tempo(tempo: Int, phrase: Str) -> Text { "{no_shift}{phrase}{set_tempo(tempo)}" }
 
 const marked_half_beat = "5 - - - 6_ 5_v 5 - - -"
 const lungs = "breath: 4 seconds\ninhale: 0.25 seconds"
 
 test "a breath mark gives no breath if it would leave its note too short" with scenarios {
   (tempo, shown) = each((85, "Qudi as written"), (86, nobody), (116, nobody))
-  scenarios.run(main.main, autostart: false, () => {
-    program = start_with("speed: 10 per second\n{lungs}")
-    expect screen_after(program, at_tempo(tempo, marked_half_beat)).contains(shown)
+  on_machine(() => {
+    program = start(qudi_with("speed: 10 per second\n{lungs}"))
+    expect screen_after(program, as_written(marked_half_beat, tempo)).contains(shown)
     if tempo == 116 {
       expect screen_after(program, ctrl_x).contains("note 4, A4, runs past a breath of 4 s")
     }
@@ -157,9 +137,9 @@ test "a breath mark gives no breath if it would leave its note too short" with s
 }
 
 test "with no speed line, any time that a breath mark leaves is enough" with scenarios {
-  keys = at_tempo(each(85, 86, 116), marked_half_beat)
-  scenarios.run(main.main, autostart: false, () => {
-    expect screen_after(start_with(lungs), keys).contains("Qudi as written")
+  keys = as_written(marked_half_beat, tempo: each(85, 86, 116))
+  on_machine(() => {
+    expect screen_after(start(qudi_with(lungs)), keys).contains("Qudi as written")
   })
 }
 
@@ -167,10 +147,11 @@ test "a marked note may be left exactly as short as speed allows, even if it's a
     with scenarios {
   awkward = each("", "awkward: B4\nawkward speed: 2 per second")
   (inhale, shown) = each(("0.4", "Qudi as written"), ("0.401", nobody))
-  scenarios.run(main.main, autostart: false, () => {
-    program =
-      start_with("speed: 10 per second\nbreath: 2 seconds\ninhale: {inhale} seconds\n{awkward}")
-    expect screen_after(program, at_tempo(120, "5 - 6v 5 - -")).contains(shown)
+  on_machine(() => {
+    program = start(
+      qudi_with("speed: 10 per second\nbreath: 2 seconds\ninhale: {inhale} seconds\n{awkward}")
+    )
+    expect screen_after(program, as_written("5 - 6v 5 - -", tempo: 120)).contains(shown)
   })
 }
 
@@ -181,9 +162,9 @@ test "a rest after a marked note adds to its time, or gives the breath by itself
     ("5 - 6_v 0__ 5 - -", "Qudi as written"),
     ("5 - 6__v 0__. 5 - -", nobody),
   )
-  scenarios.run(main.main, autostart: false, () => {
-    program = start_with("speed: 10 per second\nbreath: 2 seconds\ninhale: 0.25 seconds")
-    expect screen_after(program, at_tempo(120, phrase)).contains(shown)
+  on_machine(() => {
+    program = start(qudi_with("speed: 10 per second\nbreath: 2 seconds\ninhale: 0.25 seconds"))
+    expect screen_after(program, as_written(phrase, tempo: 120)).contains(shown)
   })
 }
 
@@ -191,15 +172,15 @@ test "both players of a pair need a breath that leaves their marked note long en
     with scenarios {
   (tempo, shown) = each((85, "1 pair can hand over"), (86, nobody))
   phrase = each("{marked_half_beat} 0 1,", "1, 0 {marked_half_beat}")
-  scenarios.run(main.main, autostart: false, () => {
-    program = start_with("speed: 10 per second\n{lungs}\n[Gehu]\nrange: C2-D3")
-    expect screen_after(program, at_tempo(tempo, phrase)).contains(shown)
+  on_machine(() => {
+    program = start(qudi_with("speed: 10 per second\n{lungs}\n[Gehu]\nrange: C2-D3"))
+    expect screen_after(program, as_written(phrase, tempo)).contains(shown)
   })
 }
 
 test "full-width parentheses may enclose a reason" with scenarios {
-  scenarios.run(main.main, autostart: false, () => {
-    program = start_with("awkward: F C （半孔 (left hand)）")
+  on_machine(() => {
+    program = start(qudi_with("awkward: F C （半孔 (left hand)）"))
     expect screen_after(program, "{no_shift}5 b7").contains("Qudi as written ! 1 awkward")
     opened = screen_after(program, enter)
     expect opened.contains("C5 at !2: 半孔 (left hand) ") and not opened.contains("!1")
@@ -213,39 +194,21 @@ test "parentheses of mixed widths can't hide a missing note" with scenarios {
     "missing: F5 （no hole)",
     "missing: F5 （no hole） C6",
   )
-  scenarios.run(main.main, autostart: false, () => {
-    program = start_with(line)
+  on_machine(() => {
+    program = start(qudi_with(line))
     expect program.wait_for_exit(1s) == 1
     expect program.terminal_output().contains("line 3: ")
   })
 }
 
 test "an invisible character in a pasted phrase is named by its code" with scenarios {
-  scenarios.run(main.main, autostart: false, () => {
-    screen = screen_after(start_with(""), pasted("5 \u{200b}6"))
+  on_machine(() => {
+    screen = screen_after(start(qudi_with("")), pasted("5 \u{200b}6"))
     expect screen.contains("At character 3,") and not screen.contains("Qudi")
     expect screen.contains("U+200B")
   })
 }
 
-const xiao = "[Xiao]\nrange: D4-E6\nbreath: 3 seconds\n"
-const longer_xiao = "[Xiao]\nrange: D4-E6\nbreath: 6 seconds\n"
-
-// Starts with added breaths on, as written, at 60. `before` is the start of the file.
-fn start_breathing(
-  phrase: Str,
-  inhale: Str = "0.25",
-  before: Str = "",
-  breath: Int = 4,
-) -> HostProcess {
-  limits = "speed: 10 per second\nbreath: {breath} seconds\ninhale: {inhale} seconds"
-  write_file("qudi.txt", "{before}[Qudi]\nrange: A4-B6\n{limits}\n")
-  program = start_command("qudi.txt", has_terminal: true)
-  _ = screen_after(program, at_tempo(60, phrase) + ctrl_t)
-  program
-}
-
-const sample_orchestra: [u8] = embed "../orchestra.txt"
 const jasmine_bars = "3 3_5_ 6_1'_ 1'_6_ | 5 5_6_ 5 - | "
 const jasmine_end = "5 5 5 3_5_ | 6 6 5 - | 3 2_3_ 5 3_2_ | 1 1_2_ 1 -"
 
@@ -268,9 +231,8 @@ const jasmine_players: List<(Text, Bool)> = [
 ]
 
 test "the winds can play eight bars of Mo Li Hua on three added breaths" with scenarios {
-  scenarios.run(main.main, autostart: false, () => {
-    write_file("orchestra.txt", sample_orchestra)
-    program = start_command("orchestra.txt", has_terminal: true)
+  on_machine(() => {
+    program = start(sample_orchestra)
     off = screen_after(program, "{jasmine_bars.repeat(2)}{jasmine_end}{set_tempo(66)}")
     expect off.contains("7 of 14 can play it") and off.contains("Ctrl-T would list 7 more soloists")
 
@@ -300,8 +262,8 @@ test "a soloist is opened with the breaths that are heard least" with scenarios 
     ("0.25", "5 (6 5 6) - 5", "+2 breaths", "notes 1, 4."),
     ("0.25", "5 6~(6 5 6) 5", "+2 breaths", "notes 1, 4."),
   )
-  scenarios.run(main.main, autostart: false, () => {
-    program = start_breathing(phrase, inhale)
+  on_machine(() => {
+    program = start(qudi(breath: 4, inhale: inhale), as_written(phrase) + ctrl_t)
     listed = screen_after(program, "")
     expect listed.contains("Qudi as written {row} ") and listed.contains("Phrase {phrase} Key")
     opened = screen_after(program, enter)
@@ -311,8 +273,8 @@ test "a soloist is opened with the breaths that are heard least" with scenarios 
 
 test "a soloist who needs no added breath gets none, and is listed with them off" with scenarios {
   phrase = each("5 6 5 6", "5 6 5 6v 5 6", "(5 6 5 6)v 5 6")
-  scenarios.run(main.main, autostart: false, () => {
-    program = start_breathing(phrase)
+  on_machine(() => {
+    program = start(qudi(breath: 4), as_written(phrase) + ctrl_t)
     for keys in ["", ctrl_t] {
       expect screen_after(program, keys).contains("Qudi as written ? help")
       expect not screen_after(program, enter).contains("+v")
@@ -326,14 +288,18 @@ test "nobody is listed if no choice of breaths is enough" with scenarios {
     ("0.401", "5_ 6_ 5_ 6_ 5_ 6_ 5_ 6_ 5_ 6_"),
     ("0.25", "(5 6 5 6 5) 6"),
   )
-  scenarios.run(main.main, autostart: false, () => {
-    expect screen_after(start_breathing(phrase, inhale), "").contains(nobody)
+  on_machine(() => {
+    expect screen_after(start(qudi(breath: 4, inhale: inhale), as_written(phrase) + ctrl_t), "")
+      .contains(nobody)
   })
 }
 
 test "Ctrl-X counts only the notes that an added breath can't help" with scenarios {
-  scenarios.run(main.main, autostart: false, () => {
-    (program, reason) = (start_breathing("(5 6 5 6 5) 6"), "note 5, A4, runs past a breath of 4 s")
+  on_machine(() => {
+    (program, reason) = (
+      start(qudi(breath: 4), as_written("(5 6 5 6 5) 6") + ctrl_t),
+      "note 5, A4, runs past a breath of 4 s",
+    )
     on = screen_after(program, ctrl_x)
     expect on.contains(reason) and not on.contains("more note")
     expect screen_after(program, "{ctrl_t}{ctrl_x}").contains("{reason} (and 1 more note)")
@@ -343,8 +309,8 @@ test "Ctrl-X counts only the notes that an added breath can't help" with scenari
 test "a mistake in a slur takes the place of the list, with added breaths on or off"
     with scenarios {
   phrase = each("(5 6", "5 6)", "5 () 6", "(5 (6 5) 6)", "(5 0 6)", "(5v 6)")
-  scenarios.run(main.main, autostart: false, () => {
-    program = start_breathing(phrase)
+  on_machine(() => {
+    program = start(qudi(breath: 4), as_written(phrase) + ctrl_t)
     for keys in ["", ctrl_t] {
       screen = screen_after(program, keys)
       expect screen.contains("At character") and not screen.contains("Qudi")
@@ -353,8 +319,8 @@ test "a mistake in a slur takes the place of the list, with added breaths on or 
 }
 
 test "the soloist with fewer added breaths comes first" with scenarios {
-  scenarios.run(main.main, autostart: false, () => {
-    program = start_breathing("5 6 5 6 5 6 5", before: xiao)
+  on_machine(() => {
+    program = start(xiao(breath: 3) + qudi(breath: 4), as_written("5 6 5 6 5 6 5") + ctrl_t)
     expect screen_after(program, "")
       .contains("Qudi as written +1 breath Xiao as written +2 breaths")
     expect screen_after(program, enter).contains("after note 4.")
@@ -364,8 +330,8 @@ test "the soloist with fewer added breaths comes first" with scenarios {
 }
 
 test "a soloist with an added breath takes the place of the pairs" with scenarios {
-  scenarios.run(main.main, autostart: false, () => {
-    program = start_breathing("1 2 1 0 5 6 5 6", before: xiao)
+  on_machine(() => {
+    program = start(xiao(breath: 3) + qudi(breath: 4), as_written("1 2 1 0 5 6 5 6") + ctrl_t)
     expect screen_after(program, "").contains("1 of 2 can play it Xiao as written +1 breath ? help")
     expect screen_after(program, enter).contains("after note 6.")
 
@@ -376,8 +342,9 @@ test "a soloist with an added breath takes the place of the pairs" with scenario
 }
 
 test "each player of a pair gets breaths for their own passage" with scenarios {
-  scenarios.run(main.main, autostart: false, () => {
-    program = start_breathing("1 2 1 2 0 5' 6' 5'' 6' 5'", before: xiao)
+  on_machine(() => {
+    program =
+      start(xiao(breath: 3) + qudi(breath: 4), as_written("1 2 1 2 0 5' 6' 5'' 6' 5'") + ctrl_t)
     expect screen_after(program, "").contains(
       "rest. Xiao as written notes 1–4 +1 breath └ then Qudi as written notes 5–9 +1 breath ? help"
     )
@@ -390,8 +357,9 @@ test "each player of a pair gets breaths for their own passage" with scenarios {
 }
 
 test "Ctrl-R leaves added breaths on" with scenarios {
-  scenarios.run(main.main, autostart: false, () => {
-    expect screen_after(start_breathing("5 6 5 6 5 6"), ctrl_r).contains("+1 breath")
+  on_machine(() => {
+    expect screen_after(start(qudi(breath: 4), as_written("5 6 5 6 5 6") + ctrl_t), ctrl_r)
+      .contains("+1 breath")
   })
 }
 
@@ -415,9 +383,8 @@ const even_bars_players: List<(Text, Int?)> = [
 ]
 
 test "the winds breathe at a bar line in a run of even notes" with scenarios {
-  scenarios.run(main.main, autostart: false, () => {
-    write_file("orchestra.txt", sample_orchestra)
-    program = start_command("orchestra.txt", has_terminal: true)
+  on_machine(() => {
+    program = start(sample_orchestra)
     listed = screen_after(program, "{even_bars}{set_tempo(66)}{ctrl_t}")
     expect listed.contains("12 of 14 can play it") and listed.count("+1 breath ") == 5
     for (name, breath) in even_bars_players {
@@ -450,8 +417,8 @@ test "a soloist is opened with their breaths where they end up" with scenarios {
     (5, "5 6 5 6 | 5 6 5 6 | 5 6 5 6", "5 6 5 6 +v 5 6 5 6 +v 5 6 5 6", "notes 4, 8."),
     (6, "5 6v 5 6 | 5 6 5 6 5 6", "5 6 v 5 6 +v 5 6 5 6 5 6", "note 4."),
   )
-  scenarios.run(main.main, autostart: false, () => {
-    program = start_breathing(phrase, breath: breath)
+  on_machine(() => {
+    program = start(qudi(breath: breath), as_written(phrase) + ctrl_t)
     expect screen_after(program, "").contains("Qudi as written +{music.count("+v")} breath")
     opened = screen_after(program, enter)
     expect opened.contains(music) and opened.contains("after {line}")
@@ -461,8 +428,8 @@ test "a soloist is opened with their breaths where they end up" with scenarios {
 test "each player of a pair has their breath moved within their own passage" with scenarios {
   (last_bar_line, note) = each(("|", 11), ("", 13))
   phrase = "1 2 1 2 | 1 2 1 0 | 5' 6' 5'' 6' {last_bar_line} 5' 6' 5' 6'"
-  scenarios.run(main.main, autostart: false, () => {
-    program = start_breathing(phrase, before: longer_xiao, breath: 6)
+  on_machine(() => {
+    program = start(xiao() + qudi(), as_written(phrase) + ctrl_t)
     expect screen_after(program, "").contains(
       "rest. Xiao as written notes 1–7 +1 breath └ then Qudi as written notes 8–15 +1 breath ? help"
     )
@@ -473,8 +440,8 @@ test "each player of a pair has their breath moved within their own passage" wit
 
 test "a slur that opens on a dash holds that dash's note" with scenarios {
   phrase = each("(5 6 5 6) 5 (- 6 5 6 5 6)", "(5 6 5 6) (- 5 6)")
-  scenarios.run(main.main, autostart: false, () => {
-    expect screen_after(start_breathing(phrase, breath: 6), "").contains(nobody)
+  on_machine(() => {
+    expect screen_after(start(qudi(), as_written(phrase) + ctrl_t), "").contains(nobody)
   })
 }
 
@@ -483,8 +450,8 @@ test "a held note gets its breath outside the slur" with scenarios {
     ("5 6 5 6 5 (- 6) 5", "5 6 5 6 +v 5 ( – 6 ) 5"),
     ("(5 6 5 6) - (5 6)", "( 5 6 5 6 ) – +v ( 5 6 )"),
   )
-  scenarios.run(main.main, autostart: false, () => {
-    opened = screen_after(start_breathing(phrase, breath: 6), enter)
+  on_machine(() => {
+    opened = screen_after(start(qudi(), as_written(phrase) + ctrl_t), enter)
     expect opened.contains(music) and opened.contains("Added breath after note 4.")
   })
 }
@@ -492,20 +459,13 @@ test "a held note gets its breath outside the slur" with scenarios {
 test "a slur can't hold a rest's dash, or nothing but a dash" with scenarios {
   (phrase, message) =
     each(("0 (- 5 6)", "a slur can't hold a rest"), ("5 (-) 6", "a slur goes around notes"))
-  scenarios.run(main.main, autostart: false, () => {
-    program = start_breathing(phrase, breath: 6)
+  on_machine(() => {
+    program = start(qudi(), as_written(phrase) + ctrl_t)
     for keys in ["", ctrl_t] {
       screen = screen_after(program, keys)
       expect screen.contains(message) and not screen.contains("Qudi")
     }
   })
-}
-
-// Starts with added breaths off, as written, at 60, and with a breath of 6 seconds.
-fn start_unaided(phrase: Str, inhale: Str = "0.25", before: Str = "") -> HostProcess {
-  program = start_breathing(phrase, inhale, before, breath: 6)
-  _ = screen_after(program, ctrl_t)
-  program
 }
 
 test "the time that a mark takes from its note doesn't count as playing" with scenarios {
@@ -518,18 +478,18 @@ test "the time that a mark takes from its note doesn't count as playing" with sc
     ("0.25", "5 6 5 6 5 6~6__ v 0 5 6", nobody),
     ("0.25", "5 6 5 6 5 6 5__ v 6", nobody),
   )
-  scenarios.run(main.main, autostart: false, () => {
-    program = start_unaided(phrase, inhale)
+  on_machine(() => {
+    program = start(qudi(inhale: inhale), as_written(phrase))
     expect screen_after(program, "").contains(shown)
     expect screen_after(program, ctrl_x).contains("runs past a breath of 6 s") == (shown == nobody)
   })
 }
 
-test "nor does the time that an added breath takes" with scenarios {
+test "the time that an added breath takes from its note doesn't count as playing" with scenarios {
   (phrase, note) =
     each(("(5 6 5 6 5 6~6__) 5 6", 6), ("5 6 5 6 5 6~6__ 5 6", 6), ("5 6 5 6 5 6~6__", 5))
-  scenarios.run(main.main, autostart: false, () => {
-    opened = screen_after(start_breathing(phrase, breath: 6), enter)
+  on_machine(() => {
+    opened = screen_after(start(qudi(), as_written(phrase) + ctrl_t), enter)
     expect opened.contains("Added breath after note {note}.")
   })
 }
@@ -540,21 +500,21 @@ test "a mark that gives no breath is pointed out, with added breaths on or off" 
     ("5 6__v 0__ 5", "A4 No awkward"),
   )
   keys = each(enter, "{ctrl_t}{enter}")
-  scenarios.run(main.main, autostart: false, () => {
-    expect screen_after(start_unaided(phrase), keys).contains(below_music)
+  on_machine(() => {
+    expect screen_after(start(qudi(), as_written(phrase)), keys).contains(below_music)
   })
 }
 
 test "a breath is added after a mark that gives none" with scenarios {
-  scenarios.run(main.main, autostart: false, () => {
-    expect screen_after(start_breathing("5 6 5 6__v 5 6 5 6", breath: 6), enter)
+  on_machine(() => {
+    expect screen_after(start(qudi(), as_written("5 6 5 6__v 5 6 5 6") + ctrl_t), enter)
       .contains("Added breath after note 7. No time to breathe at v after note 4.")
   })
 }
 
 test "each player of a pair is told of their own marks that give no breath" with scenarios {
-  scenarios.run(main.main, autostart: false, () => {
-    program = start_unaided("1 2__v 1 0 5' 6'__v 5''", before: longer_xiao)
+  on_machine(() => {
+    program = start(xiao() + qudi(), as_written("1 2__v 1 0 5' 6'__v 5''"))
     expect screen_after(program, "").contains(
       "1 pair can hand over at a rest. Xiao as written notes 1–3 └ then Qudi as written notes 4–6"
     )
@@ -577,8 +537,8 @@ test "an empty list says how many pairs Ctrl-T would find" with scenarios {
       "1 pair can hand over at a rest. Zhonghu as written notes 1–7 └ then Gaohu",
     ),
   )
-  scenarios.run(main.main, autostart: false, () => {
-    program = start_unaided(phrase, before: "{longer_xiao}{others}")
+  on_machine(() => {
+    program = start(xiao() + others + qudi(), as_written(phrase))
     screen = screen_after(program, "")
     expect screen.contains("Added breaths off {hint}╰") and screen.contains(list)
     expect screen_after(program, ctrl_t).contains("Added breaths on ╰")
@@ -591,22 +551,21 @@ test "an empty list counts the soloists that Ctrl-T would find, and not their pa
     ("5 6 5 6 5 6 5 0 5 6 5 6 5 6 5", "Ctrl-T would list 2 more soloists "),
     ("5 0 5 - - - - - -", ""),
   )
-  scenarios.run(main.main, autostart: false, () => {
-    screen = screen_after(start_unaided(phrase, before: longer_xiao), "")
+  on_machine(() => {
+    screen = screen_after(start(xiao() + qudi(), as_written(phrase)), "")
     expect screen.contains("Added breaths off {hint}╰") and screen.contains(nobody)
   })
 }
 
 test "Ctrl-X tells every instrument of the sample that a wide phrase is beyond it" with scenarios {
-  scenarios.run(main.main, autostart: false, () => {
-    write_file("orchestra.txt", sample_orchestra)
-    program = start_command("orchestra.txt", has_terminal: true)
+  on_machine(() => {
+    program = start(sample_orchestra)
     var screens = screen_after(program, "1,, 5,, 1, 0 | 5' 6' 1'' 2'' | 5'' -{ctrl_x}")
     for _ in 0..3 { screens.add(screen_after(program, page_down)) }
 
     // The scroll bar is taken out.
     read = screens.replace(" ┃", "")
-    for player in orchestra_file.parse(sample_orchestra.utf8_lossy()) {
+    for player in orchestra_file.parse(sample_orchestra) {
       expect read.contains("{player.name} the phrase spans 55 semitones, and its range only ")
     }
 
@@ -625,7 +584,8 @@ test "Ctrl-X gives the span only if it's more than the range's" with scenarios {
     ),
     ("#4 #5''", "as written: note 1, Ab4, is below"),
   )
-  scenarios.run(main.main, autostart: false, () => {
-    expect screen_after(start_unaided(phrase), ctrl_x).contains("Qudi {reason} its range")
+  on_machine(() => {
+    expect screen_after(start(qudi(), as_written(phrase)), ctrl_x)
+      .contains("Qudi {reason} its range")
   })
 }
