@@ -1,0 +1,36 @@
+// The line that says what Ctrl-T would add to the list.
+import server/scenarios
+import ./keyboard { ctrl_t }
+import ./program { as_written, nobody, on_machine, qudi, screen_after, start, xiao }
+
+test "an empty list says how many pairs Ctrl-T would find" with scenarios {
+  phrase = "1 2 1 2 | 1 2 1 0 | 5' 6' 5'' 6' | 5' 6' 5' 6'"
+  (gaohu, zhonghu) = ("[Gaohu]\nrange: G4-E7\n", "[Zhonghu]\nrange: G3-A5\n")
+  (others, hint, list) = each(
+    ("", "Ctrl-T would list 1 pair ", nobody),
+    (gaohu, "Ctrl-T would list 2 pairs ", nobody),
+    (
+      gaohu + zhonghu,
+      "",
+      "1 pair can hand over at a rest. Zhonghu as written notes 1–7 └ then Gaohu",
+    ),
+  )
+  on_machine(() => {
+    program = start(xiao() + others + qudi(), as_written(phrase))
+    screen = screen_after(program, "")
+    expect screen.contains("Added breaths off {hint}╰") and screen.contains(list)
+    expect screen_after(program, ctrl_t).contains("Added breaths on ╰")
+  })
+}
+
+test "an empty list counts the soloists that Ctrl-T would find, and not their pairs"
+    with scenarios {
+  (phrase, hint) = each(
+    ("5 6 5 6 5 6 5 0 5 6 5 6 5 6 5", "Ctrl-T would list 2 more soloists "),
+    ("5 0 5 - - - - - -", ""),
+  )
+  on_machine(() => {
+    screen = screen_after(start(xiao() + qudi(), as_written(phrase)), "")
+    expect screen.contains("Added breaths off {hint}╰") and screen.contains(nobody)
+  })
+}
