@@ -43,7 +43,7 @@ test "nobody is listed if no choice of breaths is enough" with scenarios {
     ("0.25", "(5 6 5 6 5) 6"),
   )
   on_machine(() => {
-    expect screen_after(start(qudi(breath: 4, inhale: inhale), as_written(phrase) + ctrl_t), "")
+    expect screen_after(start(qudi(breath: 4, inhale: inhale)), as_written(phrase) + ctrl_t)
       .contains(nobody)
   })
 }

@@ -1,9 +1,11 @@
 // The orchestra's file, as it's read at the start and again at Ctrl-R.
 import server/scenarios
+import ../fixtures { orchestra_of }
 import ./keyboard { ctrl_r, ctrl_t, enter, no_shift }
 import ./program {
   as_written, nobody, on_machine, qudi, qudi_with, screen_after, start, write_orchestra,
 }
+import ./session { Screen, trio }
 
 test "a reason may hold parentheses, and a note that it mentions isn't marked" with scenarios {
   on_machine(() => {
@@ -125,4 +127,14 @@ test "Ctrl-R leaves added breaths on" with scenarios {
     expect screen_after(start(qudi(breath: 4), as_written("5 6 5 6 5 6") + ctrl_t), ctrl_r)
       .contains("+1 breath")
   })
+}
+
+test "nobody is listed while the file can't be read" {
+  var screen = Screen(orchestra_of(trio))
+  screen.app.set_orchestra(:unreadable("line 2 is wrong"))
+  shown = screen.press("1 2").text()
+  expect shown.contains("line 2 is wrong") and not shown.contains("Erhu")
+
+  screen.app.set_orchestra(:loaded(orchestra_of("[Xiao]; range: D4-E6")))
+  expect screen.press("").text().contains("1 of 1 can play it")
 }

@@ -1,7 +1,21 @@
 // The line that says what Ctrl-T would add to the list.
 import server/scenarios
-import ./keyboard { ctrl_t }
+import ./keyboard { ctrl_o, ctrl_t }
 import ./program { as_written, nobody, on_machine, qudi, screen_after, start, xiao }
+import ./session { frame_after, list_after, without_borders }
+
+fn breath_setting_after(keys: Str) -> Text { without_borders(frame_after(keys).text().lines()[3]) }
+
+test "Ctrl-T turns added breaths on and off, and the screen says what it would gain" {
+  long = "5 6 5 6 5 6 5 6 5"
+  expect breath_setting_after(each("", "5 6", "8", "5 - - - - - - - -")) == "Added breaths off"
+  expect breath_setting_after(long) == "Added breaths off Ctrl-T would list 1 more soloist"
+  expect list_after(long)[0] == "2 of 3 can play it"
+  expect breath_setting_after("{long}{ctrl_t}") == "Added breaths on"
+  expect list_after(each("{long}{ctrl_t}", "{ctrl_t}{long}{ctrl_o.repeat(3)}"))[0]
+    == "3 of 3 can play it"
+  expect frame_after("{long}{ctrl_t}{ctrl_t}").text() == frame_after(long).text()
+}
 
 test "an empty list says how many pairs Ctrl-T would find" with scenarios {
   phrase = "1 2 1 2 | 1 2 1 0 | 5' 6' 5'' 6' | 5' 6' 5' 6'"
@@ -30,7 +44,7 @@ test "an empty list counts the soloists that Ctrl-T would find, and not their pa
     ("5 0 5 - - - - - -", ""),
   )
   on_machine(() => {
-    screen = screen_after(start(xiao() + qudi(), as_written(phrase)), "")
+    screen = screen_after(start(xiao() + qudi()), as_written(phrase))
     expect screen.contains("Added breaths off {hint}╰") and screen.contains(nobody)
   })
 }

@@ -6,7 +6,7 @@ import ./program { as_written, nobody, on_machine, qudi, screen_after, start }
 test "a slur that opens on a dash holds that dash's note" with scenarios {
   phrase = each("(5 6 5 6) 5 (- 6 5 6 5 6)", "(5 6 5 6) (- 5 6)")
   on_machine(() => {
-    expect screen_after(start(qudi(), as_written(phrase) + ctrl_t), "").contains(nobody)
+    expect screen_after(start(qudi()), as_written(phrase) + ctrl_t).contains(nobody)
   })
 }
 

@@ -1,15 +1,21 @@
 // The reasons that Ctrl-X gives for those who can't play the phrase alone.
 import server/scenarios
 import ../orchestra_file
-import ./keyboard { ctrl_t, ctrl_x, page_down }
+import ./keyboard { ctrl_t, ctrl_x, escape, page_down }
 import ./program { as_written, on_machine, qudi, sample_orchestra, screen_after, start }
+import ./session { list_after, overlay_after }
+
+test "Ctrl-X says why the others were left out" {
+  expect overlay_after("1 1'{ctrl_x}")
+    == ["Gehu", "2 octaves down: note 2, D3, is a leap of over 7 semitones"]
+  expect overlay_after("1{ctrl_x}") == ["Nobody is ruled out."]
+  expect list_after("1 1'{ctrl_x}{escape}") == list_after("1 1'")
+}
 
 test "Ctrl-X counts only the notes that an added breath can't help" with scenarios {
   on_machine(() => {
-    (program, reason) = (
-      start(qudi(breath: 4), as_written("(5 6 5 6 5) 6") + ctrl_t),
-      "note 5, A4, runs past a breath of 4 s",
-    )
+    program = start(qudi(breath: 4), as_written("(5 6 5 6 5) 6") + ctrl_t)
+    reason = "note 5, A4, runs past a breath of 4 s"
     on = screen_after(program, ctrl_x)
     expect on.contains(reason) and not on.contains("more note")
     expect screen_after(program, "{ctrl_t}{ctrl_x}").contains("{reason} (and 1 more note)")

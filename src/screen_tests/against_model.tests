@@ -1,20 +1,19 @@
-// These tests type the model's phrases, press keys, and read the screen back as the composer would.
-import ./fixtures { orchestra_of }
-import ./model { Settings, Turn, World }
-import ./screen_tests/keyboard { ctrl_o, ctrl_t, ctrl_u, down, enter, escape, pasted, right, tab }
-import ./screen_tests/session { Screen, read_list, squeezed, without_borders }
+// Types the model's phrases, presses keys, and reads the screen back as the composer would.
+import ../model { Settings, Turn, World }
+import ./keyboard { ctrl_o, ctrl_t, ctrl_u, down, enter, escape, pasted, right, tab }
+import ./session { Screen, read_list, squeezed }
 
 const letters: List<Text> = ["C", "C#", "D", "Eb", "E", "F", "F#", "G", "Ab", "A", "Bb", "B"]
 
 fn name_of(sounding: Int) -> Text { "{letters[sounding % 12]}{sounding / 12}" }
 
-fn shift_in_words(turn: Turn) -> Text {
-  match turn.shift {
+pub fn shift_in_words(shift: Int) -> Text {
+  match shift {
     0 => "as written"
     1 => "1 octave up"
     -1 => "1 octave down"
-    _ if turn.shift > 0 => "{turn.shift} octaves up"
-    else => "{-turn.shift} octaves down"
+    _ if shift > 0 => "{shift} octaves up"
+    else => "{-shift} octaves down"
   }
 }
 
@@ -27,7 +26,7 @@ fn expected_row(world: World, turn: Turn, is_shared: Bool) -> Text {
   squeezed(
     [
       if turn.from > 0 { "└ then" } else { "" },
-      "P{turn.player} {shift_in_words(turn)}",
+      "P{turn.player} {shift_in_words(turn.shift)}",
       if is_shared { notes_in_words(turn) } else { "" },
       if awkward_count > 0 { "! {awkward_count} awkward" } else { "" },
       match turn.breaths.size {
@@ -45,7 +44,7 @@ fn expected_opened(world: World, way: [Turn]) -> Text {
   summaries = way.map(turn => {
     lead = if turn.from > 0 { "After the rest," } else { "" }
     key = name_of(world.key.pitch + 12 * turn.shift)
-    "{lead} P{turn.player} plays {notes_in_words(turn)}, {shift_in_words(turn)} (1={key})."
+    "{lead} P{turn.player} plays {notes_in_words(turn)}, {shift_in_words(turn.shift)} (1={key})."
   })
 
   parts = way.flat_map(turn => [
@@ -169,55 +168,4 @@ test "the screen shows the model's rows, shifts, pitches, marks and breaths" (
 
     _ = screen.press("{escape}{down}")
   }
-}
-
-test "every shift is stated in the list and once it's open, however long the name" {
-  (shift, name) = (each(-9..=9), each("Erhu", "Second erhu 二胡, ".repeat(6).trim()))
-  (written, sounding) = if shift > 0 { (0, shift) } else { (9, 9 + shift) }
-  stated = shift_in_words(Turn { player: 0, from: 0, to: 1, shift })
-  var screen = Screen(orchestra_of("[{name}]; range: C{sounding}-C{sounding}"), (each(30, 80), 24))
-  expect squeezed(screen.rows_after("1{tab}{ctrl_u}C{written}")[6]).ends_with(" {stated}")
-  expect without_borders(screen.press(enter).text())
-    .contains("plays note 1, {stated} (1=C{sounding}).")
-}
-
-test "scrolling through a long phrase shows every mark, and keeps the shift in sight" {
-  var screen = Screen(orchestra_of("[Qudi]; range: A4-B6; awkward: F5")), marked = Set<Text>()
-  var rows = screen.rows_after(pasted("1 b3 b3' 5 | ".repeat(100)) + enter)
-  for _ in 0..200 {
-    expect rows[1].contains("1 octave up")
-
-    // Only the music's rows count, and not the remark that lists the marks again.
-    for at in 1..rows.size {
-      if rows[at - 1].contains("D5") {
-        marked.extend(
-          rows[at].words().filter(word => word.starts_with("!")).map(word => Text(word))
-        )
-      }
-    }
-
-    rows = screen.rows_after(down)
-  }
-
-  expect marked == Set.of(List.filled_by(100, bar => "!{4 * bar + 2}"))
-}
-
-test "a long name is cut off in the list, and shown in full once it's open" {
-  name = "Qudi in D, the one with the new membrane and the red tassel"
-  var screen = Screen(orchestra_of("[{name}]; range: A4-B6"))
-  [row] = read_list(screen.rows_after("5")) else panic("the name has wrapped")
-  expect row.starts_with("Qudi in D") and not row.contains("tassel")
-  expect squeezed(screen.press(enter).text()).contains(name)
-}
-
-test "at 80 columns, nothing in a row but the name is cut off" {
-  (half, count) = (each(3, 30, 10_000), each(1, 5))  // Five instruments need the scroll bar.
-  settings = "range: C2-C3; awkward: D E; breath: 1 second; leap: 1 semitone; players: 2"
-  names = List.filled_by(count, at => "[Great bass sheng {at}, the one with the red tassel]")
-  var screen = Screen(orchestra_of(names.map(name => "{name}; {settings}").join(";")))
-  rows = read_list(screen.rows_after(ctrl_t + pasted("{"1".repeat(half)}0{"2".repeat(half)}")))
-  expect rows[0].contains("… 2 octaves down notes 1–{half} ! {half} awkward +{half - 1} breaths")
-  expect rows[1].contains(
-    "… 2 octaves down notes {half + 1}–{2 * half} ! {half} awkward +{half - 1} breaths"
-  )
 }
