@@ -76,6 +76,26 @@ test "the time that a mark takes from its note doesn't count as playing" with sc
   })
 }
 
+test "a mark takes nothing off the note before a handover" with scenarios {
+  (orchestra, opening) = (qudi() + "[Gaohu]\nrange: D5-E7", "5 6 5 6 5 6~6___ v 0___")
+  on_machine(() => {
+    program = start(orchestra)
+    off = screen_after(program, as_written("{opening} 1' 1'''"))
+    expect off.contains(nobody) and off.contains("Ctrl-T would list 1 pair ")
+    expect screen_after(program, ctrl_t).contains(
+      "rest. Qudi as written notes 1–6 +1 breath └ then Gaohu as written notes 7–8 ? help"
+    )
+    expect screen_after(program, enter).contains("Added breath after note 5.")
+
+    // The Qudi can play on past that rest, and hand over at the next.
+    later = start(orchestra)
+    expect screen_after(later, as_written("{opening} 1' 0 1'''"))
+      .contains("rest. Qudi as written notes 1–7 └ then Gaohu as written note 8 ? help")
+    opened = screen_after(later, enter)
+    expect opened.contains("Qudi plays notes 1–7") and not opened.contains("handover")
+  })
+}
+
 test "a mark that gives no breath is pointed out, with added breaths on or off" with scenarios {
   (phrase, below_music) = each(
     ("5 6__v 5 6__v 5v 6__v", "B4 No time to breathe at v after notes 2, 4. No awkward"),
@@ -84,6 +104,16 @@ test "a mark that gives no breath is pointed out, with added breaths on or off" 
   keys = each(enter, "{ctrl_t}{enter}")
   on_machine(() => {
     expect screen_after(start(qudi(), as_written(phrase)), keys).contains(below_music)
+  })
+}
+
+test "a mark that gives no breath is pointed out even to a player with no breath line"
+    with scenarios {
+  on_machine(() => {
+    program = start(qudi_with("speed: 10 per second\ninhale: 0.25 seconds"))
+    listed = screen_after(program, as_written("5 6__v 5 6 5 6 5 6 5 6") + ctrl_t)
+    expect listed.contains("Qudi as written ? help")
+    expect screen_after(program, enter).contains("No time to breathe at v after note 2.")
   })
 }
 

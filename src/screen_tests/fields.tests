@@ -6,7 +6,7 @@ import ./keyboard {
   backspace, ctrl_o, ctrl_t, ctrl_u, ctrl_x, down, enter, escape, left, pasted, right, set_tempo,
   tab,
 }
-import ./program { on_machine, qudi_with, screen_after, start }
+import ./program { as_written, on_machine, qudi, qudi_with, screen_after, start }
 import ./session { Screen, frame_after, list_after, trio }
 
 test "Tab reaches the key and the tempo" {
@@ -24,6 +24,15 @@ test "an invisible character in a pasted phrase is named by its code" with scena
     screen = screen_after(start(qudi_with("")), pasted("5 \u{200b}6"))
     expect screen.contains("At character 3,") and not screen.contains("Qudi")
     expect screen.contains("U+200B")
+  })
+}
+
+test "full-width parentheses are a mistake, which Ctrl-X leaves on the screen" with scenarios {
+  on_machine(() => {
+    program = start(qudi())
+    screen = screen_after(program, as_written("（5 6）"))
+    expect screen.contains("At character 1, “（5 6）”: （ (U+FF08) isn't part of the notation.")
+    expect screen_after(program, ctrl_x) == screen
   })
 }
 

@@ -1,7 +1,7 @@
 // The orchestra's file, as it's read at the start and again at Ctrl-R.
 import server/scenarios
 import ../fixtures { orchestra_of }
-import ./keyboard { ctrl_r, ctrl_t, enter, no_shift }
+import ./keyboard { ctrl_o, ctrl_r, ctrl_t, ctrl_x, enter, no_shift }
 import ./program {
   as_written, nobody, on_machine, qudi, qudi_with, screen_after, start, write_orchestra,
 }
@@ -70,6 +70,16 @@ test "missing notes on lines of their own all take effect" with scenarios {
   phrase = each("1' b7'", "1' b3' 1''")
   on_machine(() => {
     expect screen_after(start(qudi_with(two_missing_notes)), phrase).contains(nobody)
+  })
+}
+
+test "a note that's both missing and awkward is missing, at that octave alone" with scenarios {
+  on_machine(() => {
+    program = start(qudi() + "missing: C5\nawkward: C (half hole)", as_written("5 b7"))
+    expect screen_after(program, "").contains(nobody)
+    expect screen_after(program, ctrl_x).contains("note 2, C5, is missing")
+    expect screen_after(program, ctrl_o).contains("Qudi 1 octave up ! 1 awkward")
+    expect screen_after(program, enter).contains("C6 at !2: half hole")
   })
 }
 

@@ -1,8 +1,10 @@
 // The list's rows, and how they fit on the screen.
 import extra/term_ui as ui
+import server/scenarios
 import ../fixtures { orchestra_of }
 import ./against_model { shift_in_words }
-import ./keyboard { backspace, ctrl_o, ctrl_t, ctrl_u, down, enter, pasted, tab }
+import ./keyboard { backspace, ctrl_o, ctrl_t, ctrl_u, ctrl_x, down, enter, pasted, tab }
+import ./program { as_written, on_machine, qudi, screen_after, start }
 import ./session { Screen, frame_after, list_after, read_list, squeezed, without_borders }
 
 test "the list starts with the whole orchestra" {
@@ -12,6 +14,16 @@ test "the list starts with the whole orchestra" {
     "Erhu D4–D6",
     "Gehu C2–A3",
   ]
+}
+
+test "a phrase of rests is treated as no phrase" with scenarios {
+  on_machine(() => {
+    program = start(qudi())
+    screen = screen_after(program, as_written("0 - | 0"))
+    expect screen.contains("1 instrument. Type a phrase to narrow the list.")
+    expect screen_after(program, enter) == screen
+    expect screen_after(program, ctrl_x).contains("Nobody is ruled out.")
+  })
 }
 
 test "the list narrows with each key, and states shifts and awkward notes" {

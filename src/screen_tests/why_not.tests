@@ -36,6 +36,17 @@ test "Ctrl-X gives the span only if it's more than the range's" with scenarios {
   })
 }
 
+test "a missing note at the end of a range doesn't make the range narrower" with scenarios {
+  (phrase, reasons) = each(
+    ("5 6''", "as written: note 2, B6, is missing from the instrument escape"),
+    ("5 #6''", "the phrase spans 27 semitones, and its range only 26 as written:"),
+  )
+  on_machine(() => {
+    program = start(qudi() + "missing: B6", as_written(phrase))
+    expect screen_after(program, ctrl_x).contains("Qudi {reasons}")
+  })
+}
+
 test "Ctrl-X tells every instrument of the sample that a wide phrase is beyond it" with scenarios {
   on_machine(() => {
     program = start(sample_orchestra)
