@@ -8,9 +8,9 @@ import ./rules
 // The smaller of two costs is heard less.
 type Cost = (Int, Int, Int)
 
-// A place to breathe, just before the note at `at`. The cost covers that breath and the best that
-// can follow it, as far as the composer's own next breath.
-data Stop { at: Size, cost: Cost = (0, 0, 0) }
+// A note that a breath could end with. The cost covers the breath that's taken after it and the
+// best that can follow, as far as the composer's own next breath.
+data BreathEnd { last: Size, cost: Cost = (0, 0, 0) }
 
 // Returns the indexes of the notes that get a breath after them, in order, or none if no choice
 // gives the player enough breath.
@@ -20,112 +20,115 @@ pub fn choose(player: Instrument, phrase: Phrase, passage: Passage) -> List<Size
     are_in_order(added) and are_enough(player, phrase, passage, added)
   }
 
-  claim if rules.is_within_limits(player, phrase, passage.from, passage.to, passage.shift, true) {
-    result is not none
-  }
+  claim if is_playable_with_added_breaths(player, phrase, passage) { result is not none }
 
-  next_breath = try best_next_breaths(player, phrase, passage)
-  var added = List<Size>(), at = passage.from
-  while at < passage.to {
+  if passage.from == passage.to { return [] }
+  best_last = try best_last_notes(player, phrase, passage)
+  var added = List<Size>(), first = passage.from
+  while first < passage.to {
     // The breaths so far are enough for the notes so far.
-    invariant every last in passage.from..at {
-      rules.has_breath_with(player, phrase, passage.from, passage.to, last, added)
+    invariant every at in passage.from..first {
+      rules.has_breath_with(player, phrase, passage.from, passage.to, at, added)
     }
 
-    spec (start, before) = (at, added)
-    at = next_breath[at]
-    if at < passage.to and not limits.can_breathe_before(player, phrase, at, false) {
-      added.push(at - 1)
+    spec before = added
+    last = best_last[first]
+    if last + 1 < passage.to and not limits.has_written_breath_after(player, phrase, last) {
+      added.push(last)
     }
 
-    prove every last in passage.from..start {
-      rules.has_breath_with(player, phrase, passage.from, passage.to, last, added)
+    prove every at in passage.from..first {
+      rules.has_breath_with(player, phrase, passage.from, passage.to, at, added)
     } by {
-      more_breaths_do_no_harm(player, phrase, passage, last, before, added)
+      more_breaths_do_no_harm(player, phrase, passage, at, before, added)
     }
 
-    prove every last in start..at {
-      rules.has_breath_with(player, phrase, passage.from, passage.to, last, added)
+    prove every at in first..=last {
+      rules.has_breath_with(player, phrase, passage.from, passage.to, at, added)
     } by {
-      breath_covers_its_notes(player, phrase, passage, start, last, at, added)
+      breath_covers_its_notes(player, phrase, passage, first, at, last, added)
     }
+
+    first = last + 1
   }
 
   added
 }
 
-// For a breath that begins with each note of the passage, finds the note that had best begin the
-// next one, or else the passage's end. It takes one pass, however many notes fit in a breath.
-fn best_next_breaths(player: Instrument, phrase: Phrase, passage: Passage) -> List<Size>? {
-  require passage.to <= phrase.notes.size
-  claim if result is some(next) {
-    next.size == passage.to and every at in passage.from..passage.to {
-      is_stop(player, phrase, at, next[at], passage.to)
-        and fits(player, phrase, at, next[at], passage.to)
+// For a breath that begins with each note of the passage, finds the note that it had best end with.
+// It takes one pass, however many notes fit in a breath.
+fn best_last_notes(player: Instrument, phrase: Phrase, passage: Passage) -> List<Size>? {
+  require passage.from < passage.to <= phrase.notes.size
+  claim if result is some(found) {
+    found.size == passage.to and every first in passage.from..passage.to {
+      may_end_breath(player, phrase, first, found[first], passage.to)
+        and fits_in_one_breath(player, phrase, first, found[first], passage.to)
     }
   }
 
-  claim if rules.is_within_limits(player, phrase, passage.from, passage.to, passage.shift, true) {
-    result is not none
-  }
+  claim if is_playable_with_added_breaths(player, phrase, passage) { result is not none }
 
-  var next_breath = List.filled(passage.to, passage.to)
+  var best_last = List.filled(passage.to, Size(passage.to - 1))
 
-  // These are the stops that could still be the best, from the latest to the earliest. None costs
+  // These are the ends that could still be the best, from the latest to the earliest. None costs
   // less than the one before it, so the first that's in reach is the latest of the cheapest.
-  var stops = Deque.of([Stop { at: passage.to }])
-  for at in reverse passage.from..passage.to {
-    invariant every done in at..passage.to {
-      is_stop(player, phrase, done, next_breath[done], passage.to)
-        and fits(player, phrase, done, next_breath[done], passage.to)
+  var ends = Deque.of([BreathEnd { last: passage.to - 1 }])
+  for first in reverse passage.from..passage.to {
+    invariant every done in first..passage.to {
+      may_end_breath(player, phrase, done, best_last[done], passage.to)
+        and fits_in_one_breath(player, phrase, done, best_last[done], passage.to)
     }
 
-    invariant every stop in stops { is_stop(player, phrase, at - 1, stop.at, passage.to) }
-    invariant stops.last() is some(earliest) and every between in at..earliest.at {
-      not rules.can_breathe_before(player, phrase, between, true)
+    invariant every end in ends {
+      may_end_breath(player, phrase, first - 1, end.last, passage.to)
     }
 
-    // If the passage can be played, the nearest stop is in reach, so one is always left.
-    spec is_playable =
-      rules.is_within_limits(player, phrase, passage.from, passage.to, passage.shift, true)
-    spec nearest = stops[stops.size - 1]
+    invariant ends.last() is some(earliest) and every at in first - 1..earliest.last {
+      not rules.can_breathe_after(player, phrase, at, is_added: true)
+    }
 
-    while stops.first() is some(latest)
+    // If the passage can be played, the nearest end is in reach, so one is always left.
+    spec is_playable = is_playable_with_added_breaths(player, phrase, passage)
+    spec nearest = ends[ends.size - 1]
+
+    while ends.first() is some(latest)
         and limits.outlasts_breath(
           player,
           phrase,
-          at,
-          latest.at - 1,
-          then_breathes: latest.at < passage.to,
+          first,
+          latest.last,
+          then_breathes: latest.last + 1 < passage.to,
         ) {
-      invariant every stop in stops { is_stop(player, phrase, at, stop.at, passage.to) }
-      invariant if is_playable { not stops.is_empty() }
-      invariant stops.is_empty() or stops.last() == nearest
+      invariant every end in ends { may_end_breath(player, phrase, first, end.last, passage.to) }
+      invariant if is_playable { not ends.is_empty() }
+      invariant ends.is_empty() or ends.last() == nearest
 
-      stops.pop_front()
+      ends.pop_front()
     }
 
-    best = try stops.first()
-    next_breath[at] = best.at
-    if at == passage.from { break }
+    best = try ends.first()
+    best_last[first] = best.last
+    if first == passage.from { break }
 
-    if limits.can_breathe_before(player, phrase, at, false) {
+    // The breath before this one would end with the note before.
+    last = first - 1
+    if limits.has_written_breath_after(player, phrase, last) {
       // The composer's own breath is always taken, so nothing beyond it matters to earlier notes.
-      stops.clear()
-      stops.push_back(Stop { at })
-    } else if limits.can_breathe_before(player, phrase, at, true) {
-      cost = with_breath(best.cost, room_of(phrase, at - 1))
-      while stops.last() is some(later) and later.cost > cost {
-        invariant every stop in stops { is_stop(player, phrase, at, stop.at, passage.to) }
+      ends.clear()
+      ends.push_back(BreathEnd { last })
+    } else if limits.can_add_breath_after(player, phrase, last) {
+      cost = with_breath(best.cost, room_of(phrase, last))
+      while ends.last() is some(later) and later.cost > cost {
+        invariant every end in ends { may_end_breath(player, phrase, first, end.last, passage.to) }
 
-        stops.pop_back()
+        ends.pop_back()
       }
 
-      stops.push_back(Stop { at, cost })
+      ends.push_back(BreathEnd { last, cost })
     }
   }
 
-  next_breath
+  best_last
 }
 
 // The ticks from the start of a note to the start of the next.
@@ -184,8 +187,8 @@ pub fn move_to_bar_lines(
     spec before = added
     added[number] = target
     prove at < end <= limit < passage.to
-    prove fits(player, phrase, target + 1, end + 1, passage.to)
-    prove end + 1 == passage.to or rules.can_breathe_before(player, phrase, end + 1, added.has(end))
+    prove fits_in_one_breath(player, phrase, target + 1, end, passage.to)
+    prove end + 1 == passage.to or rules.can_breathe_after(player, phrase, end, added.has(end))
     prove every last in passage.from..passage.to {
       rules.has_breath_with(player, phrase, passage.from, passage.to, last, added)
     } by {
@@ -211,10 +214,19 @@ fn note_before_bar(phrase: Phrase, at: Size) -> Size? {
 // `limit`.
 fn end_of_breath(player: Instrument, phrase: Phrase, from: Size, limit: Size) -> Size {
   for at in from..limit {
-    if limits.can_breathe_before(player, phrase, at + 1, false) { return at }
+    if limits.has_written_breath_after(player, phrase, at) { return at }
   }
 
   limit
+}
+
+spec fn is_playable_with_added_breaths(
+  player: Instrument,
+  phrase: Phrase,
+  passage: Passage,
+) -> Bool {
+  (from, to) = (passage.from, passage.to)
+  rules.is_within_limits(player, phrase, from, to, passage.shift, adds_breaths: true)
 }
 
 spec fn are_in_order(added: [Size]) -> Bool {
@@ -223,8 +235,8 @@ spec fn are_in_order(added: [Size]) -> Bool {
   }
 }
 
-// Whether each of these breaths leaves its note long enough.
-spec fn have_time(player: Instrument, phrase: Phrase, added: [Size]) -> Bool {
+// Whether each of these breaths leaves as much of its note as the player's speed asks.
+spec fn leave_notes_long_enough(player: Instrument, phrase: Phrase, added: [Size]) -> Bool {
   every at in added {
     at + 1 < phrase.notes.size
       and rules.fits_note_and_breath(
@@ -238,22 +250,30 @@ spec fn have_time(player: Instrument, phrase: Phrase, added: [Size]) -> Bool {
 // Whether these breaths are allowed, can be taken, and are enough for the whole passage.
 spec fn are_enough(player: Instrument, phrase: Phrase, passage: Passage, added: [Size]) -> Bool {
   rules.are_allowed_breaths(phrase, passage.from, passage.to, added)
-    and have_time(player, phrase, added)
+    and leave_notes_long_enough(player, phrase, added)
     and every last in passage.from..passage.to {
       rules.has_breath_with(player, phrase, passage.from, passage.to, last, added)
     }
 }
 
-// Whether a breath that begins with the note at `start` may stop before the one at `stop`.
-spec fn is_stop(player: Instrument, phrase: Phrase, start: Int, stop: Int, end: Int) -> Bool {
-  start < stop <= end and (stop == end or rules.can_breathe_before(player, phrase, stop, true))
+// Whether a breath that begins with the note at `first` may end with the one at `last`, in a
+// passage that stops at `to`.
+spec fn may_end_breath(player: Instrument, phrase: Phrase, first: Int, last: Int, to: Int) -> Bool {
+  first <= last < to
+    and (last + 1 == to or rules.can_breathe_after(player, phrase, last, is_added: true))
 }
 
-// Whether one breath is enough for the notes in `start..stop`. Another follows, unless that's
-// `end`.
-spec fn fits(player: Instrument, phrase: Phrase, start: Int, stop: Int, end: Int) -> Bool {
-  0 <= start < stop <= end <= phrase.notes.size
-    and not rules.runs_out(player, phrase, start, stop - 1, stop < end)
+// Whether one breath is enough for the notes in `first..=last`. Another follows, unless the passage
+// stops there.
+spec fn fits_in_one_breath(
+  player: Instrument,
+  phrase: Phrase,
+  first: Int,
+  last: Int,
+  to: Int,
+) -> Bool {
+  0 <= first <= last < to <= phrase.notes.size
+    and not rules.runs_out(player, phrase, first, last, last + 1 < to)
 }
 
 proof fn more_breaths_do_no_harm(
@@ -273,20 +293,21 @@ proof fn breath_covers_its_notes(
   player: Instrument,
   phrase: Phrase,
   passage: Passage,
-  start: Int,
+  first: Int,
+  at: Int,
   last: Int,
-  stop: Int,
   added: [Size],
 ) {
-  require passage.from <= start <= last < stop, fits(player, phrase, start, stop, passage.to)
-  require start == passage.from
-    or rules.can_breathe_before(player, phrase, start, added.has(start - 1))
-  require stop == passage.to or rules.can_breathe_before(player, phrase, stop, added.has(stop - 1))
-  claim rules.has_breath_with(player, phrase, passage.from, passage.to, last, added)
+  require passage.from <= first <= at <= last
+  require fits_in_one_breath(player, phrase, first, last, passage.to)
+  require first == passage.from
+    or rules.can_breathe_after(player, phrase, first - 1, added.has(first - 1))
+  require last + 1 == passage.to or rules.can_breathe_after(player, phrase, last, added.has(last))
+  claim rules.has_breath_with(player, phrase, passage.from, passage.to, at, added)
 
-  prove every first in start..=last { phrase.notes[start].start <= phrase.notes[first].start }
+  prove every later in first..=at { phrase.notes[first].start <= phrase.notes[later].start }
 
-  notes_are_in_order(phrase, last, stop - 1)
+  notes_are_in_order(phrase, at, last)
 }
 
 // The breath after `at` moves to `target`, and lasts from there until the one after `end`.
@@ -304,9 +325,9 @@ proof fn move_does_no_harm(
   require passage.from <= target < at < end < passage.to <= phrase.notes.size, last < passage.to
   require rules.has_breath_with(player, phrase, passage.from, passage.to, last, before)
   require after.has(target), every other in before { other == at or after.has(other) }
-  require rules.can_breathe_before(player, phrase, target + 1, true)
-  require fits(player, phrase, target + 1, end + 1, passage.to)
-  require end + 1 == passage.to or rules.can_breathe_before(player, phrase, end + 1, after.has(end))
+  require rules.can_breathe_after(player, phrase, target, is_added: true)
+  require fits_in_one_breath(player, phrase, target + 1, end, passage.to)
+  require end + 1 == passage.to or rules.can_breathe_after(player, phrase, end, after.has(end))
   claim rules.has_breath_with(player, phrase, passage.from, passage.to, last, after)
 
   prove every first in target + 1..=end {

@@ -145,7 +145,7 @@ fn best_by_trial(player: Instrument, phrase: Phrase, passage: Passage) -> List<S
   choices.retain(added => {
     var notes = phrase.notes
     for at in added { notes[at].has_breath_mark = true }
-    limits.can_play(player, Phrase { ..phrase, notes }, passage, false)
+    limits.can_play(player, Phrase { ..phrase, notes }, passage, adds_breaths: false)
   })
 
   choices.min_by(added => {
@@ -208,7 +208,7 @@ test "a breath at a mark, or an added one, counts just as it would if it were wr
   for to in skipped..=line.size {
     passage = Passage { from: skipped, to, shift: 0 }
     with_rests = written_as_rests(phrase, passage, inhale, adds_breaths)
-    expected = limits.faults(player, with_rests, passage, false)
+    expected = limits.faults(player, with_rests, passage, adds_breaths: false)
     expect limits.faults(player, phrase, passage, adds_breaths) == expected
     expect limits.can_play(player, phrase, passage, adds_breaths) == expected.is_empty()
   }

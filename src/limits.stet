@@ -1,4 +1,5 @@
-// Checks a passage against an instrument's limits.
+// Checks a passage against an instrument's limits. Here and in breaths.stet, the place of a breath
+// is always given by the note that it follows.
 import ./instrument { Amount, Instrument, Thousandths }
 import ./phrase { Note, Phrase, Tempo, ticks_per_beat }
 import ./pitch { Shift, octave }
@@ -163,12 +164,12 @@ pub fn marks_without_breath(player: Instrument, phrase: Phrase, passage: Passage
   claim every at in passage.from..passage.to - 1 {
     result.has(at)
       == (phrase.notes[at].has_breath_mark
-        and not rules.can_breathe_before(player, phrase, at + 1, false))
+        and not rules.can_breathe_after(player, phrase, at, is_added: false))
   }
 
   var found = List<Size>()
   for at in passage.from..passage.to - 1 {
-    if phrase.notes[at].has_breath_mark and not can_breathe_before(player, phrase, at + 1, false) {
+    if phrase.notes[at].has_breath_mark and not has_written_breath_after(player, phrase, at) {
       found.push(at)
     }
   }
@@ -200,23 +201,10 @@ spec fn is_breath_start(
 ) -> Bool {
   0 <= from <= start <= last
     and if last < phrase.notes.size {
-      (start == from
-          or rules.can_breathe_between(
-            player,
-            phrase.tempo,
-            phrase.notes[start - 1],
-            phrase.notes[start],
-            adds_breaths,
-          ))
-        and every at in start + 1..=last {
-          phrase.notes[start].start <= phrase.notes[at].start
-            and not rules.can_breathe_between(
-              player,
-              phrase.tempo,
-              phrase.notes[at - 1],
-              phrase.notes[at],
-              adds_breaths,
-            )
+      (start == from or rules.can_breathe_after(player, phrase, start - 1, adds_breaths))
+        and every at in start..last {
+          phrase.notes[start].start <= phrase.notes[at + 1].start
+            and not rules.can_breathe_after(player, phrase, at, adds_breaths)
         }
     }
 }
@@ -297,20 +285,23 @@ fn breathes_after(
   to: Size,
   adds_breaths: Bool,
 ) -> Bool {
-  at + 1 < to and can_breathe_before(player, phrase, at + 1, adds_breaths)
+  at + 1 < to
+    and (has_written_breath_after(player, phrase, at)
+      or (adds_breaths and can_add_breath_after(player, phrase, at)))
 }
 
-pub fn can_breathe_before(
-  player: Instrument,
-  phrase: Phrase,
-  at: Size,
-  adds_breaths: Bool,
-) -> Bool {
-  (previous, note) = (phrase.notes[at - 1], phrase.notes[at])
-  is_marked = previous.has_breath_mark or (adds_breaths and not note.continues_slur)
-  rests_for(previous, note, phrase.tempo, player.inhale)
-    or (is_marked
-      and has_time_to_play_and_inhale(player, note.start - previous.start, phrase.tempo))
+// Whether one of the composer's own rests or marks gives the player a breath there.
+pub fn has_written_breath_after(player: Instrument, phrase: Phrase, at: Size) -> Bool {
+  (note, next) = (phrase.notes[at], phrase.notes[at + 1])
+  rests_for(note, next, phrase.tempo, player.inhale)
+    or (note.has_breath_mark
+      and has_time_to_play_and_inhale(player, next.start - note.start, phrase.tempo))
+}
+
+pub fn can_add_breath_after(player: Instrument, phrase: Phrase, at: Size) -> Bool {
+  (note, next) = (phrase.notes[at], phrase.notes[at + 1])
+  not next.continues_slur
+    and has_time_to_play_and_inhale(player, next.start - note.start, phrase.tempo)
 }
 
 // What's left after breathing in has to last for the shortest note that the player's speed allows.

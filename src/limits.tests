@@ -86,7 +86,7 @@ test "a marked note isn't too short for lack of rounding, or too long to work ou
     player_with("speed: 1000 per second"),
     Phrase { notes, tempo: 60 },
     passage,
-    false,
+    adds_breaths: false,
   )
 }
 
@@ -107,7 +107,7 @@ test "a passage starts afresh, whatever came before it" {
     player,
     phrase_of("1, - - 1__ 5 6 1"),
     Passage { from: 2, to: 4, shift: 0 },
-    false,
+    adds_breaths: false,
   )
 }
 

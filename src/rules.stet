@@ -311,14 +311,10 @@ pub spec fn fits_note_and_breath(player: Instrument, ticks: Int, tempo: Int) -> 
     >= (player.inhale.units * per_second.units + 1000 * 1000) * 192 * tempo
 }
 
-pub spec fn can_breathe_before(
-  player: Instrument,
-  phrase: Phrase,
-  at: Int,
-  is_added: Bool,
-) -> Bool {
-  0 < at < phrase.notes.size
-    and can_breathe_between(player, phrase.tempo, phrase.notes[at - 1], phrase.notes[at], is_added)
+// `is_added` says whether a breath is added after the note at `at`, unless a slur forbids it.
+pub spec fn can_breathe_after(player: Instrument, phrase: Phrase, at: Int, is_added: Bool) -> Bool {
+  0 <= at < phrase.notes.size - 1
+    and can_breathe_between(player, phrase.tempo, phrase.notes[at], phrase.notes[at + 1], is_added)
 }
 
 // Whether the player is still playing the note at `last` when a breath that began with the one at
@@ -350,10 +346,10 @@ pub spec fn has_breath_for(
   last: Int,
   adds_breaths: Bool,
 ) -> Bool {
-  then_breathes = last + 1 < to and can_breathe_before(player, phrase, last + 1, adds_breaths)
+  then_breathes = last + 1 < to and can_breathe_after(player, phrase, last, adds_breaths)
   0 <= from <= last < phrase.notes.size and every first in from..=last {
     if runs_out(player, phrase, first, last, then_breathes) {
-      any at in first + 1..=last { can_breathe_before(player, phrase, at, adds_breaths) }
+      any at in first..last { can_breathe_after(player, phrase, at, adds_breaths) }
     }
   }
 }
@@ -405,10 +401,10 @@ pub spec fn has_breath_with(
   last: Int,
   added: [Size],
 ) -> Bool {
-  then_breathes = last + 1 < to and can_breathe_before(player, phrase, last + 1, added.has(last))
+  then_breathes = last + 1 < to and can_breathe_after(player, phrase, last, added.has(last))
   0 <= from <= last < phrase.notes.size and every first in from..=last {
     if runs_out(player, phrase, first, last, then_breathes) {
-      any at in first + 1..=last { can_breathe_before(player, phrase, at, added.has(at - 1)) }
+      any at in first..last { can_breathe_after(player, phrase, at, added.has(at)) }
     }
   }
 }
