@@ -97,7 +97,8 @@ fn best_last_notes(player: Instrument, phrase: Phrase, passage: Passage) -> List
           phrase,
           first,
           latest.last,
-          then_breathes: latest.last + 1 < passage.to,
+          passage.to,
+          adds_breaths: true,
         ) {
       invariant every end in ends { may_end_breath(player, phrase, first, end.last, passage.to) }
       invariant if is_playable { not ends.is_empty() }
@@ -173,13 +174,7 @@ pub fn move_to_bar_lines(
 
     limit = added.get(number + 1) else passage.to - 1
     end = end_of_breath(player, phrase, at + 1, limit)
-    if limits.outlasts_breath(
-      player,
-      phrase,
-      target + 1,
-      end,
-      then_breathes: end + 1 < passage.to,
-    ) {
+    if limits.outlasts_breath(player, phrase, target + 1, end, passage.to, adds_breaths: true) {
       continue
     }
 

@@ -88,9 +88,8 @@ pub fn first_fault(
     invariant is_breath_start(player, phrase, passage.from, breath_start, at, adds_breaths)
       or at == passage.to
 
-    then_breathes = breathes_after(player, phrase, at, passage.to, adds_breaths)
-    if fault_at(player, phrase, passage, at, breath_start, then_breathes) is not none { return at }
-    if then_breathes { breath_start = at + 1 }
+    if fault_at(player, phrase, passage, at, breath_start, adds_breaths) is not none { return at }
+    if breathes_after(player, phrase, at, passage.to, adds_breaths) { breath_start = at + 1 }
   }
 
   passage.to
@@ -107,12 +106,11 @@ pub fn faults(
 
   var found = List<(Size, Fault)>(), breath_start = passage.from
   for at in passage.from..passage.to {
-    then_breathes = breathes_after(player, phrase, at, passage.to, adds_breaths)
-    if fault_at(player, phrase, passage, at, breath_start, then_breathes) is some(fault) {
+    if fault_at(player, phrase, passage, at, breath_start, adds_breaths) is some(fault) {
       found.push((at, fault))
     }
 
-    if then_breathes { breath_start = at + 1 }
+    if breathes_after(player, phrase, at, passage.to, adds_breaths) { breath_start = at + 1 }
   }
 
   found
@@ -131,7 +129,7 @@ pub fn can_end_with(player: Instrument, phrase: Phrase, adds_breaths: Bool) -> L
     invariant is_breath_start(player, phrase, 0, breath_start, at, adds_breaths)
       or at == phrase.notes.size
 
-    found.push(not outlasts_breath(player, phrase, breath_start, at, then_breathes: false))
+    found.push(not outlasts_breath(player, phrase, breath_start, at, at + 1, adds_breaths))
     if breathes_after(player, phrase, at, phrase.notes.size, adds_breaths) { breath_start = at + 1 }
   }
 
@@ -215,7 +213,7 @@ fn fault_at(
   passage: Passage,
   at: Size,
   breath_start: Size,
-  then_breathes: Bool,
+  adds_breaths: Bool,
 ) -> Fault? {
   note = phrase.notes[at]
   if pitch_fault(player, sounding_pitch(note, passage.shift)) is some(fault) { return fault }
@@ -225,26 +223,28 @@ fn fault_at(
     return fault
   }
 
-  if outlasts_breath(player, phrase, breath_start, at, then_breathes) {
+  if outlasts_breath(player, phrase, breath_start, at, passage.to, adds_breaths) {
     :out_of_breath
   } else {
     none
   }
 }
 
-// Whether the notes in `first..=last` are too long for one breath. If the player then breathes,
-// they stop playing at the end of the last, or `inhale` before the next starts if that's sooner.
+// Whether the notes in `first..=last` are too long for one breath, in a passage that stops at `to`.
+// If the player breathes after the last, they stop playing at its end, or `inhale` before the next
+// starts if that's sooner.
 pub fn outlasts_breath(
   player: Instrument,
   phrase: Phrase,
   first: Size,
   last: Size,
-  then_breathes: Bool,
+  to: Size,
+  adds_breaths: Bool,
 ) -> Bool {
   longest = player.breath else return false
   (notes, start) = (phrase.notes, phrase.notes[first].start)
   time_over(notes[last].end - start, phrase.tempo, longest) > 0
-    and (not then_breathes
+    and (not breathes_after(player, phrase, last, to, adds_breaths)
       or time_over(notes[last + 1].start - start, phrase.tempo, longest + player.inhale) > 0)
 }
 
