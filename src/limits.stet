@@ -83,16 +83,10 @@ pub fn first_fault(
       player, phrase, passage.from, passage.to, result, passage.shift, adds_breaths,
     )
 
-  var breath_start = passage.from
-  for at in passage.from..passage.to {
-    invariant is_breath_start(player, phrase, passage.from, breath_start, at, adds_breaths)
-      or at == passage.to
+  var walk = Walk(player, phrase, passage, adds_breaths)
+  while not walk.is_done() and walk.fault() is none { walk.step() }
 
-    if fault_at(player, phrase, passage, at, breath_start, adds_breaths) is not none { return at }
-    if breathes_after(player, phrase, at, passage.to, adds_breaths) { breath_start = at + 1 }
-  }
-
-  passage.to
+  walk.at
 }
 
 // Returns the index of each note that can't be played, and why.
@@ -104,13 +98,10 @@ pub fn faults(
 ) -> List<(Size, Fault)> {
   require passage.to <= phrase.notes.size
 
-  var found = List<(Size, Fault)>(), breath_start = passage.from
-  for at in passage.from..passage.to {
-    if fault_at(player, phrase, passage, at, breath_start, adds_breaths) is some(fault) {
-      found.push((at, fault))
-    }
-
-    if breathes_after(player, phrase, at, passage.to, adds_breaths) { breath_start = at + 1 }
+  var found = List<(Size, Fault)>(), walk = Walk(player, phrase, passage, adds_breaths)
+  while not walk.is_done() {
+    if walk.fault() is some(fault) { found.push((walk.at, fault)) }
+    walk.step()
   }
 
   found
@@ -124,13 +115,11 @@ pub fn can_end_with(player: Instrument, phrase: Phrase, adds_breaths: Bool) -> L
     can_end == rules.has_breath_for(player, phrase, 0, at + 1, at, adds_breaths)
   }
 
-  var found = List<Bool>(), breath_start = 0
-  for at in 0..phrase.notes.size {
-    invariant is_breath_start(player, phrase, 0, breath_start, at, adds_breaths)
-      or at == phrase.notes.size
-
-    found.push(not outlasts_breath(player, phrase, breath_start, at, at + 1, adds_breaths))
-    if breathes_after(player, phrase, at, phrase.notes.size, adds_breaths) { breath_start = at + 1 }
+  whole_phrase = Passage { from: 0, to: phrase.notes.size, shift: 0 }
+  var found = List<Bool>(), walk = Walk(player, phrase, whole_phrase, adds_breaths)
+  while not walk.is_done() {
+    found.push(not walk.is_out_of_breath(to: walk.at + 1))
+    walk.step()
   }
 
   found
@@ -188,46 +177,61 @@ spec fn most_cut_from(
   max(player.inhale.units * ticks_per_beat * phrase.tempo - (next.start - note.end) * 60_000, 0)
 }
 
-// Whether `start` is the first note that's played on the same breath as the note at `last`.
-spec fn is_breath_start(
-  player: Instrument,
-  phrase: Phrase,
-  from: Int,
-  start: Int,
-  last: Int,
-  adds_breaths: Bool,
-) -> Bool {
-  0 <= from <= start <= last
-    and if last < phrase.notes.size {
-      (start == from or rules.can_breathe_after(player, phrase, start - 1, adds_breaths))
-        and every at in start..last {
-          phrase.notes[start].start <= phrase.notes[at + 1].start
-            and not rules.can_breathe_after(player, phrase, at, adds_breaths)
-        }
-    }
-}
-
-fn fault_at(
-  player: Instrument,
-  phrase: Phrase,
+// Follows a player through a passage, a note at a time. `breath_start` is the first note that's
+// played on the same breath as the one at `at`.
+type Walk {
+  player: read Instrument,
+  phrase: read Phrase,
   passage: Passage,
+  adds_breaths: Bool,
   at: Size,
   breath_start: Size,
-  adds_breaths: Bool,
-) -> Fault? {
-  note = phrase.notes[at]
-  if pitch_fault(player, sounding_pitch(note, passage.shift)) is some(fault) { return fault }
-  if at > passage.from
-      and move_fault(player, phrase.tempo, phrase.notes[at - 1], note, passage.shift)
-        is some(fault) {
+}
+  claim @passage.from <= @breath_start <= @at <= @passage.to <= @phrase.notes.size
+  claim @breath_start == @passage.from
+    or rules.can_breathe_after(@player, @phrase, @breath_start - 1, @adds_breaths)
+  claim if @at < @passage.to {
+    every earlier in @breath_start..@at {
+      @phrase.notes[@breath_start].start <= @phrase.notes[earlier + 1].start
+        and not rules.can_breathe_after(@player, @phrase, earlier, @adds_breaths)
+    }
+  }
+
+fn Walk.new(player: Instrument, phrase: Phrase, passage: Passage, adds_breaths: Bool) -> Walk {
+  proved require passage.to <= phrase.notes.size
+
+  Walk { player, phrase, passage, adds_breaths, at: passage.from, breath_start: passage.from }
+}
+
+fn Walk.is_done(self) -> Bool { @at == @passage.to }
+
+fn Walk.step(edit self) {
+  proved require @at < @passage.to
+
+  if breathes_after(@player, @phrase, @at, @passage.to, @adds_breaths) { @breath_start = @at + 1 }
+  @at += 1
+}
+
+// Why the note that the walk has reached can't be played. It's inline because a search spends most
+// of its time here.
+inline fn Walk.fault(self) -> Fault? {
+  proved require @at < @passage.to
+
+  (note, shift) = (@phrase.notes[@at], @passage.shift)
+  if pitch_fault(@player, sounding_pitch(note, shift)) is some(fault) { return fault }
+  if @at > @passage.from
+      and move_fault(@player, @phrase.tempo, @phrase.notes[@at - 1], note, shift) is some(fault) {
     return fault
   }
 
-  if outlasts_breath(player, phrase, breath_start, at, passage.to, adds_breaths) {
-    :out_of_breath
-  } else {
-    none
-  }
+  if @is_out_of_breath(@passage.to) { :out_of_breath } else { none }
+}
+
+// Whether the breath runs out during that note, if the player's passage stops at `to`.
+fn Walk.is_out_of_breath(self, to: Size) -> Bool {
+  proved require @at < to <= @passage.to
+
+  outlasts_breath(@player, @phrase, @breath_start, @at, to, @adds_breaths)
 }
 
 // Whether the notes in `first..=last` are too long for one breath, in a passage that stops at `to`.
@@ -241,11 +245,14 @@ pub fn outlasts_breath(
   to: Size,
   adds_breaths: Bool,
 ) -> Bool {
+  proved require first <= last < to <= phrase.notes.size
+
   longest = player.breath else return false
   (notes, start) = (phrase.notes, phrase.notes[first].start)
   time_over(notes[last].end - start, phrase.tempo, longest) > 0
-    and (not breathes_after(player, phrase, last, to, adds_breaths)
-      or time_over(notes[last + 1].start - start, phrase.tempo, longest + player.inhale) > 0)
+    and (last + 1 >= to
+      or time_over(notes[last + 1].start - start, phrase.tempo, longest + player.inhale) > 0
+      or not breathes_after(player, phrase, last, to, adds_breaths))
 }
 
 fn pitch_fault(player: Instrument, sounding: Int) -> Fault? {
