@@ -1,12 +1,11 @@
 // Answers what the composer has typed into the screen's three fields.
+import ./hint { Hint }
 import ./instrument { Instrument }
-import ./pairs
 import ./phrase { Tempo }
 import ./pitch { Pitch }
 import ./query { Arrangement, MaxShift, Query }
 import ./rules
 import ./score { Written }
-import ./solos
 import ./suggestions
 
 pub data Fields { key: Text = "D", tempo: Text = "80", phrase: Text = "" }
@@ -16,10 +15,7 @@ pub type Results {
   pub readonly written: List<Written>,
   pub readonly query: Query,
   pub readonly found: List<Arrangement>,
-  // How many more soloists would be listed if added breaths were turned on.
-  pub readonly more_soloists: Size,
-  // How many pairs would be, if the list is empty without them.
-  pub readonly more_pairs: Size,
+  pub readonly hint: Hint?,
 }
   // The list is the search's whole answer to this query, in its order.
   claim @found == suggestions.find(@query)
@@ -70,14 +66,8 @@ pub fn to(
   }
 
   query = Query { orchestra, phrase: parsed.phrase, max_shift, adds_breaths }
-  (found, more_soloists) = (suggestions.find(query), solos.count_lost_for_breath(query))
-  more_pairs = if found.is_empty() and more_soloists == 0 and not adds_breaths {
-    pairs.find(Query { ..query, adds_breaths: true }).size
-  } else {
-    0
-  }
-
-  :results(Results { key, written: parsed.written, query, found, more_soloists, more_pairs })
+  found = suggestions.find(query)
+  :results(Results { key, written: parsed.written, query, found, hint: hint.find(query, found) })
 }
 
 fn parse_tempo(text: Str) -> Tempo? { Tempo.of(try text.trim().to_int()) }

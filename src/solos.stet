@@ -62,18 +62,7 @@ fn playable_shifts(query: Query, player: Size) -> List<Shift> {
   query.shifts().filter(shift => query.can_play(query.whole_phrase(player, shift)))
 }
 
-// Counts the players who can't manage alone, but could if the query allowed added breaths.
-pub fn count_lost_for_breath(query: Query) -> Size {
-  if query.adds_breaths { return 0 }
-  with_breaths = Query { ..query, adds_breaths: true }
-  var count = 0
-  for player in 0..query.orchestra.size {
-    if not can_manage(query, player) and can_manage(with_breaths, player) { count += 1 }
-  }
-
-  count
-}
-
-fn can_manage(query: Query, player: Size) -> Bool {
+// Whether this player can play it at some shift that's allowed.
+pub fn can_manage(query: Query, player: Size) -> Bool {
   query.shifts().any(shift => query.can_play(query.whole_phrase(player, shift)))
 }

@@ -61,7 +61,10 @@ fn expect_to_match_model(world: World) {
       expect entries == world.entries(settings)
       expect refusals.find(query).map(refusal => refusal.name)
         == world.refused(settings).map(player => "P{player}")
-      expect results.more_soloists
+
+      more_soloists = if results.hint is some(:more_soloists(count)) { count } else { 0 }
+      more_pairs = if results.hint is some(:pairs(count)) { count } else { 0 }
+      expect more_soloists
         == world.refused(settings).size
           - world.refused(Settings { max_shift, adds_breaths: true }).size
 
@@ -71,7 +74,7 @@ fn expect_to_match_model(world: World) {
         []
       }
 
-      expect results.more_pairs == gained.count(entry => entry.best.size == 2)
+      expect more_pairs == gained.count(entry => entry.best.size == 2)
     }
   }
 }

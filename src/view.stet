@@ -119,18 +119,10 @@ fn breath_setting(app: App) {
   ui.row(gap: 1, () => {
     ui.label("Added breaths", style: styles.muted)
     ui.label(if app.adds_breaths { "on" } else { "off" })
-    if app.current is :results(results) and gained_by_breaths(results) is some(more) {
-      ui.label("  Ctrl-T would list {more}", style: styles.added_breath, width: :fill)
+    if app.current is :results(results) and results.hint is some(hint) {
+      ui.label("  {wording.ctrl_t_hint(hint)}", style: styles.added_breath, width: :fill)
     }
   })
-}
-
-fn gained_by_breaths(results: Results) -> Text? {
-  if results.more_soloists > 0 {
-    return results.more_soloists.with_noun("more soloist", "more soloists")
-  }
-
-  if results.more_pairs > 0 { results.more_pairs.with_noun("pair", "pairs") } else { none }
 }
 
 fn phrase_summary(results: Results) -> Text {

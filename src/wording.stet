@@ -1,4 +1,5 @@
 // The words for what the screens report.
+import ./hint { Hint }
 import ./instrument { Amount, Instrument }
 import ./limits { Fault, Passage }
 import ./pitch { Shift }
@@ -21,6 +22,15 @@ pub fn limits_of(player: Instrument) -> Text {
 
   if player.breath is some(breath) { items.push("{amount(breath)} s a breath") }
   "Limits: {items.join(", ")}"
+}
+
+pub fn ctrl_t_hint(gain: Hint) -> Text {
+  players = match gain {
+    :more_soloists(count) => count.with_noun("more soloist", "more soloists")
+    :pairs(count) => count.with_noun("pair", "pairs")
+  }
+
+  "Ctrl-T would list {players}"
 }
 
 pub fn too_wide(player: Instrument, span: Int) -> Text {
