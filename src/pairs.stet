@@ -4,15 +4,32 @@ import ./pitch { Shift }
 import ./query { Pair, Part, Query }
 import ./rules
 
-// How much of the phrase one player can manage at one shift: any opening that stops by
-// `opening_end`, if they have the breath to end there, and any ending that begins at `ending_start`
-// or later. Working this out once for each player saves checking the notes again for every partner
-// and every rest.
-data Reach { shift: Shift, opening_end: Size, ending_start: Size }
+// How much of the phrase one player can manage at one shift. Playing from its start, they get as
+// far as the note at `first_fault`, and they can take any ending that begins at `ending_start` or
+// later.
+data Reach { shift: Shift, first_fault: Size, ending_start: Size }
 
-// A player, with a Reach for each shift that's allowed, the smallest shift first. `can_end_with`
-// says for each note whether they have the breath to end an opening with it.
-data Candidate { player: Size, reaches: List<Reach>, can_end_with: List<Bool> }
+// What a player can take of the phrase. Working this out once saves checking the notes again for
+// every partner and every rest.
+data Candidate {
+  player: Size,
+  // One for each shift that's allowed, the smallest shift first.
+  reaches: List<Reach>,
+  // For each note, whether they have the breath to end an opening with it.
+  can_end_with: List<Bool>,
+}
+
+// Returns the smallest shift at which they can play from the start through the note at `last`, and
+// stop there.
+fn Candidate.shift_for_opening(self, last: Size) -> Shift? {
+  if not @can_end_with[last] { return none }
+  (try @reaches.first_where(reach => last < reach.first_fault)).shift
+}
+
+// Returns the smallest shift at which they can play from the note at `first` to the end.
+fn Candidate.shift_for_ending(self, first: Size) -> Shift? {
+  (try @reaches.first_where(reach => first >= reach.ending_start)).shift
+}
 
 // Returns each pair of players who can share the phrase, with their best handover.
 pub fn find(query: Query) -> List<Pair> {
@@ -124,17 +141,18 @@ fn handovers(query: Query, first: Candidate, second: Candidate) -> List<Pair> {
       }
     }
 
-    if notes[at - 1].end == notes[at].start or not first.can_end_with[at - 1] { continue }
-    opening = first.reaches.first_where(reach => at <= reach.opening_end) else continue
-    ending = second.reaches.first_where(reach => at >= reach.ending_start) else continue
+    follows_rest = notes[at - 1].end < notes[at].start
+    if not follows_rest { continue }
+    opening_shift = first.shift_for_opening(last: at - 1) else continue
+    ending_shift = second.shift_for_ending(first: at) else continue
     found.push(Pair {
       first: Part {
         player: first.player,
-        passage: Passage { from: 0, to: at, shift: opening.shift },
+        passage: Passage { from: 0, to: at, shift: opening_shift },
       },
       second: Part {
         player: second.player,
-        passage: Passage { from: at, to: notes.size, shift: ending.shift },
+        passage: Passage { from: at, to: notes.size, shift: ending_shift },
       },
     })
   }
@@ -153,11 +171,11 @@ spec fn is_candidate(query: Query, found: Candidate) -> Bool {
       every nearer in found.reaches[..later] { rules.is_as_near(nearer.shift, reach.shift) }
     })
     and every reach in found.reaches {
-      every at in 1..=size {
-        rules.can_take(query, found.player, 0, at, reach.shift)
-            == (at <= reach.opening_end and found.can_end_with[at - 1])
-          and rules.can_take(query, found.player, at, size, reach.shift)
-            == (at >= reach.ending_start)
+      every last in 0..size {
+        rules.can_take(query, found.player, 0, last + 1, reach.shift)
+            == (last < reach.first_fault and found.can_end_with[last])
+          and rules.can_take(query, found.player, last + 1, size, reach.shift)
+            == (last + 1 >= reach.ending_start)
       }
     }
 }
@@ -168,7 +186,7 @@ fn candidate(query: Query, player: Size) -> Candidate {
 
   reaches = query.shifts().map(shift => Reach {
     shift,
-    opening_end: opening_end(query, player, shift),
+    first_fault: first_fault(query, player, shift),
     ending_start: ending_start(query, player, shift),
   })
 
@@ -176,17 +194,19 @@ fn candidate(query: Query, player: Size) -> Candidate {
   Candidate { player, reaches, can_end_with }
 }
 
-fn opening_end(query: Query, player: Size, shift: Shift) -> Size {
+// Returns the index of the first note that they can't play, or else the phrase's size. No opening
+// gets past it. One that ends sooner can still fail, since its last note has to be played in full.
+fn first_fault(query: Query, player: Size, shift: Shift) -> Size {
   require player < query.orchestra.size, shift.abs() <= query.max_shift
-  claim every at in 1..=query.phrase.notes.size {
-    rules.can_take(query, player, 0, at, shift)
-      == (at <= result
+  claim every last in 0..query.phrase.notes.size {
+    rules.can_take(query, player, 0, last + 1, shift)
+      == (last < result
         and rules.has_breath_for(
           query.orchestra[player],
           query.phrase,
           0,
-          at,
-          at - 1,
+          last + 1,
+          last,
           query.adds_breaths,
         ))
   }
