@@ -1,24 +1,32 @@
-// Explains why each instrument that was left off the list can't play the phrase alone.
+// Finds why each instrument that was left off the list can't play the phrase alone.
 import ./instrument { Instrument }
 import ./limits { Fault }
 import ./phrase { Phrase }
-import ./pitch
+import ./pitch { Shift }
 import ./query { Query }
 import ./rules
-import ./wording
 
-pub data Refusal { name: Text, reason: Text }
+pub data Refusal {
+  // An index in the orchestra.
+  player: Size,
+  // The phrase's span in semitones, if that's wider than the player's range.
+  span: Int?,
+  // The octave that comes closest. The fields below are for that one.
+  shift: Shift,
+  // The index of the first note that can't be played, and why.
+  at: Size,
+  fault: Fault,
+  // How many other notes can't be played.
+  other_faults: Size,
+}
 
 pub fn find(query: Query) -> List<Refusal> {
   var found = List<Refusal>()
-  for at, player in query.orchestra {
-    fault = reason_against(query, at) else continue
-    reason = match span_beyond_range(player, query.phrase) {
-      some(span) => "{wording.too_wide(player, span)}\n{fault}"
-      none => fault
-    }
-
-    found.push(Refusal { name: player.name, reason })
+  for player in 0..query.orchestra.size {
+    (shift, faults) = closest_octave(query, player)
+    (at, fault) = faults.first() else continue
+    span = span_beyond_range(query.orchestra[player], query.phrase)
+    found.push(Refusal { player, span, shift, at, fault, other_faults: faults.size - 1 })
   }
 
   found
@@ -37,26 +45,14 @@ fn span_beyond_range(player: Instrument, phrase: Phrase) -> Int? {
   if highest - lowest > player.highest - player.lowest { highest - lowest } else { none }
 }
 
-// Describes the first fault at the octave that comes closest, or returns none if one has no fault.
-fn reason_against(query: Query, index: Size) -> Text? {
-  player = query.orchestra[index]
+// Returns the shift that comes closest to being playable, and the faults at it, if there are any.
+fn closest_octave(query: Query, player: Size) -> (Shift, List<(Size, Fault)>) {
   attempts = query.shifts().map(shift => {
-    passage = query.whole_phrase(index, shift).passage
-    (shift, limits.faults(player, query.phrase, passage, query.adds_breaths))
+    passage = query.whole_phrase(player, shift).passage
+    (shift, limits.faults(query.orchestra[player], query.phrase, passage, query.adds_breaths))
   })
 
-  (shift, faults) =
-    attempts.min_by(attempt => distance_from_playable(attempt.1)) else panic("0 is always a shift")
-  (at, fault) = try faults.first()
-
-  sounding = pitch.name(limits.sounding_pitch(query.phrase.notes[at], shift))
-  others = if faults.size > 1 {
-    " (and {(faults.size - 1).with_noun("more note", "more notes")})"
-  } else {
-    ""
-  }
-
-  "{wording.shift(shift)}: note {at + 1}, {sounding}, {wording.fault(player, fault)}{others}"
+  attempts.min_by(attempt => distance_from_playable(attempt.1)) else panic("0 is always a shift")
 }
 
 // Notes out of range count first, since they would hide what's wrong at an octave that fits.

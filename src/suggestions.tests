@@ -59,8 +59,7 @@ fn expect_to_match_model(world: World) {
       })
 
       expect entries == world.entries(settings)
-      expect refusals.find(query).map(refusal => refusal.name)
-        == world.refused(settings).map(player => "P{player}")
+      expect refusals.find(query).map(refusal => Int(refusal.player)) == world.refused(settings)
 
       more_soloists = if results.hint is some(:more_soloists(count)) { count } else { 0 }
       more_pairs = if results.hint is some(:pairs(count)) { count } else { 0 }

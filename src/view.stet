@@ -42,7 +42,7 @@ pub fn show(edit app: App) {
 
   match (app.overlay, app.current) {
     (some(:opened(opened)), :results(results)) => part_view.show(edit app, results, opened)
-    (some(:why_not(refused)), _) => why_not(edit app, refused)
+    (some(:why_not(refused)), :results(results)) => why_not(edit app, results.query, refused)
     (some(:help), _) => help.show(edit app)
     else => {}
   }
@@ -68,7 +68,7 @@ fn key_help() {
   ui.styled_text(runs)
 }
 
-fn why_not(edit app: App, refused: [Refusal]) {
+fn why_not(edit app: App, query: Query, refused: [Refusal]) {
   ui.dialog(
     "why not",
     "Who can't play it alone, at their best octave",
@@ -77,8 +77,10 @@ fn why_not(edit app: App, refused: [Refusal]) {
     () => {
       if refused.is_empty() { ui.label("Nobody is ruled out.") }
       ui.scroll_list("refusals", refused.size, row => {
-        ui.label(refused[row].name, style: styles.heading)
-        ui.column(padding: (2, 0), () => ui.text(refused[row].reason))
+        ui.label(query.orchestra[refused[row].player].name, style: styles.heading)
+        ui.column(padding: (2, 0), () => {
+          for reason in wording.reasons(query, refused[row]) { ui.text(reason) }
+        })
       })
 
       if ui.is_pressed(:escape, help: "back") { app.close() }

@@ -3,6 +3,8 @@ import ./hint { Hint }
 import ./instrument { Amount, Instrument }
 import ./limits { Fault, Passage }
 import ./pitch { Shift }
+import ./query { Query }
+import ./refusals { Refusal }
 
 pub fn shift(octaves: Shift) -> Text {
   if octaves == 0 { return "as written" }
@@ -33,13 +35,30 @@ pub fn ctrl_t_hint(gain: Hint) -> Text {
   "Ctrl-T would list {players}"
 }
 
-pub fn too_wide(player: Instrument, span: Int) -> Text {
+// What Ctrl-X says of one player, with each reason for a line of its own.
+pub fn reasons(query: Query, refusal: Refusal) -> List<Text> {
+  player = query.orchestra[refusal.player]
+  var lines = List<Text>()
+  if refusal.span is some(span) { lines.push(too_wide(player, span)) }
+
+  sounding = pitch.name(limits.sounding_pitch(query.phrase.notes[refusal.at], refusal.shift))
+  note = "note {refusal.at + 1}, {sounding},"
+  others = and_more_notes(refusal.other_faults)
+  lines.push("{shift(refusal.shift)}: {note} {fault(player, refusal.fault)}{others}")
+  lines
+}
+
+fn and_more_notes(count: Size) -> Text {
+  if count == 0 { "" } else { " (and {count.with_noun("more note", "more notes")})" }
+}
+
+fn too_wide(player: Instrument, span: Int) -> Text {
   semitones = span.with_noun("semitone", "semitones")
   "the phrase spans {semitones}, and its range only {player.highest - player.lowest}"
 }
 
 // This completes a sentence whose subject is the note.
-pub fn fault(player: Instrument, kind: Fault) -> Text {
+fn fault(player: Instrument, kind: Fault) -> Text {
   match kind {
     :too_low => "is below its range of {range(player)}"
     :too_high => "is above its range of {range(player)}"
