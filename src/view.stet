@@ -155,18 +155,35 @@ fn list_title(results: Results) -> Text {
   }
 }
 
-// On a screen of 80 columns, a row's name and its details share this many. The rest are for the
-// shift, the spacing and the scroll bar.
-const name_and_details_width = 60
+// A row is laid out for a screen of 80 columns. On any other, its name and its details keep their
+// proportions.
+const row_width = 80
 
-// The shift has a fixed width, so that a long name or a narrow screen can't push it out of sight.
+// There's a column at each end, one in each of the two gaps, and one for the scroll bar.
+const spacing_width = 5
+
+// The longest shift, and a space. This is fixed, so that a long name or a narrow screen can't push
+// the shift out of sight.
+const shift_width = "9 octaves down ".size
+
+const name_and_details_width = row_width - spacing_width - shift_width
+
+// The name and the details usually get half each, but a pair with added breaths has more to say.
+const usual_details_width = name_and_details_width / 2
+const pair_with_breaths_width = "notes 10–20  ! 2 awkward  +2 breaths".char_count()
+
 fn part_row(query: Query, part: Part) {
   (player, passage) = (query.orchestra[part.player], part.passage)
   is_shared = passage.to - passage.from < query.phrase.notes.size
   details = part_details(query, part, is_shared)
 
   // Rows line up at the usual width, but the name gives way to details that need more.
-  usual_width = if is_shared and query.adds_breaths { 36 } else { 30 }
+  usual_width = if is_shared and query.adds_breaths {
+    pair_with_breaths_width
+  } else {
+    usual_details_width
+  }
+
   details_width = max(usual_width, details.sum(run => run.text.char_count()))
   name_share: ui.Length = :weighted(u16(max(name_and_details_width - details_width, 1)))
   details_share: ui.Length = :weighted(u16(details_width))
@@ -177,7 +194,7 @@ fn part_row(query: Query, part: Part) {
     }
 
     shift_style = if passage.shift == 0 { styles.plain } else { styles.shifted }
-    colored_label(wording.shift(passage.shift), shift_style, width: :fixed(15))
+    colored_label(wording.shift(passage.shift), shift_style, width: :fixed(shift_width))
     ui.styled_text(details, wraps: false, width: details_share)
   })
 }
@@ -197,7 +214,7 @@ fn part_details(query: Query, part: Part, is_shared: Bool) -> List<Run> {
 
   if awkward_count > 0 and breath_count > 0 { details.push(Run { text: "  " }) }
   if breath_count > 0 {
-    details.push(Run { text: wording.breath_count(breath_count), style: styles.added_breath })
+    details.push(Run { text: wording.breaths_label(breath_count), style: styles.added_breath })
   }
 
   details

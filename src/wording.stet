@@ -85,7 +85,7 @@ pub fn notes(passage: Passage) -> Text {
   if first == last { "note {first}" } else { "notes {first}–{last}" }
 }
 
-pub fn breath_count(count: Size) -> Text {
+pub fn breaths_label(count: Size) -> Text {
   "+{count} {if count == 1 { "breath" } else { "breaths" }}"
 }
 
