@@ -21,8 +21,15 @@ type Reader {
   open_slur: Slur? = none,
 }
 
-// A slur holds a note once it has any of that note's digits or dashes.
-type Slur { column: Int, has_digit: Bool = false, holds_note: Bool = false }
+type Slur { column: Int, holds: Contents = :nothing }
+
+// A dash is enough for a slur to hold a note, but the slur can't end until it has a digit.
+type Contents = nothing | only_dashes | digit
+
+fn Slur.add(edit self, sign: Sign) {
+  if sign is :figure(_) { @holds = :digit }
+  if sign is :dash and @holds is :nothing { @holds = :only_dashes }
+}
 
 const tie_rule = "~ ties two notes of the same pitch, as in 5~5_"
 
@@ -67,7 +74,7 @@ spec fn Reader.has_read(self, row: [Typed]) -> Bool {
     and last_sign is not some(:bar | :slur_start | :slur_end)
     and (@open_tie_column is not none) == (last_sign is some(:tie))
     and (@open_slur is not none) == notation.is_in_slur(row)
-    and (@open_slur is some(slur) and slur.has_digit) == notation.is_in_slur_after_digit(row)
+    and (@open_slur is some(slur) and slur.holds is :digit) == notation.is_in_slur_after_digit(row)
     and @is_slurring() == notation.is_in_slur_after_sound(row)
     and match notation.last_pitch(row, @key) {
       some(pitch) => @notes.last() is some(last)
@@ -114,54 +121,18 @@ fn Reader.add(edit self, typed: Typed, before: ProofOnly<List<Typed>>) -> Role {
 
   prove (before + [typed])[..before.size] == before
   column = typed.column
-  match typed.sign {
-    :figure(figure) => {
-      role = @add_figure(figure, column)
-      if edit @open_slur is some(slur) { slur = Slur { ..slur, has_digit: true, holds_note: true } }
-      role
-    }
-    :bar => {
-      @bar_lines.push(@now)
-      :no_note
-    }
-    :slur_start => {
-      @refuse_in_slur("another slur", column)
-      @open_slur = Slur { column }
-      :no_note
-    }
-    :slur_end => {
-      slur = @open_slur else fail Mistake { column, message: "this ) has no ( to begin its slur" }
-      if not slur.has_digit {
-        fail Mistake { column: slur.column, message: "a slur goes around notes, as in (5 6)" }
-      }
-
-      @open_slur = none
-      :no_note
-    }
-    :dash => {
-      @refuse_open_tie()
-      if @now == 0 or @has_just_breathed() {
-        fail Mistake { column, message: "- goes after the note or rest that it lengthens" }
-      }
-
-      if @held_note() is none { @refuse_in_slur("a rest", column) }
-      if edit @open_slur is some(slur) { slur.holds_note = true }
-      @lengthen(ticks_per_beat)
-    }
-    :tie => {
-      @refuse_open_tie()
-      at = @held_note() else fail Mistake { column, message: tie_rule }
-      @open_tie_column = column
-      :continues(at)
-    }
-    :breath => {
-      @refuse_open_tie()
-      @refuse_in_slur("a breath mark", column)
-      at = @held_note() else fail Mistake { column, message: "v goes just after a note" }
-      @notes[at].has_breath_mark = true
-      :continues(at)
-    }
+  role: Role = match typed.sign {
+    :figure(figure) => @add_figure(figure, column)
+    :dash => @add_dash(column)
+    :tie => @add_tie(column)
+    :breath => @add_breath_mark(column)
+    :bar => @add_bar_line()
+    :slur_start => @start_slur(column)
+    :slur_end => @end_slur(column)
   }
+
+  if edit @open_slur is some(slur) { slur.add(typed.sign) }
+  role
 }
 
 fn Reader.add_figure(edit self, figure: Figure, column: Int) -> Role {
@@ -191,6 +162,52 @@ fn Reader.add_figure(edit self, figure: Figure, column: Int) -> Role {
   :begins(@notes.size - 1)
 }
 
+fn Reader.add_dash(edit self, column: Int) -> Role {
+  @refuse_open_tie()
+  if @now == 0 or @has_just_breathed() {
+    fail Mistake { column, message: "- goes after the note or rest that it lengthens" }
+  }
+
+  if @held_note() is none { @refuse_in_slur("a rest", column) }
+  @lengthen(ticks_per_beat)
+}
+
+fn Reader.add_tie(edit self, column: Int) -> Role {
+  @refuse_open_tie()
+  at = @held_note() else fail Mistake { column, message: tie_rule }
+  @open_tie_column = column
+  :continues(at)
+}
+
+fn Reader.add_breath_mark(edit self, column: Int) -> Role {
+  @refuse_open_tie()
+  @refuse_in_slur("a breath mark", column)
+  at = @held_note() else fail Mistake { column, message: "v goes just after a note" }
+  @notes[at].has_breath_mark = true
+  :continues(at)
+}
+
+fn Reader.add_bar_line(edit self) -> Role {
+  @bar_lines.push(@now)
+  :no_note
+}
+
+fn Reader.start_slur(edit self, column: Int) -> Role {
+  @refuse_in_slur("another slur", column)
+  @open_slur = Slur { column }
+  :no_note
+}
+
+fn Reader.end_slur(edit self, column: Int) -> Role {
+  slur = @open_slur else fail Mistake { column, message: "this ) has no ( to begin its slur" }
+  if slur.holds is not :digit {
+    fail Mistake { column: slur.column, message: "a slur goes around notes, as in (5 6)" }
+  }
+
+  @open_slur = none
+  :no_note
+}
+
 // Lengthens the note that's being held, or else the rest.
 fn Reader.lengthen(edit self, ticks: Int) -> Role {
   held = @held_note()
@@ -215,7 +232,7 @@ fn Reader.refuse_open_tie(self) {
 }
 
 // Whether a slur holds the last note, and will hold the next.
-fn Reader.is_slurring(self) -> Bool { @open_slur is some(slur) and slur.holds_note }
+fn Reader.is_slurring(self) -> Bool { @open_slur is some(slur) and slur.holds is not :nothing }
 
 fn Reader.refuse_in_slur(self, what: Str, column: Int) {
   if @open_slur is not none { fail Mistake { column, message: "a slur can't hold {what}" } }
