@@ -2,7 +2,7 @@
 // beams under short notes. Below each note is the pitch that it sounds at, and a mark if it's
 // awkward.
 import extra/tui { Run, Style }
-import ./limits
+import ./limits { Passage }
 import ./pitch
 import ./query { Part, Query }
 import ./score { Written }
@@ -64,23 +64,34 @@ fn cells_for(query: Query, shown: [Written], part: Part) -> List<Cell> {
   })
 }
 
-// The rest at a handover goes with the player who stops, and a slur that opens before the next note
-// goes with the player who starts.
 fn part_cells(query: Query, written: [Written], part: Part) -> List<Cell> {
-  (from, to) = (part.passage.from, part.passage.to)
-  start = if from == 0 { 0 } else { position_of_note(written, from) }
-  shown = written[start..position_of_note(written, to)]
-  next_players_slur = open_slur(shown)
+  (start, end) = positions_of_passage(written, part.passage)
+  shown = written[start..end]
   before_breath = last_signs(shown, query.added_breaths(part))
+  cells = with_added_breaths(cells_for(query, shown, part), before_breath)
+  with_own_slurs(cells, earlier: written[..start])
+}
 
-  var cells = List<Cell>()
-  if open_slur(written[..start]) is not none { cells.push(Cell { sign: :slur_start }) }
-  for position, cell in take cells_for(query, shown, part) {
-    if position != next_players_slur { cells.push(cell) }
-    if before_breath.has(position) { cells.push(Cell { sign: :breath, is_added: true }) }
+// Returns where a player's signs start and end. The rest at a handover goes with the one who stops.
+fn positions_of_passage(written: [Written], passage: Passage) -> (Size, Size) {
+  start = if passage.from == 0 { 0 } else { position_of_note(written, passage.from) }
+  (start, position_of_note(written, passage.to))
+}
+
+// The note after the last one is at the end.
+fn position_of_note(written: [Written], at: Size) -> Size {
+  written.find_where(each_sign => each_sign.role == :begins(at)) else written.size
+}
+
+// Puts a +v after the cell at each of these positions.
+fn with_added_breaths(take cells: List<Cell>, positions: Set<Size>) -> List<Cell> {
+  var marked = List<Cell>()
+  for position, cell in take cells {
+    marked.push(cell)
+    if positions.has(position) { marked.push(Cell { sign: :breath, is_added: true }) }
   }
 
-  cells
+  marked
 }
 
 // Returns the position of the last sign of each of these notes, or of the ) that follows it.
@@ -98,16 +109,22 @@ fn last_signs(written: [Written], notes: [Size]) -> Set<Size> {
   Set.of(notes.map(at => positions.get(at) else panic("the note is among these signs")))
 }
 
-// Returns the position of a ( that has no ) among these signs.
-fn open_slur(written: [Written]) -> Size? {
-  at = try written.find_last_where(each_sign => each_sign.sign is :slur_start | :slur_end)
-  if written[at].sign is :slur_start { at } else { none }
+// A slur may open just before a handover, and its ( belongs to the player who starts there. So this
+// takes out one that's the next player's, and brings in one that the earlier signs leave open.
+fn with_own_slurs(take cells: List<Cell>, earlier: [Written]) -> List<Cell> {
+  if cells.find_last_where(cell => is_parenthesis(cell.sign)) is some(position)
+      and cells[position].sign is :slur_start {
+    cells.remove(position)
+  }
+
+  if earlier.last_where(each_sign => is_parenthesis(each_sign.sign))?.sign is some(:slur_start) {
+    cells.insert(0, Cell { sign: :slur_start })
+  }
+
+  cells
 }
 
-// The note after the last one is at the end.
-fn position_of_note(written: [Written], at: Size) -> Size {
-  written.find_where(each_sign => each_sign.role == :begins(at)) else written.size
-}
+fn is_parenthesis(sign: Sign) -> Bool { sign is :slur_start | :slur_end }
 
 // A line ends at a bar line if it can, and always has at least one cell.
 fn count_that_fit(cells: [Cell], width: Size) -> Size {

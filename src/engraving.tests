@@ -1,5 +1,4 @@
 import ./fixtures { orchestra_of, slurred_phrases }
-import ./limits { Passage }
 import ./score
 
 fn drawn(text: Str, passage: Passage, width: Size = 80, adds_breaths: Bool = false) -> List<Text> {
