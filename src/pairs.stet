@@ -13,7 +13,7 @@ data Reach { shift: Shift, first_fault: Size, ending_start: Size }
 // every partner and every rest.
 data Candidate {
   player: Size,
-  // One for each shift that's allowed, the smallest shift first.
+  // One for each shift at which they may manage something, the smallest shift first.
   reaches: List<Reach>,
   // For each note, whether they have the breath to end an opening with it.
   can_end_with: List<Bool>,
@@ -165,7 +165,10 @@ spec fn is_candidate(query: Query, found: Candidate) -> Bool {
   found.player < query.orchestra.size
     and found.can_end_with.size == size
     and (every shift in -query.max_shift..=query.max_shift {
-      any reach in found.reaches { reach.shift == shift }
+      (any reach in found.reaches { reach.shift == shift }) or every at in 1..size {
+        not rules.can_take(query, found.player, 0, at, shift)
+          and not rules.can_take(query, found.player, at, size, shift)
+      }
     })
     and (every later, reach in found.reaches {
       every nearer in found.reaches[..later] { rules.is_as_near(nearer.shift, reach.shift) }
@@ -184,11 +187,14 @@ fn candidate(query: Query, player: Size) -> Candidate {
   require player < query.orchestra.size
   claim result.player == player and is_candidate(query, result)
 
-  reaches = query.shifts().map(shift => Reach {
+  var reaches = query.shifts().map(shift => Reach {
     shift,
     first_fault: first_fault(query, player, shift),
     ending_start: ending_start(query, player, shift),
   })
+
+  // Most shifts are out of range altogether, and would be tried in vain at every rest.
+  reaches.retain(reach => reach.first_fault > 0 or reach.ending_start < query.phrase.notes.size)
 
   can_end_with = limits.can_end_with(query.orchestra[player], query.phrase, query.adds_breaths)
   Candidate { player, reaches, can_end_with }
