@@ -16,27 +16,22 @@ None.
 10. In an opened part, every mark of mine that comes before the player's last note either gives them a breath or is pointed out.
 
 ## Other rules
-- The list puts the least shifted first, then those with the fewest awkward notes, then those with the fewest added breaths (a pair's together), and then follows the file's order, by a pair's first player and then its second. A player who could go equally far up or down is shifted up.
-- A pair hands over once: the first player stops at a rest, and the second plays to the end. A phrase that needs the first player back again gets no pair.
 - Each entry in the file has a player of its own, so any two entries may be offered as a pair.
-- A leap across a rest counts, unless the instrument's `reset` line excuses it.
-- A sharp or a flat covers its own note alone, and not the rest of the bar.
-- A pair is listed once for each order of its players, with the handover that needs the least shifting and then divides the notes most evenly. If two handovers tie, it's the earlier. Each of the two has their own shift.
+- A pair is listed once for each order of its players. It's ranked by the two players' shifts, awkward notes and added breaths together, and ties follow the file by its first player and then its second.
 - A breath mark, a bar line, or a rest before the first note or after the last isn't a place to hand over.
 - A player starts a passage with a full breath, and owes nothing to the other player's last note. A rest that's too short to breathe in counts toward the breath, unless a mark or an added breath gives a breath there.
 - Added breaths play no part in choosing a shift or a handover, beyond making more of them work.
-- An added breath moves back to the line that begins its bar, or not at all. Whether the player would last from there is judged by where their next breath ends up, so one breath's move can allow the move of the one before it. A breath that has to stay holds back no others, unless they need it to move.
 - A mark that gives no breath is pointed out even to a player who doesn't need one there, or has no `breath` line.
 - The hint counts the pairs that Ctrl-T would list only when the list is empty and Ctrl-T would find no soloist.
 - Ctrl-X compares the phrase's span with the two ends of a range, even if one of those is a missing note.
 - A note may be in two slurs, as in `(5 6)~(6 5)` and `(5 6) (- 5)`. A slur may hold a single note.
 - Only `(` and `)` make a slur. Full-width parentheses in the phrase are a mistake.
 - Notes are numbered from 1 through the whole phrase. Rests have no number, and tied notes share one.
+- Until the phrase has a note, every instrument is listed with its range, and none can be opened.
 - A long name is cut off in the list, at about 30 columns of 80, or sooner if the rest of its row needs the room. Opening the entry shows all of it.
 - Pitches are shown as C#, Eb, F#, Ab and Bb in every key.
-- The program starts in D at 80 beats a minute, with any shift allowed and added breaths off. It saves nothing.
 - Pitches go from C0 to B9, and the tempo from 1 to 999. Speeds and seconds go from 0 to 1000, with up to three decimal places, and need their units.
-- While the phrase, the key or the tempo has a mistake, even a sharp, a tie or a slur that's only half typed, the mistake takes the place of the list.
+- While the phrase, the key or the tempo has a mistake, even a sharp, a tie or a slur that's only half typed, the mistake takes the place of the list, and Ctrl-X does nothing.
 - A `♯` or `♭` that has no digit after it is named by its code, like any other character outside ASCII that gets a phrase refused. So is such a character that comes between an accidental and its digit, though the position given is the accidental's.
 - A mistake in the file stops the program from starting, with exit code 1 and the line's number. If Ctrl-R finds one, nobody is listed until the file has been mended and read again. A pipe can be read at the start, but not at Ctrl-R.
 - Lines of the file end with LF or CR LF. A line that goes on after a lone CR, a vertical tab, a form feed or another Unicode line break is a mistake, since it could hide a limit.

@@ -170,7 +170,7 @@ Each breath then moves back to the line that begins its bar, which is the last `
 - an earlier added breath was chosen in the same bar, or at the line that begins it; or
 - the player couldn't last from that line to their next breath, wherever that one ends up, or to the end of their passage.
 
-No breath moves forward, and your own marks and rests never move. Bar lines make no difference to who's listed, in what order, or with how many breaths.
+So one breath's move can allow the move of the one before it, and a breath that has to stay holds back only those that need it to move. No breath moves forward, and your own marks and rests never move. Bar lines make no difference to who's listed, in what order, or with how many breaths.
 
 ### Slurs and mistakes in the phrase
 
