@@ -31,16 +31,9 @@ pub fn choose(player: Instrument, phrase: Phrase, passage: Passage) -> List<Size
       rules.has_breath_with(player, phrase, passage.from, passage.to, at, added)
     }
 
-    spec before = added
     last = best_last[first]
     if last + 1 < passage.to and not limits.has_written_breath_after(player, phrase, last) {
       added.push(last)
-    }
-
-    prove every at in passage.from..first {
-      rules.has_breath_with(player, phrase, passage.from, passage.to, at, added)
-    } by {
-      more_breaths_do_no_harm(player, phrase, passage, at, before, added)
     }
 
     prove every at in first..=last {
@@ -79,6 +72,7 @@ fn best_last_notes(player: Instrument, phrase: Phrase, passage: Passage) -> List
         and fits_in_one_breath(player, phrase, done, best_last[done], passage.to)
     }
 
+    // The player may breathe after each of the ends, and after no note before the earliest.
     invariant every end in ends {
       may_end_breath(player, phrase, first - 1, end.last, passage.to)
     }
@@ -182,7 +176,6 @@ pub fn move_to_bar_lines(
     spec before = added
     added[number] = target
     prove at < end <= limit < passage.to
-    prove fits_in_one_breath(player, phrase, target + 1, end, passage.to)
     prove end + 1 == passage.to or rules.can_breathe_after(player, phrase, end, added.has(end))
     prove every last in passage.from..passage.to {
       rules.has_breath_with(player, phrase, passage.from, passage.to, last, added)
@@ -269,19 +262,6 @@ spec fn fits_in_one_breath(
 ) -> Bool {
   0 <= first <= last < to <= phrase.notes.size
     and not rules.runs_out(player, phrase, first, last, last + 1 < to)
-}
-
-proof fn more_breaths_do_no_harm(
-  player: Instrument,
-  phrase: Phrase,
-  passage: Passage,
-  last: Int,
-  fewer: [Size],
-  more: [Size],
-) {
-  require rules.has_breath_with(player, phrase, passage.from, passage.to, last, fewer),
-    every at in fewer { more.has(at) }
-  claim rules.has_breath_with(player, phrase, passage.from, passage.to, last, more)
 }
 
 proof fn breath_covers_its_notes(

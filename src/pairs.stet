@@ -234,7 +234,6 @@ fn ending_start(query: Query, player: Size, shift: Shift) -> Size {
   while low < high {
     // The ending that begins at `high` is playable, and none that begins before `low` is.
     invariant rules.can_take(query, player, high, size, shift)
-    invariant 0 <= low and high <= size
 
     middle = (low + high) / 2
     passage = Passage { from: middle, to: size, shift }
